@@ -1,0 +1,23 @@
+# Notes
+
+## Open questions for the owner
+
+1. **What happens to a carcass that no loaded animal can be?** No farm may share in it, yet every
+   carcass must be credited and payouts plus costs must equal the total. No settlement does all
+   three, so the load is refused and the carcasses are named. The same goes for three carcasses
+   that only two animals fit. The alternative is to pay the rest and hold that money back.
+2. **Is the buyer's total before or after penalties?** It's taken to be what the buyer pays, so
+   after penalties. The only cost that comes out of it is freight.
+3. **Who bears the loss when one of several look-alike animals is missing?** They all do: each is
+   paid as part of a head. An animal that is certainly missing earns nothing and still pays freight.
+4. **When is a readable tag not believed?** When the carcass is of the opposite sex, or another
+   reading of that animal or carcass is as good. An odd weight alone only brings a warning.
+
+## Rules that must always hold
+
+1. Every carcass is credited once: the farms' parts of it add up to its value and its penalties.
+2. Payouts plus freight equal the buyer's total, to the cent.
+3. A farm shares in an unidentified carcass only if one of its unmatched animals could be that one.
+4. What my identified animal earned comes to me whole, and is never pooled.
+5. Nobody is paid for more head than they loaded, and no missing animal goes unreported.
+6. The order in which the records were typed doesn't change what anyone is paid.
