@@ -1,0 +1,80 @@
+// What the farms and the buyer wrote down about one load. Every weight is in the same unit, and
+// prices are per that unit.
+import json { Json }
+import unicode
+
+pub type Money = Decimal(2)
+pub type Charge = Money where it >= 0, "can't be negative"
+
+type Quantity = Decimal(2)
+pub type Weight = Quantity where it > 0, "must be above 0"
+pub type Percent = Quantity where 0 < it <= 100, "must be above 0 and at most 100"
+
+type Rate = Decimal(4)
+pub type Price = Rate where it >= 0, "can't be negative"
+
+pub type Name = Text where not unicode.trim(it).is_empty(), "can't be blank"
+
+pub table Sex | is_male: Bool {
+  steer       | true
+  bull        | true
+  heifer      | false
+  cow         | false
+}
+
+// An ear tag. It's kept without spaces and in capitals, since people and scanners write the same
+// tag differently.
+pub type Tag { pub readonly code: Text }
+
+pub fn Tag.new(written: Str) -> Tag {
+  var code = ""
+  for letter in written.upper_ascii().chars {
+    if not letter.is_space() { code.push_char(letter) }
+  }
+
+  Tag { code }
+}
+
+pub Tag is Shown, FromText {
+  fn text(self) -> Text { @code }
+  fn read(text: Str) -> Tag? { Tag(text) }
+}
+
+// One animal, as it went onto the truck.
+pub data Animal { tag: Tag, farm: Name, sex: Sex, live_weight: Weight }
+
+pub data Penalty { reason: Name, amount: Charge }
+
+// One line of the buyer's report.
+pub data Carcass {
+  id: Name,
+  scans: List<Tag> = [],  // every tag that was read on it, rightly or not
+  sex: Sex? = none,
+  weight: Weight,
+  grade: Name,
+  penalties: List<Penalty> = [],
+}
+
+// The price for a grade. A row may be limited to one sex, and to a band of carcass weights.
+pub data GridRow {
+  grade: Name,
+  sex: Sex? = none,
+  from_weight: Weight? = none,
+  below_weight: Weight? = none,
+  price: Price,
+}
+
+// The percentages of its live weight that an animal's carcass can plausibly weigh.
+pub data Dressing { lowest: Percent, highest: Percent }
+  where lowest <= highest, "has its lowest above its highest"
+
+pub data Records {
+  animals: List<Animal>,
+  carcasses: List<Carcass>,
+  grid: List<GridRow>,
+  dressing: Dressing,
+  freight: Charge,
+  buyer_total: Money? = none,  // what the buyer says it pays, after penalties
+}
+
+pub Records is Json

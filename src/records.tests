@@ -1,0 +1,40 @@
+const small_load = """
+  \{
+    "animals": [\{"tag": "uk 101", "farm": "Ash", "sex": "steer", "live_weight": 600}],
+    "carcasses": [\{"id": "1", "scans": ["UK101"], "weight": 350.5, "grade": "R"}],
+    "grid": [\{"grade": "R", "price": 5.125}],
+    "dressing": \{"lowest": 50, "highest": 65},
+    "freight": 80
+  }
+  """
+
+test "a tag is the same whatever its spaces and case" {
+  expect Tag(" uk 10\t1") == Tag("UK101")
+  expect Tag("UK101") != Tag("UK0101")
+}
+
+test "records are read from JSON" {
+  records = json.decode_strict<Records>(small_load)
+  expect records.carcasses[0].scans == [records.animals[0].tag]
+  expect records.carcasses[0].weight == 350.5
+  expect records.grid[0].price == 5.125
+}
+
+test "a value that makes no sense is refused, with its place" {
+  (good, bad, place) = each(
+    ("600", "0", "animals[0].live_weight"),
+    (`"Ash"`, `" "`, "animals[0].farm"),
+    ("steer", "ram", "animals[0].sex"),
+    ("5.125", "-1", "grid[0].price"),
+    ("65", "101", "dressing.highest"),
+    ("65", "49", "dressing"),
+    ("80", "-1", "freight"),
+    ("80", "80.001", "freight"),
+  )
+  _ = json.decode_strict<Records>(small_load.replace(good, bad)) catch e {
+    expect e.path == place
+    return
+  }
+
+  panic("{bad} was accepted")
+}
