@@ -6,11 +6,11 @@ import unicode
 pub type Money = Decimal(2)
 pub type Charge = Money where it >= 0, "can't be negative"
 
-type Quantity = Decimal(2)
+pub type Quantity = Decimal(2)
 pub type Weight = Quantity where it > 0, "must be above 0"
 pub type Percent = Quantity where 0 < it <= 100, "must be above 0 and at most 100"
 
-type Rate = Decimal(4)
+pub type Rate = Decimal(4)
 pub type Price = Rate where it >= 0, "can't be negative"
 
 pub type Name = Text where not unicode.trim(it).is_empty(), "can't be blank"
