@@ -1,11 +1,28 @@
 // The reasons why a load can't be settled. Each is a fault in its records, for a person to mend.
+import ./records { Money, Tag }
 
-pub type Problem = no_price(carcass: Text) | several_prices(carcass: Text) | too_large
+pub type Problem =
+  | no_animals
+  | blank_tag(farm: Text)
+  | repeated_tag(Tag)
+  | repeated_carcass(id: Text)
+  | farm_spelled_twice(first: Text, second: Text)
+  | no_price(carcass: Text)
+  | several_prices(carcass: Text)
+  | too_large
+  | total_differs(stated: Money, by_grid: Money)
 
 pub fn Problem.message(self) -> Text {
   match self {
+    :no_animals => "no animals were loaded"
+    :blank_tag(farm) => "an animal of {farm} has a blank tag"
+    :repeated_tag(tag) => "two animals were loaded with the tag {tag}"
+    :repeated_carcass(id) => "carcass {id} is listed twice"
+    :farm_spelled_twice(first, second) => "\"{first}\" and \"{second}\" look like the same farm"
     :no_price(carcass) => "the grid has no price for carcass {carcass}"
     :several_prices(carcass) => "more than one row of the grid prices carcass {carcass}"
     :too_large => "the weights or amounts are too large to add up"
+    :total_differs(stated, by_grid) =>
+      "the buyer's total is {stated}, but the carcasses come to {by_grid} after penalties"
   }
 }

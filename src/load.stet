@@ -1,0 +1,79 @@
+// Checks a load's records against each other, and prices them.
+import unicode
+import ./pricing { PricedCarcass }
+import ./problem { Problem }
+import ./records { Animal, Charge, Dressing, Money, Records }
+
+// Records that can be settled. The lists are sorted, so that the order in which they were typed
+// can't decide who gets an odd cent.
+pub type Load {
+  pub readonly farms: List<Text>,
+  pub readonly animals: List<Animal>,
+  pub readonly carcasses: List<PricedCarcass>,
+  pub readonly dressing: Dressing,
+  pub readonly freight: Charge,
+  pub readonly buyer_total: Money,
+}
+  claim @buyer_total.units == @carcasses.sum(each => each.gross.units - each.penalties.units)
+
+pub fn Load.new(records: Records) -> Load {
+  claim if succeeds { is_permutation(result.animals, records.animals) }
+  claim if succeeds {
+    result.freight == records.freight and result.dressing == records.dressing
+  }
+
+  claim if succeeds and records.buyer_total is some(stated) { result.buyer_total == stated }
+
+  animals = records.animals.sorted_by(animal => animal.tag.code[..])
+  check_animals(animals)
+  farms = list_farms(animals)
+
+  // A shorter id comes first, which puts numbers in their order.
+  reported = records.carcasses.sorted_by(carcass => (carcass.id.size, carcass.id[..]))
+  for i in 1..reported.size {
+    if reported[i - 1].id == reported[i].id { fail Problem.repeated_carcass(reported[i].id) }
+  }
+
+  carcasses = reported.map(carcass => pricing.price_carcass(carcass, records.grid))
+  check_sums_fit(animals, carcasses, records.freight)
+  buyer_total = carcasses.sum(each => each.gross - each.penalties)
+  if records.buyer_total is some(stated) and stated != buyer_total {
+    fail Problem.total_differs(stated, buyer_total)
+  }
+
+  Load {
+    farms,
+    animals,
+    carcasses,
+    dressing: records.dressing,
+    freight: records.freight,
+    buyer_total,
+  }
+}
+
+// The animals are in order of their tags.
+fn check_animals(animals: [Animal]) {
+  if animals.is_empty() { fail Problem.no_animals }
+  for i, animal in animals {
+    if animal.tag.code.is_empty() { fail Problem.blank_tag(animal.farm) }
+    if i > 0 and animals[i - 1].tag == animal.tag { fail Problem.repeated_tag(animal.tag) }
+  }
+}
+
+// Refuses names such as "Ash" and "ash ", which would give one farm two statements.
+fn list_farms(animals: [Animal]) -> List<Text> {
+  var spellings = Map<Text, Text>()
+  for animal in animals {
+    first = spellings.get_or_insert(unicode.name_key(animal.farm), animal.farm)
+    if first != animal.farm { fail Problem.farm_spelled_twice(first, animal.farm) }
+  }
+
+  spellings.values().sorted()
+}
+
+// Every sum in a settlement is a part of one of these two, so none can overflow after this.
+fn check_sums_fit(animals: [Animal], carcasses: [PricedCarcass], freight: Charge) {
+  weight = animals.sum(animal => i128(animal.live_weight.units))
+  money = carcasses.sum(each => i128(each.gross.units) + each.penalties.units) + freight.units
+  if max(weight, money) > Int.max_value() { fail Problem.too_large }
+}

@@ -1,0 +1,22 @@
+// Short ways to write records in tests.
+import ./records { Animal, Carcass, Dressing, GridRow, Records, Sex, Tag, Weight }
+
+pub fn animal(tag: Str, farm: Str, sex: Sex, live_weight: Weight) -> Animal {
+  Animal { tag: Tag(tag), farm, sex, live_weight }
+}
+
+// `scans` has the tags that were read, with spaces between them.
+pub fn carcass(id: Str, sex: Sex?, weight: Weight, scans: Str = "") -> Carcass {
+  Carcass { id, scans: scans.words().map(word => Tag(word)), sex, weight, grade: "R" }
+}
+
+// A carcass is worth 5 for each unit of weight, and weighs 50% to 60% of its animal.
+pub fn records_of(animals: List<Animal>, carcasses: List<Carcass>) -> Records {
+  Records {
+    animals,
+    carcasses,
+    grid: [GridRow { grade: "R", price: 5 }],
+    dressing: Dressing { lowest: 50, highest: 60 },
+    freight: 0,
+  }
+}
