@@ -1,0 +1,78 @@
+// What sex, weight and tags say about which animal a carcass was. Animals and carcasses are named
+// by their positions in the Load.
+import ./load { Load }
+import ./records { Animal, Carcass, Dressing }
+
+// Whether this could be the animal's carcass, going by sex and weight alone.
+pub fn fits(animal: Animal, carcass: Carcass, dressing: Dressing) -> Bool {
+  claim result
+    == ((carcass.sex is none or carcass.sex == animal.sex)
+      and animal.live_weight.units * dressing.lowest.units <= carcass.weight.units * 10_000
+      and carcass.weight.units * 10_000 <= animal.live_weight.units * dressing.highest.units)
+
+  if carcass.sex is some(sex) and sex != animal.sex { return false }
+
+  // A Percent's units are ten-thousandths of the whole.
+  live = i128(animal.live_weight.units)
+  dressed = i128(carcass.weight.units) * 10_000
+  live * dressing.lowest.units <= dressed <= live * dressing.highest.units
+}
+
+// How well the scans of a carcass point to one animal.
+pub table Reading | strength: Int {
+  absent          | 0  // its tag wasn't read there
+  misread         | 0  // it was, but the carcass is of the opposite sex
+  odd             | 1  // it was, but the weight is implausible, or a heifer is called a cow
+  clear           | 2
+}
+
+pub fn reading(animal: Animal, carcass: Carcass, dressing: Dressing) -> Reading {
+  if not carcass.scans.has(animal.tag) { return :absent }
+  if carcass.sex is some(sex) and sex.is_male != animal.sex.is_male { return :misread }
+  if fits(animal, carcass, dressing) { :clear } else { :odd }
+}
+
+fn strength(load: Load, animal: Int, carcass: Int) -> Int {
+  reading(load.animals[animal], load.carcasses[carcass].carcass, load.dressing).strength
+}
+
+// A tag settles a carcass if no other reading of that animal, or of that carcass, is as good.
+pub fn is_certain(load: Load, animal: Int, carcass: Int) -> Bool {
+  require 0 <= animal < load.animals.size, 0 <= carcass < load.carcasses.size
+
+  best = strength(load, animal, carcass)
+  best > 0
+    and every other in 0..load.animals.size {
+      other == animal or strength(load, other, carcass) < best
+    }
+    and every other in 0..load.carcasses.size {
+      other == carcass or strength(load, animal, other) < best
+    }
+}
+
+// Returns, for each carcass, the animal that its tag shows it to be, if there is one.
+pub fn identify(load: Load) -> List<Int?> {
+  claim result.size == load.carcasses.size
+  claim every found in result {
+    if found is some(animal) { 0 <= animal < load.animals.size }
+  }
+
+  claim every carcass, found in result {
+    every animal in 0..load.animals.size { (found == animal) == is_certain(load, animal, carcass) }
+  }
+
+  // No animal is identified as two carcasses.
+  claim every first, found in result {
+    every second in 0..first { found is none or found != result[second] }
+  }
+
+  List.filled_by(load.carcasses.size, carcass => find_certain(load, carcass))
+}
+
+fn find_certain(load: Load, carcass: Int) -> Int? {
+  for animal in 0..load.animals.size {
+    if is_certain(load, animal, carcass) { return animal }
+  }
+
+  none
+}

@@ -1,0 +1,47 @@
+import ./samples { animal, carcass, records_of }
+
+const usual = Dressing { lowest: 50, highest: 60 }
+
+test "a plausible weight includes both ends of the range" {
+  steer = animal("A", "Ash", :steer, 600)
+  expect fits(steer, carcass("1", :steer, each(300, 360)), usual)
+  expect not fits(steer, carcass("1", :steer, each(299.99, 360.01)), usual)
+}
+
+test "a carcass fits its own sex, or any if the report gives none" {
+  steer = animal("A", "Ash", :steer, 600)
+  expect fits(steer, carcass("1", none, 330), usual)
+  expect not fits(steer, carcass("1", each(:bull, :heifer, :cow), 330), usual)
+}
+
+// Returns the tag that each carcass is identified by, or "?".
+fn identified(carcasses: List<Carcass>) -> Text {
+  animals = [
+    animal("A", "Ash", :steer, 600),
+    animal("B", "Elm", :steer, 610),
+    animal("C", "Oak", :heifer, 400),
+  ]
+  load = Load(records_of(animals, carcasses))
+  identify(load).map(found => found.map(at => load.animals[at].tag.code) else "?").join(" ")
+}
+
+test "a tag that's read once identifies its animal" {
+  expect identified([carcass("1", :steer, 330, "B"), carcass("2", :steer, 330)]) == "B ?"
+  expect identified([carcass("1", :steer, 330, "b B X9")]) == "B"
+  expect identified([carcass("1", :steer, 330, "X9")]) == "?"
+}
+
+test "an odd weight or class doesn't overrule a tag, but the opposite sex does" {
+  expect identified([carcass("1", :steer, 200, "A"), carcass("2", :cow, 220, "C")]) == "A C"
+  expect identified([carcass("1", :heifer, 330, "A")]) == "?"
+}
+
+test "a tag that's read on two carcasses goes to the only one that fits" {
+  expect identified([carcass("1", :steer, 330, "A"), carcass("2", :steer, 200, "A")]) == "A ?"
+  expect identified([carcass("1", :steer, 330, "A"), carcass("2", :steer, 331, "A")]) == "? ?"
+}
+
+test "a carcass with two tags goes to the only animal that fits" {
+  expect identified([carcass("1", none, 330, "A C")]) == "A"
+  expect identified([carcass("1", none, 330, "A B")]) == "?"
+}
