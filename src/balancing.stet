@@ -1,0 +1,63 @@
+// Divides places among their candidates so that every animal adds up to one head. A place is a
+// carcass, or a gap left by a missing animal.
+//
+// Equal parts would pay an animal that fits many carcasses for more than one, at the cost of an
+// animal that fits few. So the parts start equal, and are scaled by animal and by place in turn
+// until both add up (iterative proportional fitting). Animals that fit alike get the same parts.
+
+pub const parts_per_head = 1_000_000_000
+
+// An animal's claim to a place.
+pub data Stake { animal: Int, parts: Parts }
+pub type Parts = Int where 1 <= it <= parts_per_head
+
+// How far an animal may be from one head. Rounding errors are far smaller, so this can be reached.
+const tolerance = 1e-9
+
+// Returns a stake for each candidate of each place. There have to be as many places as animals, and
+// each candidate has to be in some assignment, as elimination leaves them. Otherwise the scaling
+// wouldn't settle.
+pub fn balance(places: [List<Int>]) -> List<List<Stake>> {
+  claim result.size == places.size
+  claim every place, stakes in result { stakes.map(stake => stake.animal) == places[place] }
+
+  var shares = places.map(animals => List.filled(animals.size, 1.0 / F64(animals.size)))
+  loop {
+    heads = heads_by_animal(places, shares)
+    if heads.all(head => (head - 1.0).abs() <= tolerance) { break }
+    for place, animals in places { rescale(edit shares[place], animals, heads) }
+  }
+
+  List.filled_by(places.size, place => {
+    List.filled_by(places[place].size, at => {
+      Stake { animal: places[place][at], parts: to_parts(shares[place][at]) }
+    })
+  })
+}
+
+fn heads_by_animal(places: [List<Int>], shares: [List<F64>]) -> List<F64> {
+  var heads = List.filled(places.size, 0.0)
+  for place, animals in places {
+    for at, animal in animals { heads[animal] += shares[place][at] }
+  }
+
+  heads
+}
+
+// Scales one place's shares so that each animal would add up to 1, and then so that the place does.
+fn rescale(edit shares: [F64], animals: [Int], heads: [F64]) {
+  var total = 0.0
+  for at, animal in animals {
+    shares[at] /= heads[animal]
+    total += shares[at]
+  }
+
+  for edit share in shares { share /= total }
+}
+
+// However unlikely a candidate is, it keeps one part, so that its farm still sees the carcass.
+fn to_parts(share: F64) -> Parts {
+  parts = (share * F64(parts_per_head)).round().to_int(0, parts_per_head)
+    else panic("a share is between 0 and 1")
+  max(parts, 1)
+}
