@@ -11,6 +11,7 @@ pub type Problem =
   | several_prices(carcass: Text)
   | too_large
   | total_differs(stated: Money, by_grid: Money)
+  | unexplained(carcasses: List<Text>, animals: List<Tag>)
 
 pub fn Problem.message(self) -> Text {
   match self {
@@ -24,5 +25,11 @@ pub fn Problem.message(self) -> Text {
     :too_large => "the weights or amounts are too large to add up"
     :total_differs(stated, by_grid) =>
       "the buyer's total is {stated}, but the carcasses come to {by_grid} after penalties"
+    :unexplained(carcasses, animals) => {
+      noun = if carcasses.size == 1 { "carcass" } else { "carcasses" }
+      fitting = animals.map(tag => tag.code).join(", ")
+      reason = if animals.is_empty() { "no unmatched animal" } else { "only {fitting}" }
+      "{reason} could be {noun} {carcasses.join(", ")}: check the scans, sexes, weights and dressing range"
+    }
   }
 }

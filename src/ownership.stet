@@ -1,0 +1,89 @@
+// Decides which animals have a stake in each carcass: by tag first, then by sex and weight, then by
+// elimination. Animals and carcasses are named by their positions in the Load.
+import graph
+import ./balancing { Stake }
+import ./elimination
+import ./evidence { fits, is_certain }
+import ./load { Load }
+import ./problem { Problem }
+
+pub data Ownership {
+  by_tag: List<Int?>,         // for each carcass, the animal that its tag identifies
+  stakes: List<List<Stake>>,  // for each carcass
+  groups: List<Group>,
+}
+
+// Animals, and the carcasses that came from them. Each animal and each carcass is in one group. An
+// animal that's known is alone with its carcass, and one that's certainly missing has none.
+pub data Group { animals: List<Int>, carcasses: List<Int> }
+
+pub fn Group.missing_count(self) -> Int { @animals.size - @carcasses.size }
+
+// The rule for who may share in a carcass: the animal that it certainly is, or if there's none, an
+// animal that fits it and isn't certainly another.
+pub spec fn could_be(load: Load, animal: Int, carcass: Int) -> Bool {
+  0 <= animal < load.animals.size
+    and 0 <= carcass < load.carcasses.size
+    and (is_certain(load, animal, carcass)
+      or (fits(load.animals[animal], load.carcasses[carcass].carcass, load.dressing)
+        and every other in 0..load.animals.size { not is_certain(load, other, carcass) }
+        and every other in 0..load.carcasses.size { not is_certain(load, animal, other) }))
+}
+
+pub fn find(load: Load) -> Ownership {
+  claim if succeeds { result.stakes.size == load.carcasses.size }
+  claim if succeeds {
+    every carcass, stakes in result.stakes {
+      every stake in stakes { could_be(load, stake.animal, carcass) }
+    }
+  }
+
+  by_tag = evidence.identify(load)
+  candidates = elimination.narrow(list_candidates(load, by_tag), load.animals.size) catch shortage {
+    fail Problem.unexplained(
+      shortage.carcasses.map(at => load.carcasses[at].carcass.id),
+      shortage.animals.map(at => load.animals[at].tag),
+    )
+  }
+
+  // Any animal of a group may be one that's missing from it, and that part of its head earns
+  // nothing.
+  groups = find_groups(candidates, load.animals.size)
+  gaps = groups.flat_map(group => List.filled(group.missing_count(), group.animals))
+  var stakes = balancing.balance(candidates + gaps)
+  stakes.truncate(candidates.size)
+
+  Ownership { by_tag, stakes, groups }
+}
+
+fn list_candidates(load: Load, by_tag: [Int?]) -> List<List<Int>> {
+  unmatched =
+    List.filled_by(load.animals.size, animal => animal).filter(animal => not by_tag.has(animal))
+  List.filled_by(load.carcasses.size, at => {
+    if by_tag[at] is some(animal) { return [animal] }
+    unmatched.filter(
+      animal => fits(load.animals[animal], load.carcasses[at].carcass, load.dressing)
+    )
+  })
+}
+
+// Animals that are candidates for the same carcass are in the same group.
+fn find_groups(candidates: [List<Int>], animal_count: Size) -> List<Group> {
+  var linked = graph.UnionFind.new()
+  for animals in candidates {
+    for animal in animals { _ = linked.union(animals[0], animal) }
+  }
+
+  var groups = Map<Int, Group>()
+  for animal in 0..animal_count {
+    groups.get_or_insert(linked.find(animal), Group { animals: [], carcasses: [] }).animals
+      .push(animal)
+  }
+
+  for carcass, animals in candidates {
+    edit group = groups.get(linked.find(animals[0])) else panic("every animal has a group")
+    group.carcasses.push(carcass)
+  }
+
+  groups.values()
+}

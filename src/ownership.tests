@@ -1,0 +1,57 @@
+import ./records { Animal, Carcass, Tag }
+import ./samples { animal, carcass, records_of }
+
+fn find_among(animals: List<Animal>, carcasses: List<Carcass>) -> Ownership {
+  find(Load(records_of(animals, carcasses)))
+}
+
+// Lists each carcass's stakes as (animal, percent).
+fn Ownership.percents(self) -> List<List<(Int, Int)>> {
+  @stakes.map(stakes => stakes.map(stake => (stake.animal, (stake.parts + 5_000_000) / 10_000_000)))
+}
+
+fn three_steers() -> List<Animal> {
+  [
+    animal("A", "Ash", :steer, 600),
+    animal("B", "Elm", :steer, 600),
+    animal("C", "Oak", :steer, 650),
+  ]
+}
+
+test "an identified animal stays out of the pool of its look-alikes" {
+  found = find_among(three_steers(), [
+    carcass("1", :steer, 330),
+    carcass("2", :steer, 330, "B"),
+    carcass("3", :steer, 340),
+  ])
+  expect found.by_tag == [none, 1, none]
+  expect found.percents() == [[(0, 50), (2, 50)], [(1, 100)], [(0, 50), (2, 50)]]
+  expect found.groups
+    == [Group { animals: [0, 2], carcasses: [0, 2] }, Group { animals: [1], carcasses: [1] }]
+}
+
+test "the only animal that fits a heavy carcass has no stake in the lighter ones" {
+  found = find_among(three_steers(), [carcass("1", :steer, 330), carcass("2", :steer, 380)])
+  expect found.percents() == [[(0, 50), (1, 50)], [(2, 100)]]
+  expect found.groups.map(group => group.missing_count()) == [1, 0]
+}
+
+test "an animal that fits nothing is missing by itself" {
+  found = find_among(three_steers(), [carcass("1", :steer, 310)])
+  expect found.groups
+    == [Group { animals: [0, 1], carcasses: [0] }, Group { animals: [2], carcasses: [] }]
+}
+
+test "carcasses that the loaded animals can't explain are refused" {
+  expect find_among(three_steers(), [carcass("1", :cow, 330)]) fails :unexplained(["1"], [])
+  _ = find_among(three_steers(), [
+    carcass("1", :steer, 380),
+    carcass("2", :steer, 385),
+  ]) catch problem {
+    expect problem.message()
+      == "only C could be carcasses 1, 2: check the scans, sexes, weights and dressing range"
+    return
+  }
+
+  panic("one animal became two carcasses")
+}
