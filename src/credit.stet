@@ -1,0 +1,54 @@
+// Divides one carcass's value and penalties among the farms that have a stake in it.
+import ./balancing { Stake }
+import ./load { Load }
+import ./pricing { PricedCarcass }
+import ./records { Money, Percent, Quantity, Tag }
+
+// Why a farm is credited with a carcass.
+pub type Basis =
+  | tag          // its animal's tag was read on it
+  | elimination  // no other farm's animal can be that one
+  | pooled       // other farms' animals can too
+
+// One farm's part of one carcass.
+pub data Credit {
+  whole: PricedCarcass,
+  basis: Basis,
+  animals: List<Tag>,  // those of the farm's that the carcass is, or could be
+  percent: Quantity,   // rounded, for people to read
+  gross: Money,
+  penalties: Money,
+}
+
+// Returns the credit for each of the load's farms, or none for a farm with no stake.
+pub fn divide(load: Load, whole: PricedCarcass, stakes: [Stake], is_tagged: Bool) -> List<Credit?> {
+  owned = load.farms.map(farm => stakes.filter(stake => load.animals[stake.animal].farm == farm))
+  parts = owned.map(own => own.sum(stake => stake.parts))
+  gross = split(whole.gross, parts)
+  penalties = split(whole.penalties, parts)
+
+  List.filled_by(load.farms.size, farm => {
+    own = owned[farm]
+    if own.is_empty() { return none }
+    Credit {
+      whole,
+      basis: if is_tagged {
+        :tag
+      } else if own.size == stakes.size {
+        :elimination
+      } else {
+        :pooled
+      },
+      animals: own.map(stake => load.animals[stake.animal].tag),
+      percent: Quantity.from_ratio(100 * parts[farm], parts.sum(), :half_up)
+        else panic("a percentage is at most 100"),
+      gross: gross[farm],
+      penalties: penalties[farm],
+    }
+  })
+}
+
+// The shares add up to the amount, and odd cents go to those that rounding cost the most.
+pub fn split(amount: Money, weights: [Int]) -> List<Money> {
+  amount.split_by_weights(weights) else panic("some farm has a positive weight")
+}
