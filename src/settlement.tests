@@ -1,0 +1,63 @@
+import ./records { Animal, Carcass, Charge, Penalty, Records }
+import ./samples { animal, carcass, records_of }
+
+fn settled(animals: List<Animal>, carcasses: List<Carcass>, freight: Charge = 0) -> Settlement {
+  settle(Load(Records { ..records_of(animals, carcasses), freight }))
+}
+
+fn Settlement.payouts(self) -> List<Money> { @statements.map(statement => statement.payout) }
+
+fn three_farms() -> List<Animal> {
+  [
+    animal("A", "Ash", :steer, 600),
+    animal("B", "Elm", :steer, 600),
+    animal("C", "Oak", :heifer, 400),
+  ]
+}
+
+fn penalized(carcass: Carcass, amount: Charge) -> Carcass {
+  Carcass { ..carcass, penalties: [Penalty { reason: "bruising", amount }] }
+}
+
+test "a farm gets its own carcass, less its penalties and its part of the freight" {
+  settlement = settled(
+    three_farms(),
+    [
+      carcass("1", :steer, 300, "A"),
+      penalized(carcass("2", :steer, 360, "B"), 25),
+      carcass("3", :heifer, 220, "C"),
+    ],
+    freight: 160,
+  )
+  elm = settlement.statements[1]
+  expect (elm.farm, elm.head_loaded, elm.live_weight) == ("Elm", 1, 600)
+  expect (elm.gross, elm.penalties, elm.freight) == (1800, 25, 60)
+  expect settlement.payouts() == [1440, 1715, 1060]
+  expect settlement.buyer_total == 4375
+}
+
+test "with no tags, the steers are pooled and the heifer isn't" {
+  settlement = settled(three_farms(), [
+    carcass("1", :steer, 300),
+    penalized(carcass("2", :steer, 360), 25),
+    carcass("3", :heifer, 220),
+  ])
+  expect settlement.payouts() == [1637.5, 1637.5, 1100]
+}
+
+test "a farm whose only animal is missing owes its freight" {
+  settlement = settled(three_farms(), [carcass("1", :steer, 300)], freight: 160)
+  expect settlement.payouts() == [690, 690, -40]
+}
+
+test "a penalty can be more than the carcass is worth" {
+  expect settled(three_farms(), [penalized(carcass("1", :heifer, 200), 1100)]).payouts()
+    == [0, 0, -100]
+}
+
+test "the largest amounts are divided without overflow" {
+  heavy = ["Ash", "Elm"].map(farm => animal(farm, farm, :steer, 30_000_000_000_000_000))
+  settlement =
+    settled(heavy, [carcass("1", :steer, 16_000_000_000_000_000)], freight: 12_000_000_000_000_000)
+  expect settlement.payouts() == [34_000_000_000_000_000, 34_000_000_000_000_000]
+}
