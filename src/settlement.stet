@@ -1,13 +1,15 @@
 // The library's entry point: `settle(Load(records))` gives each farm's statement.
 import ./credit { Credit }
+import ./doubts { Doubt }
 import ./load { Load }
-import ./ownership
-import ./records { Money, Quantity }
+import ./ownership { Group }
+import ./records { Money, Quantity, Tag }
 
 pub data Settlement {
   buyer_total: Money,
   freight: Money,
   statements: List<Statement>,  // one for each farm, in order of name
+  doubts: List<Doubt>,
 }
 
 pub data Statement {
@@ -15,11 +17,16 @@ pub data Statement {
   head_loaded: Int,
   live_weight: Quantity,
   credits: List<Credit>,
+  missing: List<Missing>,
   gross: Money,
   penalties: Money,
   freight: Money,
   payout: Money,  // negative if the farm owes money
 }
+
+// Of these animals, the farm's own and other farms', `count` have no carcass. If that's fewer than
+// are listed, the records can't tell which.
+pub data Missing { count: Int, own: List<Tag>, others: List<Tag> }
 
 // Fails with `Problem.unexplained` if the loaded animals can't account for every carcass.
 pub fn settle(load: Load) -> Settlement {
@@ -32,17 +39,29 @@ pub fn settle(load: Load) -> Settlement {
   freight = credit.split(load.freight, load.farms.map(farm => live_weight(load, farm).units))
 
   statements = List.filled_by(load.farms.size, at => {
-    statement_for(load, load.farms[at], divided.filter_map(credits => credits[at]), freight[at])
+    credits = divided.filter_map(by_farm => by_farm[at])
+    statement_for(load, load.farms[at], credits, freight[at], owners.groups)
   })
 
-  Settlement { buyer_total: load.buyer_total, freight: load.freight, statements }
+  Settlement {
+    buyer_total: load.buyer_total,
+    freight: load.freight,
+    statements,
+    doubts: doubts.list(load, owners.by_tag),
+  }
 }
 
 fn live_weight(load: Load, farm: Str) -> Quantity {
   load.animals.filter(animal => animal.farm == farm).sum(animal => animal.live_weight)
 }
 
-fn statement_for(load: Load, farm: Str, take credits: List<Credit>, freight: Money) -> Statement {
+fn statement_for(
+  load: Load,
+  farm: Str,
+  take credits: List<Credit>,
+  freight: Money,
+  groups: [Group],
+) -> Statement {
   gross = credits.sum(one => one.gross)
   penalties = credits.sum(one => one.penalties)
   Statement {
@@ -50,9 +69,19 @@ fn statement_for(load: Load, farm: Str, take credits: List<Credit>, freight: Mon
     head_loaded: load.animals.count(animal => animal.farm == farm),
     live_weight: live_weight(load, farm),
     credits,
+    missing: groups.filter_map(group => missing_from(load, group, farm)),
     gross,
     penalties,
     freight,
     payout: gross - penalties - freight,
   }
+}
+
+fn missing_from(load: Load, group: Group, farm: Str) -> Missing? {
+  animals = group.animals.map(at => load.animals[at])
+  own = animals.filter(animal => animal.farm == farm).map(animal => animal.tag)
+  if group.missing_count() == 0 or own.is_empty() { return none }
+
+  others = animals.filter(animal => animal.farm != farm).map(animal => animal.tag)
+  Missing { count: group.missing_count(), own, others }
 }

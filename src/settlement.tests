@@ -61,3 +61,17 @@ test "the largest amounts are divided without overflow" {
     settled(heavy, [carcass("1", :steer, 16_000_000_000_000_000)], freight: 12_000_000_000_000_000)
   expect settlement.payouts() == [34_000_000_000_000_000, 34_000_000_000_000_000]
 }
+
+test "a missing animal is reported to each farm that it may belong to" {
+  settlement = settled(three_farms(), [carcass("1", :steer, 300)])
+  expect settlement.statements.map(statement => statement.missing) == [
+    [Missing { count: 1, own: [Tag("A")], others: [Tag("B")] }],
+    [Missing { count: 1, own: [Tag("B")], others: [Tag("A")] }],
+    [Missing { count: 1, own: [Tag("C")], others: [] }],
+  ]
+}
+
+test "an animal that's found, by tag or otherwise, isn't missing" {
+  settlement = settled(three_farms(), [carcass("1", :steer, 300, "A"), carcass("2", :heifer, 220)])
+  expect settlement.statements.map(statement => statement.missing.size) == [0, 1, 0]
+}
