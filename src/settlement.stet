@@ -1,4 +1,5 @@
 // The library's entry point: `settle(Load(records))` gives each farm's statement.
+import json { Json }
 import ./credit { Credit }
 import ./doubts { Doubt }
 import ./load { Load }
@@ -11,6 +12,8 @@ pub data Settlement {
   statements: List<Statement>,  // one for each farm, in order of name
   doubts: List<Doubt>,
 }
+
+pub Settlement is Json
 
 pub data Statement {
   farm: Text,
