@@ -1,4 +1,4 @@
-// proceeds [FILE]
+// proceeds [--json] [FILE]
 //
 // Reads one load's records as JSON, and prints its settlement.
 import cli
@@ -8,18 +8,20 @@ import system
 import ./load { Load }
 import ./problem { Problem }
 import ./records { Records }
+import ./report
 import ./settlement
 
 // Divides the proceeds of a shared cattle load among its farms.
 data Options {
   file: cli.File?,  // the load's records, as JSON (default: standard input)
+  as_json: Bool,    // print the settlement as JSON
 }
 
-Options is cli.Cli { file as "FILE" }
+Options is cli.Cli { file as "FILE", as_json as "--json" }
 
-fn output_for(input: [u8]) -> Text {
+fn output_for(input: [u8], as_json: Bool) -> Text {
   settled = settlement.settle(Load(json.decode_strict<Records>(input)))
-  "{json.pretty(json.encode(settled))}\n"
+  if as_json { "{json.pretty(json.encode(settled))}\n" } else { report.settlement_text(settled) }
 }
 
 fn report_error(exit_code: u8, message: Str) -> u8 {
@@ -32,7 +34,7 @@ fn main() -> u8 {
     return report_error(2, "{e}")
   }
 
-  output = output_for(input) catch e {
+  output = output_for(input, options.as_json) catch e {
     return match e {
       json.Error(malformed) => report_error(1, "{malformed}")
       Problem(problem) => report_error(1, problem.message())

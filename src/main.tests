@@ -4,6 +4,7 @@ import server/scenarios { CommandResult, run_command, start_command }
 import ./settlement { Settlement }
 
 const demo: [u8] = embed "../demo/load.json"
+const demo_statements: [u8] = embed "../demo/statements.txt"
 
 fn demo_text() -> Str { demo.utf8() else panic("the demo is UTF-8") }
 
@@ -13,8 +14,14 @@ fn with_tool(scene: fn()) {
 
 test "the demo is settled, from a file or from standard input" with scenarios {
   with_tool(() => {
-    run = run_command("load.json")
-    expect run == run_command("", input: demo_text())
+    expect run_command("load.json").stdout.bytes == demo_statements
+    expect run_command("", input: demo_text()) == run_command("load.json")
+  })
+}
+
+test "--json prints the settlement for programs" with scenarios {
+  with_tool(() => {
+    run = run_command("--json load.json")
     expect json.decode<Settlement>(run.stdout).statements.map(statement => statement.payout)
       == [3389.57, 2937.26, 3598.46]
   })
@@ -57,7 +64,7 @@ test "damaged input doesn't hang or crash the program" (position: u16, new_byte:
   if new_byte is some(byte) { input[index] = byte } else { input.truncate(index) }
   _ = tasks.isolated(
     limits: tasks.Limits { cpu: :total(1s), memory: 1 << 28 },
-    () => output_for(input).size catch _ { 0 },
+    () => output_for(input, as_json: false).size catch _ { 0 },
   )
 }
 

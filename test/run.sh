@@ -4,4 +4,4 @@ set -e
 demo="$(dirname "$0")/../demo"
 
 "$PROGRAM" "$demo/load.json" > out
-grep -qF '"buyer_total": 10405.29' out
+diff "$demo/statements.txt" out
