@@ -1,0 +1,189 @@
+// Tests whole settlements of generated loads against the rules in NOTES.md. The model tries every
+// way to assign animals to carcasses, and calls none of the library's matching.
+import random
+import ./credit { Credit }
+import ./load { Load }
+import ./records { Animal, Carcass, Penalty, Records, Sex, Tag, Weight }
+import ./samples { records_of }
+import ./settlement { Settlement, settle }
+
+// A load, and the animal that each carcass really came from.
+data Trip { records: Records, origins: List<Int> }
+
+// There are few farms and the weights are close, so that claims often compete. Tags get lost and
+// animals go missing on any trip. On a careless one, tags, sexes and weights are also wrong.
+fn make_trip(edit rng: random.Rng, is_careless: Bool) -> Trip {
+  head = 1 + rng.below(6)
+  var animals = List<Animal>(), carcasses = List<Carcass>(), origins = List<Int>()
+  for at in 0..head {
+    live = 500 + 40 * rng.below(5)
+    sex = [Sex.steer, :steer, :steer, :steer, :heifer, :cow][rng.below(6)]
+    animals.push(Animal {
+      tag: Tag("T{at}"),
+      farm: "F{rng.below(3)}",
+      sex,
+      live_weight: Weight(live),
+    })
+
+    if rng.below(6) == 0 { continue }
+
+    var carcass = Carcass {
+      id: "{at}",
+      weight: Weight.units(live * (50 + rng.below(11))),
+      grade: "R",
+    }
+
+    if rng.below(4) > 0 { carcass.sex = sex }
+    if rng.below(3) == 0 { carcass.scans.push(Tag("T{at}")) }
+    if rng.below(3) == 0 {
+      carcass.penalties.push(Penalty { reason: "dirt", amount: 10.01 })
+    }
+
+    if is_careless {
+      if rng.below(3) == 0 { carcass.scans.push(Tag("T{rng.below(head + 1)}")) }
+      if rng.below(10) == 0 { carcass.sex = Sex.all[rng.below(4)] }
+      if rng.below(10) == 0 { carcass.weight = Weight(200 + rng.below(250)) }
+    }
+
+    carcasses.push(carcass)
+    origins.push(at)
+  }
+
+  Trip { records: Records { ..records_of(animals, carcasses), freight: 100.03 }, origins }
+}
+
+fn is_plausible(animal: Animal, carcass: Carcass) -> Bool {
+  (carcass.sex else animal.sex) == animal.sex
+    and animal.live_weight * 5 <= carcass.weight * 10 <= animal.live_weight * 6
+}
+
+fn tag_score(animal: Animal, carcass: Carcass) -> Int {
+  is_same_sex = ((carcass.sex else animal.sex) is :steer | :bull) == (animal.sex is :steer | :bull)
+  if not (carcass.scans.has(animal.tag) and is_same_sex) { return 0 }
+  if is_plausible(animal, carcass) { 2 } else { 1 }
+}
+
+fn is_identified(records: Records, animal: Animal, carcass: Carcass) -> Bool {
+  score = tag_score(animal, carcass)
+  score > 0
+    and records.animals.count(other => tag_score(other, carcass) >= score) == 1
+    and records.carcasses.count(other => tag_score(animal, other) >= score) == 1
+}
+
+// Each assignment has an animal for each carcass.
+fn assignments(records: Records) -> List<List<Animal>> {
+  unmatched = records.animals.filter(animal => {
+    not records.carcasses.any(carcass => is_identified(records, animal, carcass))
+  })
+
+  var found: List<List<Animal>> = [[]]
+  for carcass in records.carcasses {
+    var options = records.animals.filter(animal => is_identified(records, animal, carcass))
+    if options.is_empty() {
+      options = unmatched.filter(animal => is_plausible(animal, carcass))
+    }
+
+    found =
+      found.flat_map(begun => options.filter(one => not begun.has(one)).map(one => begun + [one]))
+  }
+
+  found
+}
+
+fn credits_for(settled: Settlement, carcass: Carcass) -> List<Credit> {
+  settled.statements.flat_map(one => one.credits.filter(credit => credit.whole.carcass == carcass))
+}
+
+fn expect_money_adds_up(records: Records, settled: Settlement) {
+  var total = 0
+  for carcass in records.carcasses {
+    credits = credits_for(settled, carcass)
+    penalties = carcass.penalties.sum(penalty => penalty.amount.units)
+    expect credits.sum(credit => credit.gross.units) == 5 * carcass.weight.units
+    expect credits.sum(credit => credit.penalties.units) == penalties
+    total += 5 * carcass.weight.units - penalties
+  }
+
+  expect settled.buyer_total.units == total
+  expect settled.statements.sum(one => one.payout.units) + records.freight.units == total
+}
+
+fn expect_only_possible_owners(records: Records, settled: Settlement, all: [List<Animal>]) {
+  for statement in settled.statements {
+    for at, carcass in records.carcasses {
+      possible = records.animals.filter(animal => all.any(one => one[at] == animal))
+      own = possible.filter(animal => animal.farm == statement.farm)
+      credits = statement.credits.filter(credit => credit.whole.carcass == carcass)
+      expect credits.size == min(own.size, 1)
+      [credit] = credits else continue
+      expect credit.animals == own.map(animal => animal.tag)
+      expect (credit.basis is :tag) == is_identified(records, own[0], carcass)
+      expect (credit.basis is :pooled) == (own != possible)
+    }
+  }
+}
+
+fn expect_heads_are_accounted_for(records: Records, settled: Settlement, all: [List<Animal>]) {
+  var losses = Map<List<Tag>, Int>()
+  for statement in settled.statements {
+    own = records.animals.filter(animal => animal.farm == statement.farm)
+    maybe_missing = own.filter(animal => all.any(one => not one.has(animal)))
+    expect Set.of(statement.missing.flat_map(missing => missing.own))
+      == Set.of(maybe_missing.map(animal => animal.tag))
+    for missing in statement.missing {
+      losses[(missing.own + missing.others).sorted_by(tag => tag.code[..])] = missing.count
+    }
+
+    // A farm is paid for no more head than it can have delivered, and no fewer than it must have.
+    // Each credit is rounded to a cent, of a carcass that's worth at least 1,000.
+    delivered = all.map(one => one.count(animal => animal.farm == statement.farm))
+    paid = statement.credits.sum(credit => F64(credit.gross) / F64(credit.whole.gross))
+    expect delivered.any(head => paid <= F64(head) + 0.0001)
+    expect delivered.any(head => paid >= F64(head) - 0.0001)
+  }
+
+  expect losses.values().sum() == records.animals.size - records.carcasses.size
+}
+
+test "a load is settled as the model says, and refused only if nothing explains it" {
+  var rng = random.new(1), refused = 0, pooled = 0
+  for _ in 0..3000 {
+    records = make_trip(edit rng, is_careless: true).records
+    all = assignments(records)
+    settled = settle(Load(records)) catch problem {
+      expect problem is :unexplained(_, _) and all.is_empty()
+      refused += 1
+      continue
+    }
+
+    expect_money_adds_up(records, settled)
+    expect_only_possible_owners(records, settled, all)
+    expect_heads_are_accounted_for(records, settled, all)
+    if settled.statements.any(one => one.credits.any(credit => credit.basis is :pooled)) {
+      pooled += 1
+    }
+  }
+
+  // The generator has to keep reaching both.
+  expect refused > 300 and pooled > 300
+}
+
+test "if tags are only lost, the true owner always has a share" (seed: u64) {
+  var rng = random.new(seed)
+  trip = make_trip(edit rng, is_careless: false)
+  settled = settle(Load(trip.records))
+  for at, carcass in trip.records.carcasses {
+    origin = trip.records.animals[trip.origins[at]]
+    expect credits_for(settled, carcass)
+      .any(credit => credit.animals.has(origin.tag) and credit.gross > 0)
+  }
+}
+
+test "the order of the records changes nothing" (seed: u64) {
+  var rng = random.new(seed)
+  records = make_trip(edit rng, is_careless: false).records
+  var shuffled = copy records
+  rng.shuffle(edit shuffled.animals)
+  rng.shuffle(edit shuffled.carcasses)
+  expect settle(Load(shuffled)) == settle(Load(records))
+}
