@@ -20,8 +20,27 @@ pub data Credit {
   penalties: Money,
 }
 
+pub spec fn gross_cents(credit: Credit?) -> Int {
+  if credit is some(one) { one.gross.units } else { 0 }
+}
+
+pub spec fn penalty_cents(credit: Credit?) -> Int {
+  if credit is some(one) { one.penalties.units } else { 0 }
+}
+
 // Returns the credit for each of the load's farms, or none for a farm with no stake.
 pub fn divide(load: Load, whole: PricedCarcass, stakes: [Stake], is_tagged: Bool) -> List<Credit?> {
+  require stakes.all(stake => 0 <= stake.animal < load.animals.size)
+  claim result.size == load.farms.size
+  claim result.sum(gross_cents) == whole.gross.units
+  claim result.sum(penalty_cents) == whole.penalties.units
+  claim every farm, found in result {
+    if found is some(credit) {
+      credit.whole == whole
+        and any stake in stakes { load.animals[stake.animal].farm == load.farms[farm] }
+    }
+  }
+
   owned = load.farms.map(farm => stakes.filter(stake => load.animals[stake.animal].farm == farm))
   parts = owned.map(own => own.sum(stake => stake.parts))
   gross = split(whole.gross, parts)
@@ -50,5 +69,11 @@ pub fn divide(load: Load, whole: PricedCarcass, stakes: [Stake], is_tagged: Bool
 
 // The shares add up to the amount, and odd cents go to those that rounding cost the most.
 pub fn split(amount: Money, weights: [Int]) -> List<Money> {
+  claim result.size == weights.size
+  claim result.sum(share => share.units) == amount.units
+  claim every at, weight in weights {
+    if weight == 0 { result[at] == 0 }
+  }
+
   amount.split_by_weights(weights) else panic("some farm has a positive weight")
 }

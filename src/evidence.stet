@@ -76,3 +76,25 @@ fn find_certain(load: Load, carcass: Int) -> Int? {
 
   none
 }
+
+spec fn is_scanned(load: Load, animal: Int, carcass: Int) -> Bool {
+  load.carcasses[carcass].carcass.scans.has(load.animals[animal].tag)
+}
+
+spec fn is_undisputed(load: Load, animal: Int, carcass: Int) -> Bool {
+  sex = load.animals[animal].sex
+  (load.carcasses[carcass].carcass.sex else sex) == sex
+    and every other in 0..load.animals.size {
+      is_scanned(load, other, carcass) == (other == animal)
+    }
+    and every other in 0..load.carcasses.size {
+      is_scanned(load, animal, other) == (other == carcass)
+    }
+}
+
+// Nothing is identified without its tag, and a tag that nothing disputes is always believed.
+pub proof fn tags_decide(load: Load, animal: Int, carcass: Int) {
+  require 0 <= animal < load.animals.size, 0 <= carcass < load.carcasses.size
+  claim if is_certain(load, animal, carcass) { is_scanned(load, animal, carcass) }
+  claim if is_undisputed(load, animal, carcass) { is_certain(load, animal, carcass) }
+}

@@ -15,9 +15,20 @@ pub type Load {
   pub readonly buyer_total: Money,
 }
   claim @buyer_total.units == @carcasses.sum(each => each.gross.units - each.penalties.units)
+  claim every i, one in @carcasses {
+    every j in 0..i { one.carcass.id != @carcasses[j].carcass.id }
+  }
+  claim every i, farm in @farms {
+    every j in 0..i { farm != @farms[j] }
+  }
+  claim every animal in @animals { @farms.has(animal.farm) }
 
 pub fn Load.new(records: Records) -> Load {
   claim if succeeds { is_permutation(result.animals, records.animals) }
+  claim if succeeds {
+    is_permutation(result.carcasses.map(each => each.carcass), records.carcasses)
+  }
+
   claim if succeeds {
     result.freight == records.freight and result.dressing == records.dressing
   }
@@ -27,6 +38,7 @@ pub fn Load.new(records: Records) -> Load {
   animals = records.animals.sorted_by(animal => animal.tag.code[..])
   check_animals(animals)
   farms = list_farms(animals)
+  check_spellings(farms)
 
   // A shorter id comes first, which puts numbers in their order.
   reported = records.carcasses.sorted_by(carcass => (carcass.id.size, carcass.id[..]))
@@ -35,6 +47,7 @@ pub fn Load.new(records: Records) -> Load {
   }
 
   carcasses = reported.map(carcass => pricing.price_carcass(carcass, records.grid))
+  prove identical(carcasses.map(each => each.carcass), reported)
   check_sums_fit(animals, carcasses, records.freight)
   buyer_total = carcasses.sum(each => each.gross - each.penalties)
   if records.buyer_total is some(stated) and stated != buyer_total {
@@ -61,14 +74,22 @@ fn check_animals(animals: [Animal]) {
 }
 
 // Refuses names such as "Ash" and "ash ", which would give one farm two statements.
-fn list_farms(animals: [Animal]) -> List<Text> {
+fn check_spellings(farms: [Text]) {
   var spellings = Map<Text, Text>()
-  for animal in animals {
-    first = spellings.get_or_insert(unicode.name_key(animal.farm), animal.farm)
-    if first != animal.farm { fail Problem.farm_spelled_twice(first, animal.farm) }
+  for farm in farms {
+    first = spellings.get_or_insert(unicode.name_key(farm), farm)
+    if first != farm { fail Problem.farm_spelled_twice(first, farm) }
+  }
+}
+
+fn list_farms(animals: [Animal]) -> List<Text> {
+  claim every i, farm in result {
+    every j in 0..i { farm != result[j] }
   }
 
-  spellings.values().sorted()
+  claim every animal in animals { result.has(animal.farm) }
+
+  Set.of(animals.map(animal => animal.farm)).keys().sorted()
 }
 
 // Every sum in a settlement is a part of one of these two, so none can overflow after this.

@@ -1,9 +1,13 @@
 // The library's entry point: `settle(Load(records))` gives each farm's statement.
+part settlement_proof
+
 import json { Json }
-import ./credit { Credit }
+import ./credit { Credit, gross_cents, penalty_cents }
 import ./doubts { Doubt }
+import ./evidence { is_certain }
 import ./load { Load }
-import ./ownership { Group }
+import ./ownership { Group, Ownership, could_be }
+import ./pricing { PricedCarcass }
 import ./records { Money, Quantity, Tag }
 
 pub data Settlement {
@@ -33,18 +37,47 @@ pub data Missing { count: Int, own: List<Tag>, others: List<Tag> }
 
 // Fails with `Problem.unexplained` if the loaded animals can't account for every carcass.
 pub fn settle(load: Load) -> Settlement {
+  // Each farm has one statement, which adds up.
+  claim if succeeds { result.statements.map(one => one.farm) == load.farms }
+  claim if succeeds {
+    every statement in result.statements { adds_up(statement) }
+  }
+
+  // Every carcass is credited once.
+  claim if succeeds {
+    every carcass in load.carcasses { is_credited_once(result.statements, carcass) }
+  }
+
+  // Payouts plus freight equal the buyer's total.
+  claim if succeeds {
+    result.buyer_total == load.buyer_total and result.freight == load.freight
+  }
+
+  claim if succeeds {
+    result.statements.sum(one => one.payout.units) + load.freight.units == load.buyer_total.units
+  }
+
+  // A farm shares only in a carcass that one of its animals could be.
+  claim if succeeds { only_possible_owners(load, result.statements) }
+
+  // An identified animal's proceeds are never pooled.
+  claim if succeeds {
+    every carcass in 0..load.carcasses.size {
+      every animal in 0..load.animals.size {
+        if is_certain(load, animal, carcass) {
+          is_all_paid_to(result.statements, load.animals[animal].farm, load.carcasses[carcass])
+        }
+      }
+    }
+  }
+
   owners = ownership.find(load)
-  divided = List.filled_by(load.carcasses.size, at => {
-    credit.divide(load, load.carcasses[at], owners.stakes[at], owners.by_tag[at] is not none)
-  })
-
-  // Freight goes by live weight loaded, since a missing animal took up room too.
-  freight = credit.split(load.freight, load.farms.map(farm => live_weight(load, farm).units))
-
-  statements = List.filled_by(load.farms.size, at => {
-    credits = divided.filter_map(by_farm => by_farm[at])
-    statement_for(load, load.farms[at], credits, freight[at], owners.groups)
-  })
+  divided = divide_carcasses(load, owners)
+  statements = write_statements(load, divided, owners.groups)
+  proof each_carcass_is_credited_once(load, divided, statements)
+  proof payouts_add_up(load, divided, statements)
+  proof only_possible_owners_share(load, divided, statements)
+  proof identified_are_paid_whole(load, statements)
 
   Settlement {
     buyer_total: load.buyer_total,
@@ -52,6 +85,40 @@ pub fn settle(load: Load) -> Settlement {
     statements,
     doubts: doubts.list(load, owners.by_tag),
   }
+}
+
+// Returns a row for each carcass, with a cell for each farm.
+fn divide_carcasses(load: Load, owners: Ownership) -> List<List<Credit?>> {
+  proved require owners.stakes.size == load.carcasses.size
+  proved require every carcass, stakes in owners.stakes {
+    every stake in stakes { could_be(load, stake.animal, carcass) }
+  }
+
+  claim is_division(load, result)
+
+  List.filled_by(load.carcasses.size, at => {
+    credit.divide(load, load.carcasses[at], owners.stakes[at], owners.by_tag[at] is not none)
+  })
+}
+
+fn write_statements(load: Load, divided: [List<Credit?>], groups: [Group]) -> List<Statement> {
+  claim result.map(one => one.farm) == load.farms
+  claim are_columns(result, divided)
+  claim every statement in result { adds_up(statement) }
+  claim result.sum(one => one.freight.units) == load.freight.units
+
+  // Freight goes by live weight loaded, since a missing animal took up room too.
+  freight = credit.split(load.freight, load.farms.map(farm => live_weight(load, farm).units))
+
+  List.filled_by(load.farms.size, at => {
+    statement_for(load, load.farms[at], column(divided, at), freight[at], groups)
+  })
+}
+
+fn column(divided: [List<Credit?>], farm: Int) -> List<Credit> {
+  claim result == column_of(divided, farm)
+
+  divided.filter_map(row => row[farm])
 }
 
 fn live_weight(load: Load, farm: Str) -> Quantity {
@@ -65,6 +132,9 @@ fn statement_for(
   freight: Money,
   groups: [Group],
 ) -> Statement {
+  claim result.farm == farm and result.credits == old credits and result.freight == freight
+  claim adds_up(result)
+
   gross = credits.sum(one => one.gross)
   penalties = credits.sum(one => one.penalties)
   Statement {
