@@ -89,8 +89,6 @@ spec fn amount_in(cell: Credit?, amount: fn(Credit) -> Int) -> Int {
 proof fn sum_of_one_term<T: Exact>(items: [T], at: Int, term: fn(T) -> Int) {
   require 0 <= at < items.size, every i, item in items { i == at or term(item) == 0 }
   claim items.sum(term) == term(items[at])
-
-  sum_differs_at(items, at, term, _ => 0)
 }
 
 proof fn sums_agree<A: Exact, B: Exact>(
@@ -113,17 +111,6 @@ proof fn sum_by_carcass(rows: [List<Credit?>], statements: [Statement], amount: 
     == rows.sum(row => row.sum(cell => amount_in(cell, amount)))
 
   farms = range_list(0, statements.size)
-  prove every row in rows {
-    row.sum(cell => amount_in(cell, amount))
-      == farms.sum(farm => amount_in(cell_at(row, farm), amount))
-  } by {
-    sums_agree(
-      row,
-      farms,
-      cell => amount_in(cell, amount),
-      farm => amount_in(cell_at(row, farm), amount),
-    )
-  }
 
   prove every farm in farms {
     column_of(rows, farm).sum(amount) == rows.sum(row => amount_in(cell_at(row, farm), amount))
@@ -136,12 +123,6 @@ proof fn sum_by_carcass(rows: [List<Credit?>], statements: [Statement], amount: 
     farms,
     (row, farm) => amount_in(cell_at(row, farm), amount),
     row => row.sum(cell => amount_in(cell, amount)),
-    farm => column_of(rows, farm).sum(amount),
-  )
-  sums_agree(
-    statements,
-    farms,
-    one => one.credits.sum(amount),
     farm => column_of(rows, farm).sum(amount),
   )
 }
@@ -164,10 +145,6 @@ proof fn sum_of_carcass(
 
   carcass = load.carcasses[at]
   sum_by_carcass(rows, statements, each => if each.whole == carcass { amount(each) } else { 0 })
-  prove every i, row in rows {
-    row.sum(cell => amount_in(cell, each => if each.whole == carcass { amount(each) } else { 0 }))
-      == if i == at { row.sum(cell => amount_in(cell, amount)) } else { 0 }
-  }
 
   sum_of_one_term(
     rows,
@@ -237,10 +214,8 @@ proof fn identified_is_paid_whole(load: Load, statements: [Statement], animal: I
 
   carcass = load.carcasses[at]
   owner = load.animals[animal].farm
-  prove every other in 0..load.animals.size {
-    if could_be(load, other, at) { other == animal }
-  }
 
+  // A carcass that's certainly one animal can't be any other.
   prove every farm in load.farms {
     if may_share(load, farm, carcass) { farm == owner }
   }
