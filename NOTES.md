@@ -21,3 +21,17 @@
 4. What my identified animal earned comes to me whole, and is never pooled.
 5. Nobody is paid for more head than they loaded, and no missing animal goes unreported.
 6. The order in which the records were typed doesn't change what anyone is paid.
+
+## Other rules that a user would notice
+
+- Tags are compared, and printed, without spaces and in capitals. Grades are compared exactly.
+- A tag that's nearly right counts for nothing: the carcass is treated as if it had none. So is a
+  carcass whose scans are tied with others.
+- A steer reported as a bull, or a heifer as a cow, keeps its tag. Without a tag it doesn't fit.
+- Each scan that was ignored, or believed despite an odd fit, is listed after the statements.
+- A carcass's value is rounded to the cent, with halves going up.
+- Odd cents go to the farms that rounding cost the most, and on a tie to the first by name.
+- A payout is negative if freight and penalties come to more than the farm's carcasses.
+- A condemned carcass needs a weight, and a grade that the grid prices at 0.
+- Records are refused for no animals, a blank or repeated tag, a repeated carcass id, an unknown
+  field, farm names that differ only in case or outer spaces, or sums too large to hold.
