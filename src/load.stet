@@ -30,6 +30,10 @@ pub fn Load.new(records: Records) -> Load {
   }
 
   claim if succeeds {
+    every priced in result.carcasses { pricing.is_priced_by(priced, records.grid) }
+  }
+
+  claim if succeeds {
     result.freight == records.freight and result.dressing == records.dressing
   }
 

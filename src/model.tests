@@ -3,12 +3,39 @@
 import random
 import ./credit { Credit }
 import ./load { Load }
-import ./records { Animal, Carcass, Penalty, Records, Sex, Tag, Weight }
+import ./records { Animal, Carcass, GridRow, Penalty, Records, Sex, Tag, Weight }
 import ./samples { records_of }
 import ./settlement { Settlement, settle }
 
 // A load, and the animal that each carcass really came from.
 data Trip { records: Records, origins: List<Int> }
+
+const grid: List<GridRow> = [
+  GridRow { grade: "R", price: 5 },
+  GridRow { grade: "U", below_weight: 290, price: 5.3333 },
+  GridRow { grade: "U", from_weight: 290, below_weight: 324, price: 6.125 },
+  GridRow { grade: "U", from_weight: 324, price: 5.7501 },
+  GridRow { grade: "O", sex: :steer, price: 5.255 },
+  GridRow { grade: "O", sex: :bull, price: 5.15 },
+  GridRow { grade: "O", sex: :heifer, price: 5.205 },
+  GridRow { grade: "O", sex: :cow, price: 5.0625 },
+]
+
+// What that grid pays for a carcass, in cents.
+fn value_of(carcass: Carcass) -> Int {
+  price = match (carcass.grade, carcass.sex) {
+    ("R", _) => 50_000
+    ("U", _) if carcass.weight < 290 => 53_333
+    ("U", _) if carcass.weight < 324 => 61_250
+    ("U", _) => 57_501
+    (_, some(:steer)) => 52_550
+    (_, some(:bull)) => 51_500
+    (_, some(:heifer)) => 52_050
+    else => 50_625
+  }
+
+  (carcass.weight.units * price + 5_000) / 10_000
+}
 
 // There are few farms and the weights are close, so that claims often compete. Tags get lost and
 // animals go missing on any trip. On a careless one, tags, sexes and weights are also wrong.
@@ -39,17 +66,23 @@ fn make_trip(edit rng: random.Rng, is_careless: Bool) -> Trip {
       carcass.penalties.push(Penalty { reason: "dirt", amount: 10.01 })
     }
 
+    if rng.below(3) == 0 {
+      carcass.penalties.push(Penalty { reason: "bruising", amount: 35 })
+    }
+
     if is_careless {
       if rng.below(3) == 0 { carcass.scans.push(Tag("T{rng.below(head + 1)}")) }
       if rng.below(10) == 0 { carcass.sex = Sex.all[rng.below(4)] }
       if rng.below(10) == 0 { carcass.weight = Weight(200 + rng.below(250)) }
     }
 
+    // The grid only has a price for an O if its sex is known.
+    carcass.grade = ["R", "U", "O"][rng.below(if carcass.sex is none { 2 } else { 3 })]
     carcasses.push(carcass)
     origins.push(at)
   }
 
-  Trip { records: Records { ..records_of(animals, carcasses), freight: 100.03 }, origins }
+  Trip { records: Records { ..records_of(animals, carcasses), grid, freight: 100.03 }, origins }
 }
 
 fn is_plausible(animal: Animal, carcass: Carcass) -> Bool {
@@ -99,9 +132,9 @@ fn expect_money_adds_up(records: Records, settled: Settlement) {
   for carcass in records.carcasses {
     credits = credits_for(settled, carcass)
     penalties = carcass.penalties.sum(penalty => penalty.amount.units)
-    expect credits.sum(credit => credit.gross.units) == 5 * carcass.weight.units
+    expect credits.sum(credit => credit.gross.units) == value_of(carcass)
     expect credits.sum(credit => credit.penalties.units) == penalties
-    total += 5 * carcass.weight.units - penalties
+    total += value_of(carcass) - penalties
   }
 
   expect settled.buyer_total.units == total

@@ -1,4 +1,4 @@
-import ./records { Animal, Carcass, Charge, Penalty, Records }
+import ./records { Animal, Carcass, Charge, GridRow, Penalty, Records }
 import ./samples { animal, carcass, records_of }
 
 fn settled(animals: List<Animal>, carcasses: List<Carcass>, freight: Charge = 0) -> Settlement {
@@ -53,6 +53,13 @@ test "a farm whose only animal is missing owes its freight" {
 test "a penalty can be more than the carcass is worth" {
   expect settled(three_farms(), [penalized(carcass("1", :heifer, 200), 1100)]).payouts()
     == [0, 0, -100]
+}
+
+test "a condemned carcass earns nothing, and its look-alikes share that loss" {
+  var records = records_of(three_farms(), [carcass("1", :steer, 300), carcass("2", :steer, 300)])
+  records.grid.push(GridRow { grade: "X", price: 0 })
+  records.carcasses[1] = penalized(Carcass { ..records.carcasses[1], grade: "X" }, 80)
+  expect settle(Load(records)).payouts() == [710, 710, 0]
 }
 
 test "the largest amounts are divided without overflow" {
