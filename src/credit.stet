@@ -67,12 +67,21 @@ pub fn divide(load: Load, whole: PricedCarcass, stakes: [Stake], is_tagged: Bool
   })
 }
 
+// Whether a share is less than a cent away from `weight / total` of an amount.
+pub spec fn is_pro_rata(share: Int, amount: Int, weight: Int, total: Int) -> Bool {
+  (share - 1) * total < amount * weight < (share + 1) * total
+}
+
 // The shares add up to the amount, and odd cents go to those that rounding cost the most.
 pub fn split(amount: Money, weights: [Int]) -> List<Money> {
   claim result.size == weights.size
   claim result.sum(share => share.units) == amount.units
   claim every at, weight in weights {
     if weight == 0 { result[at] == 0 }
+  }
+
+  claim every at, weight in weights {
+    is_pro_rata(result[at].units, amount.units, weight, weights.sum())
   }
 
   amount.split_by_weights(weights) else panic("some farm has a positive weight")

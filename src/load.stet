@@ -3,6 +3,7 @@ import unicode
 import ./pricing { PricedCarcass }
 import ./problem { Problem }
 import ./records { Animal, Charge, Dressing, Money, Records }
+import ./sums
 
 // Records that can be settled. The lists are sorted, so that the order in which they were typed
 // can't decide who gets an odd cent.
@@ -22,6 +23,45 @@ pub type Load {
     every j in 0..i { farm != @farms[j] }
   }
   claim every animal in @animals { @farms.has(animal.farm) }
+
+// Adding something up farm by farm counts each item once.
+pub proof fn sum_by_farm<T: Exact>(
+  load: Load,
+  items: [T],
+  farm_of: fn(T) -> Text,
+  amount: fn(T) -> Int,
+) {
+  require every item in items { load.farms.has(farm_of(item)) }
+  claim load.farms.sum(farm => items.filter(item => farm_of(item) == farm).sum(amount))
+    == items.sum(amount)
+
+  prove every item in items {
+    load.farms.sum(farm => if farm_of(item) == farm { amount(item) } else { 0 }) == amount(item)
+  } by {
+    if load.farms.find(farm_of(item)) is some(at) {
+      sums.sum_of_one_term(load.farms, at, farm => if farm_of(item) == farm {
+        amount(item)
+      } else {
+        0
+      })
+    }
+  }
+
+  prove every farm in load.farms {
+    items.filter(item => farm_of(item) == farm).sum(amount)
+      == items.sum(item => if farm_of(item) == farm { amount(item) } else { 0 })
+  } by {
+    filter_sum(items, item => farm_of(item) == farm, amount)
+  }
+
+  sum_by_rows_or_columns(
+    items,
+    load.farms,
+    (item, farm) => if farm_of(item) == farm { amount(item) } else { 0 },
+    amount,
+    farm => items.filter(item => farm_of(item) == farm).sum(amount),
+  )
+}
 
 pub fn Load.new(records: Records) -> Load {
   claim if succeeds { is_permutation(result.animals, records.animals) }

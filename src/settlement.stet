@@ -2,13 +2,14 @@
 part settlement_proof
 
 import json { Json }
-import ./credit { Credit, gross_cents, penalty_cents }
+import ./credit { Credit, gross_cents, is_pro_rata, penalty_cents }
 import ./doubts { Doubt }
 import ./evidence { is_certain }
-import ./load { Load }
+import ./load { Load, sum_by_farm }
 import ./ownership { Group, Ownership, could_be }
 import ./pricing { PricedCarcass }
 import ./records { Money, Quantity, Tag }
+import ./sums { sum_of_one_term, sums_agree }
 
 pub data Settlement {
   buyer_total: Money,
@@ -55,6 +56,11 @@ pub fn settle(load: Load) -> Settlement {
 
   claim if succeeds {
     result.statements.sum(one => one.payout.units) + load.freight.units == load.buyer_total.units
+  }
+
+  // Each farm's freight follows the live weight that it loaded.
+  claim if succeeds {
+    every statement in result.statements { is_charged_for_its_animals(load, statement) }
   }
 
   // A farm shares only in a carcass that one of its animals could be.
@@ -106,9 +112,14 @@ fn write_statements(load: Load, divided: [List<Credit?>], groups: [Group]) -> Li
   claim are_columns(result, divided)
   claim every statement in result { adds_up(statement) }
   claim result.sum(one => one.freight.units) == load.freight.units
+  claim every statement in result { is_charged_for_its_animals(load, statement) }
 
   // Freight goes by live weight loaded, since a missing animal took up room too.
-  freight = credit.split(load.freight, load.farms.map(farm => live_weight(load, farm).units))
+  weights = load.farms.map(farm => live_weight(load, farm).units)
+  freight = credit.split(load.freight, weights)
+  proof sum_by_farm(load, load.animals, animal => animal.farm, animal => animal.live_weight.units)
+  proof sums_agree(weights, load.farms, weight => weight, farm => weight_loaded(load, farm))
+  prove weights.sum() == load.animals.sum(animal => animal.live_weight.units)
 
   List.filled_by(load.farms.size, at => {
     statement_for(load, load.farms[at], column(divided, at), freight[at], groups)
@@ -122,6 +133,8 @@ fn column(divided: [List<Credit?>], farm: Int) -> List<Credit> {
 }
 
 fn live_weight(load: Load, farm: Str) -> Quantity {
+  claim result.units == weight_loaded(load, farm)
+
   load.animals.filter(animal => animal.farm == farm).sum(animal => animal.live_weight)
 }
 
@@ -134,6 +147,8 @@ fn statement_for(
 ) -> Statement {
   claim result.farm == farm and result.credits == old credits and result.freight == freight
   claim adds_up(result)
+  claim result.live_weight.units == weight_loaded(load, farm)
+  claim result.head_loaded == load.animals.count(animal => animal.farm == farm)
 
   gross = credits.sum(one => one.gross)
   penalties = credits.sum(one => one.penalties)

@@ -50,6 +50,15 @@ test "a farm whose only animal is missing owes its freight" {
   expect settlement.payouts() == [690, 690, -40]
 }
 
+test "an odd cent of freight goes to the farm that rounding cost the most, or else the first" {
+  (freight, shares) = each<(Charge, List<Money>)>(
+    (0.01, [0.01, 0, 0]),
+    (0.02, [0.01, 0.01, 0]),
+    (0.03, [0.01, 0.01, 0.01]),
+  )
+  expect settled(three_farms(), [], freight).statements.map(one => one.freight) == shares
+}
+
 test "a penalty can be more than the carcass is worth" {
   expect settled(three_farms(), [penalized(carcass("1", :heifer, 200), 1100)]).payouts()
     == [0, 0, -100]

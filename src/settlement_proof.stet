@@ -39,6 +39,21 @@ spec fn adds_up(statement: Statement) -> Bool {
       == statement.gross.units - statement.penalties.units - statement.freight.units
 }
 
+spec fn weight_loaded(load: Load, farm: Str) -> Int {
+  load.animals.filter(animal => animal.farm == farm).sum(animal => animal.live_weight.units)
+}
+
+spec fn is_charged_for_its_animals(load: Load, statement: Statement) -> Bool {
+  statement.head_loaded == load.animals.count(animal => animal.farm == statement.farm)
+    and statement.live_weight.units == weight_loaded(load, statement.farm)
+    and is_pro_rata(
+      statement.freight.units,
+      load.freight.units,
+      statement.live_weight.units,
+      load.animals.sum(animal => animal.live_weight.units),
+    )
+}
+
 spec fn is_all_paid_to(statements: [Statement], farm: Str, carcass: PricedCarcass) -> Bool {
   every statement in statements {
     if statement.farm == farm {
@@ -85,21 +100,6 @@ spec fn amount_in(cell: Credit?, amount: fn(Credit) -> Int) -> Int {
 }
 
 // Facts about sums.
-
-proof fn sum_of_one_term<T: Exact>(items: [T], at: Int, term: fn(T) -> Int) {
-  require 0 <= at < items.size, every i, item in items { i == at or term(item) == 0 }
-  claim items.sum(term) == term(items[at])
-}
-
-proof fn sums_agree<A: Exact, B: Exact>(
-  left: [A],
-  right: [B],
-  of_left: fn(A) -> Int,
-  of_right: fn(B) -> Int,
-) {
-  require left.size == right.size, every i, item in left { of_left(item) == of_right(right[i]) }
-  claim left.sum(of_left) == right.sum(of_right)
-}
 
 proof fn sum_of_column(rows: [List<Credit?>], farm: Int, amount: fn(Credit) -> Int) {
   claim column_of(rows, farm).sum(amount) == rows.sum(row => amount_in(cell_at(row, farm), amount))
