@@ -1,8 +1,10 @@
 // Checks a load's records against each other, and prices them.
+part load_proof
+
 import unicode
 import ./pricing { PricedCarcass }
 import ./problem { Problem }
-import ./records { Animal, Charge, Dressing, Money, Records }
+import ./records { Animal, Charge, Dressing, GridRow, Money, Records }
 import ./sums
 
 // Records that can be settled. The lists are sorted, so that the order in which they were typed
@@ -23,44 +25,16 @@ pub type Load {
     every j in 0..i { farm != @farms[j] }
   }
   claim every animal in @animals { @farms.has(animal.farm) }
-
-// Adding something up farm by farm counts each item once.
-pub proof fn sum_by_farm<T: Exact>(
-  load: Load,
-  items: [T],
-  farm_of: fn(T) -> Text,
-  amount: fn(T) -> Int,
-) {
-  require every item in items { load.farms.has(farm_of(item)) }
-  claim load.farms.sum(farm => items.filter(item => farm_of(item) == farm).sum(amount))
-    == items.sum(amount)
-
-  prove every item in items {
-    load.farms.sum(farm => if farm_of(item) == farm { amount(item) } else { 0 }) == amount(item)
-  } by {
-    if load.farms.find(farm_of(item)) is some(at) {
-      sums.sum_of_one_term(load.farms, at, farm => if farm_of(item) == farm {
-        amount(item)
-      } else {
-        0
-      })
-    }
+  claim every farm in @farms {
+    any animal in @animals { animal.farm == farm }
   }
+  claim @farms.strictly_sorted((a, b) => a < b)
+  claim @animals.strictly_sorted((a, b) => a.tag.code < b.tag.code)
+  claim @carcasses.strictly_sorted((a, b) => comes_before(a.carcass.id, b.carcass.id))
 
-  prove every farm in load.farms {
-    items.filter(item => farm_of(item) == farm).sum(amount)
-      == items.sum(item => if farm_of(item) == farm { amount(item) } else { 0 })
-  } by {
-    filter_sum(items, item => farm_of(item) == farm, amount)
-  }
-
-  sum_by_rows_or_columns(
-    items,
-    load.farms,
-    (item, farm) => if farm_of(item) == farm { amount(item) } else { 0 },
-    amount,
-    farm => items.filter(item => farm_of(item) == farm).sum(amount),
-  )
+// A shorter id comes first, which puts numbers in their order.
+spec fn comes_before(id: Str, other: Str) -> Bool {
+  id.size < other.size or (id.size == other.size and id < other)
 }
 
 pub fn Load.new(records: Records) -> Load {
@@ -84,7 +58,6 @@ pub fn Load.new(records: Records) -> Load {
   farms = list_farms(animals)
   check_spellings(farms)
 
-  // A shorter id comes first, which puts numbers in their order.
   reported = records.carcasses.sorted_by(carcass => (carcass.id.size, carcass.id[..]))
   for i in 1..reported.size {
     if reported[i - 1].id == reported[i].id { fail Problem.repeated_carcass(reported[i].id) }
@@ -132,6 +105,11 @@ fn list_farms(animals: [Animal]) -> List<Text> {
   }
 
   claim every animal in animals { result.has(animal.farm) }
+  claim every farm in result {
+    any animal in animals { animal.farm == farm }
+  }
+
+  claim result.strictly_sorted((a, b) => a < b)
 
   Set.of(animals.map(animal => animal.farm)).keys().sorted()
 }

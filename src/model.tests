@@ -3,6 +3,7 @@
 import random
 import ./credit { Credit }
 import ./load { Load }
+import ./problem { Problem }
 import ./records { Animal, Carcass, GridRow, Penalty, Records, Sex, Tag, Weight }
 import ./samples { records_of }
 import ./settlement { Settlement, settle }
@@ -212,11 +213,57 @@ test "if tags are only lost, the true owner always has a share" (seed: u64) {
   }
 }
 
-test "the order of the records changes nothing" (seed: u64) {
+type Outcome = settled(Settlement) | refused(Problem)
+
+fn shuffled(edit rng: random.Rng, take records: Records) -> Records {
+  rng.shuffle(edit records.animals)
+  rng.shuffle(edit records.carcasses)
+  rng.shuffle(edit records.grid)
+  records
+}
+
+fn outcome(records: Records) -> Outcome {
+  :settled(settle(Load(records)) catch problem { return :refused(problem) })
+}
+
+test "the order of the animals, carcasses and grid changes nothing, even in a refusal" (seed: u64) {
   var rng = random.new(seed)
-  records = make_trip(edit rng, is_careless: false).records
-  var shuffled = copy records
-  rng.shuffle(edit shuffled.animals)
-  rng.shuffle(edit shuffled.carcasses)
-  expect settle(Load(shuffled)) == settle(Load(records))
+  records = make_trip(edit rng, is_careless: each(false, true)).records
+  expect outcome(shuffled(edit rng, records)) == outcome(records)
+}
+
+// A settlement repeats each carcass's scans and penalties as they were typed, so this sorts them.
+fn Outcome.with_sorted_lists(take self) -> Outcome {
+  :settled(found) = self else return self
+  var settled = copy found
+  settled.doubts.sort_by(doubt => (doubt.carcass[..], doubt.scanned.code[..]))
+  for edit statement in settled.statements {
+    for edit credit in statement.credits {
+      credit.whole.carcass.scans.sort_by(tag => tag.code[..])
+      credit.whole.carcass.penalties.sort_by(penalty => penalty.reason[..])
+    }
+  }
+
+  :settled(settled)
+}
+
+test "nor does the order of a carcass's scans or penalties, even if the scans are disputed" {
+  var rng = random.new(2), disputed = 0
+  for _ in 0..1500 {
+    records = make_trip(edit rng, is_careless: true).records
+    var retyped = shuffled(edit rng, records)
+    for edit carcass in retyped.carcasses {
+      carcass.scans.reverse()
+      carcass.penalties.reverse()
+    }
+
+    expected = outcome(records).with_sorted_lists()
+    expect outcome(retyped).with_sorted_lists() == expected
+    if expected is :settled(_) and records.carcasses.any(one => Set.of(one.scans).size > 1) {
+      disputed += 1
+    }
+  }
+
+  // The generator has to keep reaching carcasses with two different scans.
+  expect disputed > 100
 }

@@ -1,0 +1,93 @@
+// What follows from a Load's claims.
+part of load
+
+// Adding something up farm by farm counts each item once.
+pub proof fn sum_by_farm<T: Exact>(
+  load: Load,
+  items: [T],
+  farm_of: fn(T) -> Text,
+  amount: fn(T) -> Int,
+) {
+  require every item in items { load.farms.has(farm_of(item)) }
+  claim load.farms.sum(farm => items.filter(item => farm_of(item) == farm).sum(amount))
+    == items.sum(amount)
+
+  prove every item in items {
+    load.farms.sum(farm => if farm_of(item) == farm { amount(item) } else { 0 }) == amount(item)
+  } by {
+    if load.farms.find(farm_of(item)) is some(at) {
+      sums.sum_of_one_term(load.farms, at, farm => if farm_of(item) == farm {
+        amount(item)
+      } else {
+        0
+      })
+    }
+  }
+
+  prove every farm in load.farms {
+    items.filter(item => farm_of(item) == farm).sum(amount)
+      == items.sum(item => if farm_of(item) == farm { amount(item) } else { 0 })
+  } by {
+    filter_sum(items, item => farm_of(item) == farm, amount)
+  }
+
+  sum_by_rows_or_columns(
+    items,
+    load.farms,
+    (item, farm) => if farm_of(item) == farm { amount(item) } else { 0 },
+    amount,
+    farm => items.filter(item => farm_of(item) == farm).sum(amount),
+  )
+}
+
+// Records that differ only in the order of their animals, carcasses and grid give the same Load,
+// and that's all that `settle` sees.
+pub proof fn order_is_ignored(typed: Records, retyped: Records) {
+  require is_permutation(typed.animals, retyped.animals)
+  require is_permutation(typed.carcasses, retyped.carcasses)
+  require is_permutation(typed.grid, retyped.grid)
+  require typed.dressing == retyped.dressing, typed.freight == retyped.freight
+  claim if Load(typed) returns first and Load(retyped) returns second { first == second }
+
+  if Load(typed) returns first and Load(retyped) returns second {
+    same_animals(first, second)
+    same_farms(first, second)
+    same_carcasses(first, second, typed.grid, retyped.grid)
+  }
+}
+
+proof fn same_animals(first: Load, second: Load) {
+  require is_permutation(first.animals, second.animals)
+  claim first.animals == second.animals
+
+  permutation_sorted(first.animals, second.animals, (a, b) => a.tag.code < b.tag.code)
+}
+
+proof fn same_farms(first: Load, second: Load) {
+  require first.animals == second.animals
+  claim first.farms == second.farms
+
+  same_members_sorted(first.farms, second.farms, (a, b) => a < b)
+}
+
+proof fn same_carcasses(first: Load, second: Load, grid: [GridRow], regrid: [GridRow]) {
+  require is_permutation(
+    first.carcasses.map(each => each.carcass),
+    second.carcasses.map(each => each.carcass),
+  )
+  require is_permutation(grid, regrid)
+  require every priced in first.carcasses { pricing.is_priced_by(priced, grid) }
+  require every priced in second.carcasses { pricing.is_priced_by(priced, regrid) }
+  claim first.carcasses == second.carcasses
+
+  permutation_sorted(
+    first.carcasses.map(each => each.carcass),
+    second.carcasses.map(each => each.carcass),
+    (a, b) => comes_before(a.id, b.id),
+  )
+  prove first.carcasses.size == second.carcasses.size
+  prove every at, priced in first.carcasses { priced == second.carcasses[at] } by {
+    prove priced.carcass == second.carcasses[at].carcass
+    prove priced.price == second.carcasses[at].price
+  }
+}
