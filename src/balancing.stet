@@ -14,6 +14,9 @@ pub type Parts = Int where 1 <= it <= parts_per_head
 // How far an animal may be from one head. Rounding errors are far smaller, so this can be reached.
 const tolerance = 1e-9
 
+// Nearly every load settles within this many rounds. Any later ones use Momentum.
+const plain_rounds = 1_000
+
 // Returns a stake for each candidate of each place. There have to be as many places as animals, and
 // each candidate has to be in some assignment, as elimination leaves them. Otherwise the scaling
 // wouldn't settle.
@@ -22,10 +25,14 @@ pub fn balance(places: [List<Int>]) -> List<List<Stake>> {
   claim every place, stakes in result { stakes.map(stake => stake.animal) == places[place] }
 
   var shares = places.map(animals => List.filled(animals.size, 1.0 / F64(animals.size)))
+  var momentum = Momentum { drift: List.filled(places.size, 0.0) }
+  var round = 0
   loop {
-    heads = heads_by_animal(places, shares)
+    var heads = heads_by_animal(places, shares)
     if heads.all(head => (head - 1.0).abs() <= tolerance) { break }
+    if round >= plain_rounds { momentum.exaggerate(edit heads) }
     for place, animals in places { rescale(edit shares[place], animals, heads) }
+    round += 1
   }
 
   List.filled_by(places.size, place => {
@@ -53,6 +60,27 @@ fn rescale(edit shares: [F64], animals: [Int], heads: [F64]) {
   }
 
   for edit share in shares { share /= total }
+}
+
+// Where two herds are linked only by unlikely stakes, each round moves almost nothing between them,
+// and 60 head can take over a minute. So while the rounds keep pushing the same way, each one
+// also repeats most of the last (Nesterov's method, with restarts). The shares that it ends at are
+// the same.
+type Momentum {
+  drift: List<F64>,  // how far over one head each animal has lately been, added up
+  streak: Int = 0,   // the rounds since the direction last changed
+}
+
+fn Momentum.exaggerate(edit self, edit heads: [F64]) {
+  var agreement = 0.0
+  for animal, head in heads { agreement += (head - 1.0) * @drift[animal] }
+  @streak = if agreement < 0.0 { 0 } else { @streak + 1 }
+
+  kept = F64(@streak) / F64(@streak + 3)
+  for animal, edit head in heads {
+    @drift[animal] = kept * @drift[animal] + (head - 1.0)
+    head *= (kept * @drift[animal]).exp()
+  }
 }
 
 // However unlikely a candidate is, it keeps one part, so that its farm still sees the carcass.
