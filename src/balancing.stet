@@ -17,29 +17,87 @@ const tolerance = 1e-9
 // Nearly every load settles within this many rounds. Any later ones use Momentum.
 const plain_rounds = 1_000
 
+// The worst of 12,000 loads that were built to be slow took 59,000 rounds.
+pub const max_rounds = 1_000_000
+
+// The shares still didn't add up when the rounds ran out.
+pub data Unbalanced {}
+
+pub spec fn parts_of(stakes: [Stake], animal: Int) -> Int {
+  stakes.sum(stake => if stake.animal == animal { stake.parts } else { 0 })
+}
+
+// Whether this is a billion parts. Each stake can be a part out by rounding, and there's at most
+// one for each animal of the load. The tolerance is one more.
+pub spec fn is_one_head(parts: Int, animal_count: Int) -> Bool {
+  (parts - 1_000_000_000).abs() <= animal_count + 1
+}
+
+spec fn is_balanced(places: [List<Stake>]) -> Bool {
+  every stakes in places { is_one_head(stakes.sum(stake => stake.parts), places.size) }
+    and every animal in 0..places.size {
+      is_one_head(places.sum(stakes => parts_of(stakes, animal)), places.size)
+    }
+}
+
 // Returns a stake for each candidate of each place. There have to be as many places as animals, and
 // each candidate has to be in some assignment, as elimination leaves them. Otherwise the scaling
-// wouldn't settle.
-pub fn balance(places: [List<Int>]) -> List<List<Stake>> {
-  claim result.size == places.size
-  claim every place, stakes in result { stakes.map(stake => stake.animal) == places[place] }
-
-  var shares = places.map(animals => List.filled(animals.size, 1.0 / F64(animals.size)))
-  var momentum = Momentum { drift: List.filled(places.size, 0.0) }
-  var round = 0
-  loop {
-    var heads = heads_by_animal(places, shares)
-    if heads.all(head => (head - 1.0).abs() <= tolerance) { break }
-    if round >= plain_rounds { momentum.exaggerate(edit heads) }
-    for place, animals in places { rescale(edit shares[place], animals, heads) }
-    round += 1
+// can't settle, and this fails with Unbalanced.
+pub fn balance(places: [List<Int>], rounds: Size = max_rounds) -> List<List<Stake>> {
+  claim terminates
+  claim if succeeds { result.size == places.size and is_balanced(result) }
+  claim if succeeds {
+    every place, stakes in result { stakes.map(stake => stake.animal) == places[place] }
   }
 
-  List.filled_by(places.size, place => {
+  shares = scale(places, rounds)
+  stakes = List.filled_by(places.size, place => {
     List.filled_by(places[place].size, at => {
       Stake { animal: places[place][at], parts: to_parts(shares[place][at]) }
     })
   })
+
+  // Nothing is proved about the floats, so the parts that come from them are checked.
+  if not adds_up(stakes) { fail Unbalanced {} }
+  stakes
+}
+
+fn adds_up(places: [List<Stake>]) -> Bool {
+  claim if result { is_balanced(places) }
+
+  var by_animal = List.filled(places.size, 0)
+  for place, stakes in places {
+    invariant every animal in 0..places.size {
+      by_animal[animal] == places[..place].sum(done => parts_of(done, animal))
+    }
+
+    for at, stake in stakes {
+      invariant every animal in 0..places.size {
+        by_animal[animal]
+          == places[..place].sum(done => parts_of(done, animal)) + parts_of(stakes[..at], animal)
+      }
+
+      by_animal[stake.animal] += stake.parts
+    }
+  }
+
+  by_place = places.map(stakes => stakes.sum(stake => stake.parts))
+  by_animal.all(parts => (parts - parts_per_head).abs() <= places.size + 1)
+    and by_place.all(parts => (parts - parts_per_head).abs() <= places.size + 1)
+}
+
+// Returns each candidate's share of each place, once they add up or the rounds have run out.
+fn scale(places: [List<Int>], rounds: Size) -> List<List<F64>> {
+  var shares = places.map(animals => List.filled(animals.size, 1.0 / F64(animals.size)))
+  var momentum = Momentum { drift: List.filled(places.size, 0.0) }
+  for round in 0..rounds {
+    var heads = heads_by_animal(places, shares)
+    if heads.all(head => (head - 1.0).abs() <= tolerance) { break }
+    if round >= plain_rounds { momentum.exaggerate(edit heads) }
+    for place, animals in places { rescale(edit shares[place], animals, heads) }
+  }
+
+  shares
 }
 
 fn heads_by_animal(places: [List<Int>], shares: [List<F64>]) -> List<F64> {

@@ -1,3 +1,4 @@
+import random
 import ./elimination
 
 fn thousandths(places: [List<Int>]) -> List<List<Int>> {
@@ -48,7 +49,7 @@ fn barely_linked_herds() -> List<List<Int>> {
 }
 
 test "herds that are barely linked, which plain rounds take over a minute to settle, add up" {
-  stakes = balance(barely_linked_herds())
+  stakes = balance(barely_linked_herds(), rounds: 30_000)
   for animal in 0..60 {
     parts = stakes.sum(place => place.filter(one => one.animal == animal).sum(one => one.parts))
     expect (parts - parts_per_head).abs() <= 61
@@ -62,4 +63,44 @@ test "look-alikes have the same parts after many rounds too" {
   for stakes in balance(chain) {
     for at in 0..stakes.size by 2 { expect stakes[at].parts == stakes[at + 1].parts }
   }
+}
+
+test "shares that don't add up in time are never returned" {
+  expect balance(barely_linked_herds(), rounds: 100) fails Unbalanced {}
+
+  // No assignment exists here, so no number of rounds would do.
+  expect balance([[0], [0], [0, 1, 2]], rounds: 2_000) fails Unbalanced {}
+}
+
+test "the check allows for rounding, and no more, in both an animal and a place" {
+  (parts, is_right) = each(
+    ([500_000_003, 500_000_000, 500_000_000, 499_999_997], true),
+    ([500_000_002, 500_000_002, 499_999_998, 499_999_998], false),
+    ([500_000_002, 499_999_998, 500_000_002, 499_999_998], false),
+  )
+  places = List.filled_by(2, place => {
+    List.filled_by(2, animal => Stake { animal, parts: parts[2 * place + animal] })
+  })
+
+  expect adds_up(places) == is_right
+}
+
+// Up to four herds like those above, each with a carcass of unknown sex near one of its ends.
+test "linked herds of any shape settle in a tenth of the rounds that are allowed" (seed: u64) {
+  var rng = random.new(seed), fitting = List<List<Int>>()
+  herds = 2 + rng.below(3)
+  size = 6 + rng.below(10)
+  band = 3 + rng.below(4)
+  animals = List.filled_by(herds * size, animal => animal)
+  for herd in 0..herds {
+    lighter = 1 + rng.below(band - 2)
+    unsexed = (size - 3 + rng.below(6)) % size
+    for at in 0..size {
+      fitting.push(animals.filter(animal => {
+        (animal / size == herd or at == unsexed) and 0 <= animal % size - at + lighter < band
+      }))
+    }
+  }
+
+  expect balance(elimination.narrow(fitting, animals.size), rounds: max_rounds / 10) succeeds
 }

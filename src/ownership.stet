@@ -50,7 +50,7 @@ pub fn find(load: Load) -> Ownership {
   // nothing.
   groups = find_groups(candidates, load.animals.size)
   gaps = groups.flat_map(group => List.filled(group.missing_count(), group.animals))
-  var stakes = balancing.balance(candidates + gaps)
+  var stakes = balancing.balance(candidates + gaps) catch _ { fail Problem.unbalanced }
   stakes.truncate(candidates.size)
 
   Ownership { by_tag, stakes, groups }

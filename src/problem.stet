@@ -1,4 +1,4 @@
-// The reasons why a load can't be settled. Each is a fault in its records, for a person to mend.
+// The reasons why a load can't be settled. Each is for a person to mend in its records.
 import ./records { Money, Tag }
 
 pub type Problem =
@@ -12,6 +12,7 @@ pub type Problem =
   | too_large
   | total_differs(stated: Money, by_grid: Money)
   | unexplained(carcasses: List<Text>, animals: List<Tag>)
+  | unbalanced
 
 pub fn Problem.message(self) -> Text {
   match self {
@@ -31,5 +32,7 @@ pub fn Problem.message(self) -> Text {
       reason = if animals.is_empty() { "no unmatched animal" } else { "only {fitting}" }
       "{reason} could be {noun} {carcasses.join(", ")}: check the scans, sexes, weights and dressing range"
     }
+    :unbalanced =>
+      "the pooled shares couldn't be made to add up: identify more carcasses, or give their sexes"
   }
 }
