@@ -3,7 +3,16 @@
 //
 // `candidates` lists, for each carcass, the animals that fit it. An assignment gives each carcass a
 // different one of its candidates, and the animals that are left over are missing.
+part elimination_proof
+
 import graph
+import ./sums
+
+pub spec fn is_assignment(candidates: [List<Int>], chosen: [Int]) -> Bool {
+  chosen.size == candidates.size
+    and every carcass, animal in chosen { candidates[carcass].has(animal) }
+    and chosen.all_distinct(animal => animal)
+}
 
 // These carcasses have too few candidates between them, so there's no assignment.
 pub data Shortage { carcasses: List<Int>, animals: List<Int> }
@@ -17,16 +26,82 @@ pub fn narrow(candidates: [List<Int>], animal_count: Size) -> List<List<Int>> {
     }
   }
 
+  // No assignment is lost, and it fails just when there's none.
+  claim every chosen: List<Int> {
+    if is_assignment(candidates, chosen) { succeeds and is_assignment(result, chosen) }
+  }
+
+  claim if succeeds {
+    any chosen: List<Int> { is_assignment(candidates, chosen) }
+  }
+
+  // The graph library proves nothing about matchings or components, so its answers are checked.
   matching = match_most(candidates, animal_count)
-  if matching.animal_of.has(none) { fail find_shortage(candidates, matching) }
+  if matching.animal_of.has(none) {
+    shortage = find_shortage(candidates, matching)
+    if not is_short(candidates, shortage) { panic("a largest matching shows a shortage") }
+    prove every chosen: List<Int> { not is_assignment(candidates, chosen) } by {
+      shortage_rules_out(candidates, shortage, chosen)
+    }
+
+    fail shortage
+  }
 
   // Any other assignment is this one with animals passed around in circles. So an animal can take
   // a carcass just when it's on a circle with the one that has it now.
-  circle_of = replacements(candidates, matching).strongly_connected_components().labels
+  labels = replacements(candidates, matching).strongly_connected_components().labels
+  circles = Circles {
+    holders: matching.animal_of.map(animal => animal else panic("every carcass was matched")),
+    circle_of: labels[..animal_count].map(label => Int(label)),
+    spare: labels[animal_count],
+  }
+
+  if not are_in_order(candidates, circles) { panic("components are numbered in order") }
+  prove every chosen: List<Int> {
+    if is_assignment(candidates, chosen) { stays_in_circles(circles, chosen) }
+  } by {
+    assignments_stay_in_circles(candidates, circles, chosen)
+  }
+
   List.filled_by(candidates.size, carcass => {
-    holder = matching.animal_of[carcass] else panic("every carcass was matched")
-    candidates[carcass].filter(animal => circle_of[animal] == circle_of[holder])
+    circle = circles.circle_of[circles.holders[carcass]]
+    candidates[carcass].filter(animal => circles.circle_of[animal] == circle)
   })
+}
+
+data Circles {
+  holders: List<Int>,    // one assignment
+  circle_of: List<Int>,  // for each animal
+  spare: Int,            // the circle of the animals that it leaves out
+}
+
+// Whether the holders are an assignment, no candidate is in a later circle than its carcass's
+// holder, and the spare circle is the last.
+fn are_in_order(candidates: [List<Int>], circles: Circles) -> Bool {
+  claim if result { is_ordering(candidates, circles) }
+
+  Circles { holders, circle_of, spare } = circles
+  if holders.size != candidates.size { return false }
+  for carcass, holder in holders {
+    if not candidates[carcass].has(holder) or holders[..carcass].has(holder) { return false }
+    if candidates[carcass].any(animal => circle_of[animal] > circle_of[holder]) { return false }
+  }
+
+  for animal, circle in circle_of {
+    if circle > spare or (circle < spare and not holders.has(animal)) { return false }
+  }
+
+  true
+}
+
+// Whether these are different carcasses, which only those fewer animals fit.
+fn is_short(candidates: [List<Int>], shortage: Shortage) -> Bool {
+  animals = Set.of(shortage.animals)
+  shortage.animals.size < shortage.carcasses.size and every at, carcass in shortage.carcasses {
+    0 <= carcass < candidates.size
+      and every earlier in 0..at { shortage.carcasses[earlier] != carcass }
+      and candidates[carcass].all(animal => animals.has(animal))
+  }
 }
 
 data Matching { animal_of: List<Int?>, carcass_of: List<Int?> }

@@ -44,3 +44,31 @@ test "every way that three carcasses can fit four animals agrees with trying all
     }
   }
 }
+
+test "the check of the circles refuses each way that they could be wrong" {
+  candidates: List<List<Int>> = [[0], [0, 1, 2]]
+  right = Circles { holders: [0, 1], circle_of: [0, 1, 1], spare: 1 }
+  expect are_in_order(candidates, right)
+  expect not are_in_order(
+    candidates,
+    each(
+      Circles { ..right, holders: [0, 0] },
+      Circles { ..right, holders: [1, 0] },
+      Circles { ..right, circle_of: [1, 0, 1] },
+      Circles { ..right, circle_of: [0, 1, 0] },
+    ),
+  )
+}
+
+test "the check of a shortage refuses each way that it could be wrong" {
+  candidates: List<List<Int>> = [[0], [0], [0, 1]]
+  expect is_short(candidates, Shortage { carcasses: [0, 1], animals: [0] })
+  expect not is_short(
+    candidates,
+    each(
+      Shortage { carcasses: [0, 0], animals: [0] },
+      Shortage { carcasses: [0, 2], animals: [0] },
+      Shortage { carcasses: [0, 2], animals: [0, 1] },
+    ),
+  )
+}

@@ -14,3 +14,34 @@ pub proof fn sums_agree<A: Exact, B: Exact>(
   require left.size == right.size, every i, item in left { of_left(item) == of_right(right[i]) }
   claim left.sum(of_left) == right.sum(of_right)
 }
+
+// A sum over some different positions is the sum over all of them, with the others left out.
+pub proof fn sum_of_distinct(picked: [Int], count: Int, term: fn(Int) -> Int) {
+  require picked.all_distinct(one => one), every one in picked { 0 <= one < count }
+  claim picked.sum(term)
+    == range_list(0, count).sum(one => if picked.has(one) { term(one) } else { 0 })
+
+  if picked.last() is some(last) {
+    rest = picked[..picked.size - 1]
+    sum_of_distinct(rest, count, term)
+    sum_differs_at(
+      range_list(0, count),
+      last,
+      one => if picked.has(one) { term(one) } else { 0 },
+      one => if rest.has(one) { term(one) } else { 0 },
+    )
+  }
+}
+
+// If no term is larger and the sum is no smaller, every term is the same.
+pub proof fn terms_agree(low: [Int], high: [Int], term: fn(Int) -> Int) {
+  require low.size == high.size, every i, one in low { term(one) <= term(high[i]) }
+  claim low.sum(term) <= high.sum(term)
+  claim if low.sum(term) == high.sum(term) {
+    every i, one in low { term(one) == term(high[i]) }
+  }
+
+  if low.size > 0 {
+    terms_agree(low[..low.size - 1], high[..high.size - 1], term)
+  }
+}
