@@ -2,7 +2,7 @@
 import ./balancing { Stake }
 import ./load { Load }
 import ./pricing { PricedCarcass }
-import ./records { Money, Percent, Quantity, Tag }
+import ./records { Animal, Money, Percent, Quantity, Tag }
 
 // Why a farm is credited with a carcass.
 pub type Basis =
@@ -28,6 +28,11 @@ pub spec fn penalty_cents(credit: Credit?) -> Int {
   if credit is some(one) { one.penalties.units } else { 0 }
 }
 
+// Whether the credit is for this carcass, and names this animal.
+pub spec fn names(credit: Credit?, whole: PricedCarcass, animal: Animal) -> Bool {
+  credit is some(one) and one.whole == whole and one.animals.has(animal.tag)
+}
+
 // Returns the credit for each of the load's farms, or none for a farm with no stake.
 pub fn divide(load: Load, whole: PricedCarcass, stakes: [Stake], is_tagged: Bool) -> List<Credit?> {
   require stakes.all(stake => 0 <= stake.animal < load.animals.size)
@@ -38,6 +43,14 @@ pub fn divide(load: Load, whole: PricedCarcass, stakes: [Stake], is_tagged: Bool
     if found is some(credit) {
       credit.whole == whole
         and any stake in stakes { load.animals[stake.animal].farm == load.farms[farm] }
+    }
+  }
+
+  claim every farm, found in result {
+    every stake in stakes {
+      if load.animals[stake.animal].farm == load.farms[farm] {
+        names(found, whole, load.animals[stake.animal])
+      }
     }
   }
 

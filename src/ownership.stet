@@ -2,7 +2,7 @@
 // elimination. Animals and carcasses are named by their positions in the Load.
 import graph
 import ./balancing { Stake }
-import ./elimination
+import ./elimination { is_assignment }
 import ./evidence { fits, is_certain }
 import ./load { Load }
 import ./problem { Problem }
@@ -30,6 +30,19 @@ pub spec fn could_be(load: Load, animal: Int, carcass: Int) -> Bool {
         and every other in 0..load.carcasses.size { not is_certain(load, animal, other) }))
 }
 
+// One way that the trip could really have gone: a different animal for each carcass.
+pub spec fn explains(load: Load, chosen: [Int]) -> Bool {
+  chosen.size == load.carcasses.size
+    and every carcass, animal in chosen { could_be(load, animal, carcass) }
+    and chosen.all_distinct(animal => animal)
+}
+
+pub spec fn has_stakes(chosen: [Int], stakes: [List<Stake>]) -> Bool {
+  chosen.size == stakes.size and every carcass, animal in chosen {
+    any stake in stakes[carcass] { stake.animal == animal }
+  }
+}
+
 pub fn find(load: Load) -> Ownership {
   claim if succeeds { result.stakes.size == load.carcasses.size }
   claim if succeeds {
@@ -38,8 +51,20 @@ pub fn find(load: Load) -> Ownership {
     }
   }
 
+  claim if succeeds {
+    any chosen: List<Int> { explains(load, chosen) }
+  }
+
+  claim every chosen: List<Int> {
+    if explains(load, chosen) {
+      if succeeds { has_stakes(chosen, result.stakes) } else { fails Problem.unbalanced }
+    }
+  }
+
   by_tag = evidence.identify(load)
-  candidates = elimination.narrow(list_candidates(load, by_tag), load.animals.size) catch shortage {
+  fitting = list_candidates(load, by_tag)
+  prove every chosen: List<Int> { explains(load, chosen) == is_assignment(fitting, chosen) }
+  candidates = elimination.narrow(fitting, load.animals.size) catch shortage {
     fail Problem.unexplained(
       shortage.carcasses.map(at => load.carcasses[at].carcass.id),
       shortage.animals.map(at => load.animals[at].tag),
@@ -57,6 +82,25 @@ pub fn find(load: Load) -> Ownership {
 }
 
 fn list_candidates(load: Load, by_tag: [Int?]) -> List<List<Int>> {
+  proved require by_tag.size == load.carcasses.size
+  proved require every carcass, found in by_tag {
+    (if found is some(animal) { 0 <= animal < load.animals.size })
+      and every animal in 0..load.animals.size {
+        (found == animal) == is_certain(load, animal, carcass)
+      }
+  }
+
+  claim result.size == load.carcasses.size
+  claim every carcass, animals in result {
+    every animal in animals { could_be(load, animal, carcass) }
+  }
+
+  claim every carcass, animals in result {
+    every animal in 0..load.animals.size {
+      if could_be(load, animal, carcass) { animals.has(animal) }
+    }
+  }
+
   unmatched =
     List.filled_by(load.animals.size, animal => animal).filter(animal => not by_tag.has(animal))
   List.filled_by(load.carcasses.size, at => {

@@ -2,13 +2,15 @@
 part settlement_proof
 
 import json { Json }
-import ./credit { Credit, gross_cents, is_pro_rata, penalty_cents }
+import ./balancing { Stake }
+import ./credit { Credit, gross_cents, is_pro_rata, names, penalty_cents }
 import ./doubts { Doubt }
 import ./evidence { is_certain }
 import ./load { Load, sum_by_farm }
-import ./ownership { Group, Ownership, could_be }
+import ./ownership { Group, Ownership, could_be, explains, has_stakes }
 import ./pricing { PricedCarcass }
-import ./records { Money, Quantity, Tag }
+import ./problem { Problem }
+import ./records { Animal, Money, Quantity, Tag }
 import ./sums { sum_of_one_term, sums_agree }
 
 pub data Settlement {
@@ -36,7 +38,8 @@ pub data Statement {
 // are listed, the records can't tell which.
 pub data Missing { count: Int, own: List<Tag>, others: List<Tag> }
 
-// Fails with `Problem.unexplained` if the loaded animals can't account for every carcass.
+// Fails with `Problem.unexplained` if the loaded animals can't account for every carcass, or with
+// `Problem.unbalanced` if the pooled shares don't settle in time.
 pub fn settle(load: Load) -> Settlement {
   // Each farm has one statement, which adds up.
   claim if succeeds { result.statements.map(one => one.farm) == load.farms }
@@ -66,6 +69,22 @@ pub fn settle(load: Load) -> Settlement {
   // A farm shares only in a carcass that one of its animals could be.
   claim if succeeds { only_possible_owners(load, result.statements) }
 
+  // A load is settled only if something explains it, and is never refused as unexplained if so.
+  claim if succeeds {
+    any chosen: List<Int> { explains(load, chosen) }
+  }
+
+  claim every chosen: List<Int> {
+    if explains(load, chosen) { succeeds or fails Problem.unbalanced }
+  }
+
+  // However the trip really went, each carcass is on its owner's statement.
+  claim if succeeds {
+    every chosen: List<Int> {
+      if explains(load, chosen) { every_owner_shares(load, chosen, result.statements) }
+    }
+  }
+
   // An identified animal's proceeds are never pooled.
   claim if succeeds {
     every carcass in 0..load.carcasses.size {
@@ -84,6 +103,11 @@ pub fn settle(load: Load) -> Settlement {
   proof payouts_add_up(load, divided, statements)
   proof only_possible_owners_share(load, divided, statements)
   proof identified_are_paid_whole(load, statements)
+  prove every chosen: List<Int> {
+    if explains(load, chosen) { every_owner_shares(load, chosen, statements) }
+  } by {
+    stakes_are_credited(load, owners.stakes, divided, statements, chosen)
+  }
 
   Settlement {
     buyer_total: load.buyer_total,
@@ -100,7 +124,7 @@ fn divide_carcasses(load: Load, owners: Ownership) -> List<List<Credit?>> {
     every stake in stakes { could_be(load, stake.animal, carcass) }
   }
 
-  claim is_division(load, result)
+  claim is_division(load, result), credits_every_stake(load, owners.stakes, result)
 
   List.filled_by(load.carcasses.size, at => {
     credit.divide(load, load.carcasses[at], owners.stakes[at], owners.by_tag[at] is not none)

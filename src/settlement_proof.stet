@@ -32,6 +32,19 @@ spec fn only_possible_owners(load: Load, statements: [Statement]) -> Bool {
   }
 }
 
+spec fn has_credit(statements: [Statement], whole: PricedCarcass, animal: Animal) -> Bool {
+  any statement in statements {
+    statement.farm == animal.farm and any one in statement.credits { names(one, whole, animal) }
+  }
+}
+
+spec fn every_owner_shares(load: Load, chosen: [Int], statements: [Statement]) -> Bool {
+  chosen.size == load.carcasses.size and every carcass, animal in chosen {
+    0 <= animal < load.animals.size
+      and has_credit(statements, load.carcasses[carcass], load.animals[animal])
+  }
+}
+
 spec fn adds_up(statement: Statement) -> Bool {
   statement.gross.units == statement.credits.sum(one => one.gross.units)
     and statement.penalties.units == statement.credits.sum(one => one.penalties.units)
@@ -81,6 +94,18 @@ spec fn is_row(load: Load, carcass: PricedCarcass, row: [Credit?]) -> Bool {
 spec fn is_division(load: Load, rows: [List<Credit?>]) -> Bool {
   rows.size == load.carcasses.size
     and every at, row in rows { is_row(load, load.carcasses[at], row) }
+}
+
+spec fn credits_every_stake(load: Load, stakes: [List<Stake>], rows: [List<Credit?>]) -> Bool {
+  rows.size == stakes.size == load.carcasses.size and every at, row in rows {
+    every farm, name in load.farms {
+      every stake in stakes[at] {
+        if load.animals.get(stake.animal) is some(animal) and animal.farm == name {
+          names(cell_at(row, farm), load.carcasses[at], animal)
+        }
+      }
+    }
+  }
 }
 
 spec fn cell_at(row: [Credit?], farm: Int) -> Credit? {
@@ -201,6 +226,29 @@ proof fn only_possible_owners_share(load: Load, rows: [List<Credit?>], statement
   require is_division(load, rows), are_columns(statements, rows)
   require statements.map(one => one.farm) == load.farms
   claim only_possible_owners(load, statements)
+}
+
+proof fn stakes_are_credited(
+  load: Load,
+  stakes: [List<Stake>],
+  rows: [List<Credit?>],
+  statements: [Statement],
+  chosen: [Int],
+) {
+  require credits_every_stake(load, stakes, rows), are_columns(statements, rows)
+  require statements.map(one => one.farm) == load.farms
+  require explains(load, chosen), has_stakes(chosen, stakes)
+  claim every_owner_shares(load, chosen, statements)
+
+  prove every at, animal in chosen {
+    has_credit(statements, load.carcasses[at], load.animals[animal])
+  } by {
+    if load.farms.find(load.animals[animal].farm) is some(farm) {
+      prove names(cell_at(rows[at], farm), load.carcasses[at], load.animals[animal])
+      prove statements[farm].farm == load.animals[animal].farm
+      if cell_at(rows[at], farm) is some(one) { prove column_of(rows, farm).has(one) }
+    }
+  }
 }
 
 // No other farm may share in the carcass, and all of it is credited.
