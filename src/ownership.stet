@@ -1,5 +1,7 @@
 // Decides which animals have a stake in each carcass: by tag first, then by sex and weight, then by
 // elimination. Animals and carcasses are named by their positions in the Load.
+part ownership_proof
+
 import graph
 import ./balancing { Stake }
 import ./elimination { is_assignment }
@@ -43,6 +45,19 @@ pub spec fn has_stakes(chosen: [Int], stakes: [List<Stake>]) -> Bool {
   }
 }
 
+// Whether the group's missing count is right, if the trip went this way.
+pub spec fn counts_missing(load: Load, group: Group, chosen: [Int]) -> Bool {
+  every animal in group.animals { 0 <= animal < load.animals.size }
+    and group.animals.count(animal => not chosen.has(animal))
+      == group.animals.size - group.carcasses.size
+}
+
+pub spec fn covers_all(groups: [Group], animal_count: Int) -> Bool {
+  every animal in 0..animal_count {
+    any group in groups { group.animals.has(animal) }
+  }
+}
+
 pub fn find(load: Load) -> Ownership {
   claim if succeeds { result.stakes.size == load.carcasses.size }
   claim if succeeds {
@@ -61,6 +76,15 @@ pub fn find(load: Load) -> Ownership {
     }
   }
 
+  claim if succeeds { covers_all(result.groups, load.animals.size) }
+  claim if succeeds {
+    every chosen: List<Int> {
+      if explains(load, chosen) {
+        every group in result.groups { counts_missing(load, group, chosen) }
+      }
+    }
+  }
+
   by_tag = evidence.identify(load)
   fitting = list_candidates(load, by_tag)
   prove every chosen: List<Int> { explains(load, chosen) == is_assignment(fitting, chosen) }
@@ -74,6 +98,14 @@ pub fn find(load: Load) -> Ownership {
   // Any animal of a group may be one that's missing from it, and that part of its head earns
   // nothing.
   groups = find_groups(candidates, load.animals.size)
+  prove every group in groups {
+    every chosen: List<Int> {
+      if explains(load, chosen) { counts_missing(load, group, chosen) }
+    }
+  } by {
+    closed_group_counts_missing(load, candidates, group, chosen)
+  }
+
   gaps = groups.flat_map(group => List.filled(group.missing_count(), group.animals))
   var stakes = balancing.balance(candidates + gaps) catch _ { fail Problem.unbalanced }
   stakes.truncate(candidates.size)
@@ -111,23 +143,57 @@ fn list_candidates(load: Load, by_tag: [Int?]) -> List<List<Int>> {
   })
 }
 
-// Animals that are candidates for the same carcass are in the same group.
 fn find_groups(candidates: [List<Int>], animal_count: Size) -> List<Group> {
+  proved require every animals in candidates {
+    every animal in animals { 0 <= animal < animal_count }
+  }
+
+  claim covers_all(result, animal_count)
+  claim every group in result { is_closed(group, candidates, animal_count) }
+
+  leader_of = find_leaders(candidates, animal_count)
+  carcass_leaders = candidates.map(animals => leader_of[animals[0]])
+  Set.of(leader_of).keys().map(leader => Group {
+    animals: positions_of(leader, leader_of),
+    carcasses: positions_of(leader, carcass_leaders),
+  })
+}
+
+fn positions_of(leader: Size, leaders: [Size]) -> List<Int> {
+  claim result.all_distinct(at => at), every at in result { 0 <= at < leaders.size }
+  claim every at, one in leaders { result.has(at) == (one == leader) }
+
+  var positions = List<Int>()
+  for at, one in leaders {
+    if one == leader { positions.push(at) }
+  }
+
+  positions
+}
+
+// Returns the first animal of each animal's group. Animals that are candidates for the same carcass
+// are in the same group.
+fn find_leaders(candidates: [List<Int>], animal_count: Size) -> List<Size> {
+  claim result.size == animal_count
+  claim every animals in candidates {
+    every animal in animals {
+      if 0 <= animal < animal_count and 0 <= animals[0] < animal_count {
+        result[animal] == result[animals[0]]
+      }
+    }
+  }
+
   var linked = graph.UnionFind.new()
-  for animals in candidates {
-    for animal in animals { _ = linked.union(animals[0], animal) }
-  }
-
-  var groups = Map<Int, Group>()
-  for animal in 0..animal_count {
-    groups.get_or_insert(linked.find(animal), Group { animals: [], carcasses: [] }).animals
-      .push(animal)
-  }
-
   for carcass, animals in candidates {
-    edit group = groups.get(linked.find(animals[0])) else panic("every animal has a group")
-    group.carcasses.push(carcass)
+    invariant every done in candidates[..carcass] { are_linked(linked, done) }
+
+    for at, animal in animals {
+      invariant every done in candidates[..carcass] { are_linked(linked, done) }
+      invariant are_linked(linked, animals[..at])
+
+      _ = linked.union(animals[0], animal)
+    }
   }
 
-  groups.values()
+  linked.labels(animal_count)
 }

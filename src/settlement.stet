@@ -7,7 +7,7 @@ import ./credit { Credit, gross_cents, is_pro_rata, names, penalty_cents }
 import ./doubts { Doubt }
 import ./evidence { is_certain }
 import ./load { Load, sum_by_farm }
-import ./ownership { Group, Ownership, could_be, explains, has_stakes }
+import ./ownership { Group, Ownership, could_be, counts_missing, covers_all, explains, has_stakes }
 import ./pricing { PricedCarcass }
 import ./problem { Problem }
 import ./records { Animal, Money, Quantity, Tag }
@@ -85,6 +85,16 @@ pub fn settle(load: Load) -> Settlement {
     }
   }
 
+  // However the trip really went, each missing animal is reported to its farm, and each report's
+  // count is right.
+  claim if succeeds {
+    every chosen: List<Int> {
+      if explains(load, chosen) {
+        every statement in result.statements { reports_missing(load, chosen, statement) }
+      }
+    }
+  }
+
   // An identified animal's proceeds are never pooled.
   claim if succeeds {
     every carcass in 0..load.carcasses.size {
@@ -107,6 +117,14 @@ pub fn settle(load: Load) -> Settlement {
     if explains(load, chosen) { every_owner_shares(load, chosen, statements) }
   } by {
     stakes_are_credited(load, owners.stakes, divided, statements, chosen)
+  }
+
+  prove every statement in statements {
+    every chosen: List<Int> {
+      if explains(load, chosen) { reports_missing(load, chosen, statement) }
+    }
+  } by {
+    missing_are_reported(load, owners.groups, statement, chosen)
   }
 
   Settlement {
@@ -137,6 +155,7 @@ fn write_statements(load: Load, divided: [List<Credit?>], groups: [Group]) -> Li
   claim every statement in result { adds_up(statement) }
   claim result.sum(one => one.freight.units) == load.freight.units
   claim every statement in result { is_charged_for_its_animals(load, statement) }
+  claim every statement in result { reports_groups(load, groups, statement) }
 
   // Freight goes by live weight loaded, since a missing animal took up room too.
   weights = load.farms.map(farm => live_weight(load, farm).units)
@@ -170,7 +189,7 @@ fn statement_for(
   groups: [Group],
 ) -> Statement {
   claim result.farm == farm and result.credits == old credits and result.freight == freight
-  claim adds_up(result)
+  claim adds_up(result), reports_groups(load, groups, result)
   claim result.live_weight.units == weight_loaded(load, farm)
   claim result.head_loaded == load.animals.count(animal => animal.farm == farm)
 
@@ -190,7 +209,11 @@ fn statement_for(
 }
 
 fn missing_from(load: Load, group: Group, farm: Str) -> Missing? {
+  claim if result is some(missing) { is_report(load, group, farm, missing) }
+  claim (result is not none) == needs_report(load, group, farm)
+
   animals = group.animals.map(at => load.animals[at])
+  prove identical(animals, animals_at(load, group.animals))
   own = animals.filter(animal => animal.farm == farm).map(animal => animal.tag)
   if group.missing_count() == 0 or own.is_empty() { return none }
 

@@ -45,6 +45,24 @@ spec fn every_owner_shares(load: Load, chosen: [Int], statements: [Statement]) -
   }
 }
 
+spec fn is_absent(load: Load, chosen: [Int], tag: Tag) -> Bool {
+  every animal in chosen { load.animals.get(animal)?.tag != tag }
+}
+
+spec fn reports_missing(load: Load, chosen: [Int], statement: Statement) -> Bool {
+  every at, animal in load.animals {
+    if animal.farm == statement.farm and not chosen.has(at) {
+      any missing in statement.missing { missing.own.has(animal.tag) }
+    }
+  }
+    and every missing in statement.missing {
+      missing.count > 0
+        and missing.count
+          == missing.own.count(tag => is_absent(load, chosen, tag))
+            + missing.others.count(tag => is_absent(load, chosen, tag))
+    }
+}
+
 spec fn adds_up(statement: Statement) -> Bool {
   statement.gross.units == statement.credits.sum(one => one.gross.units)
     and statement.penalties.units == statement.credits.sum(one => one.penalties.units)
@@ -297,5 +315,93 @@ proof fn identified_are_paid_whole(load: Load, statements: [Statement]) {
     }
   } by {
     identified_is_paid_whole(load, statements, animal, carcass)
+  }
+}
+
+// Missing animals.
+
+spec fn animals_at(load: Load, positions: [Int]) -> [Animal] {
+  claim if every at in positions { 0 <= at < load.animals.size } {
+    result.size == positions.size and every i, at in positions { result[i] == load.animals[at] }
+  }
+
+  positions.filter_map(at => load.animals.get(at))
+}
+
+spec fn needs_report(load: Load, group: Group, farm: Str) -> Bool {
+  group.animals.size != group.carcasses.size
+    and any animal in animals_at(load, group.animals) { animal.farm == farm }
+}
+
+spec fn is_report(load: Load, group: Group, farm: Str, missing: Missing) -> Bool {
+  animals = animals_at(load, group.animals)
+  missing.count == group.animals.size - group.carcasses.size
+    and missing.count != 0
+    and missing.own == animals.filter(animal => animal.farm == farm).map(animal => animal.tag)
+    and missing.others == animals.filter(animal => animal.farm != farm).map(animal => animal.tag)
+}
+
+spec fn reports_groups(load: Load, groups: [Group], statement: Statement) -> Bool {
+  every missing in statement.missing {
+    any group in groups { is_report(load, group, statement.farm, missing) }
+  }
+    and every group in groups {
+      if needs_report(load, group, statement.farm) {
+        any missing in statement.missing { is_report(load, group, statement.farm, missing) }
+      }
+    }
+}
+
+// No two animals have the same tag, so counting tags is counting animals.
+proof fn count_by_tag(load: Load, positions: [Int], chosen: [Int]) {
+  require every at in positions { 0 <= at < load.animals.size }
+  claim animals_at(load, positions).count(animal => is_absent(load, chosen, animal.tag))
+    == positions.count(at => not chosen.has(at))
+
+  if positions.last() is some(last) {
+    prove is_absent(load, chosen, load.animals[last].tag) == not chosen.has(last)
+    count_by_tag(load, positions[..positions.size - 1], chosen)
+  }
+}
+
+proof fn count_own_and_others(animals: [Animal], farm: Str, is_counted: fn(Tag) -> Bool) {
+  claim animals.filter(animal => animal.farm == farm).map(animal => animal.tag).count(is_counted)
+      + animals.filter(animal => animal.farm != farm).map(animal => animal.tag).count(is_counted)
+    == animals.count(animal => is_counted(animal.tag))
+}
+
+proof fn missing_are_reported(load: Load, groups: [Group], statement: Statement, chosen: [Int]) {
+  require covers_all(groups, load.animals.size), reports_groups(load, groups, statement)
+  require every group in groups { counts_missing(load, group, chosen) }
+  claim reports_missing(load, chosen, statement)
+
+  prove every group in groups {
+    every missing in statement.missing {
+      if is_report(load, group, statement.farm, missing) {
+        missing.count > 0
+          and missing.count
+            == missing.own.count(tag => is_absent(load, chosen, tag))
+              + missing.others.count(tag => is_absent(load, chosen, tag))
+      }
+    }
+  } by {
+    count_by_tag(load, group.animals, chosen)
+    count_own_and_others(
+      animals_at(load, group.animals),
+      statement.farm,
+      tag => is_absent(load, chosen, tag),
+    )
+  }
+
+  prove every at, animal in load.animals {
+    if animal.farm == statement.farm and not chosen.has(at) {
+      any missing in statement.missing { missing.own.has(animal.tag) }
+    }
+  } by {
+    if groups.first_where(group => group.animals.has(at)) is some(group) {
+      count_range(group.animals, one => not chosen.has(one))
+      prove animals_at(load, group.animals).has(animal)
+      prove needs_report(load, group, statement.farm)
+    }
   }
 }
