@@ -1,8 +1,9 @@
 // Divides one carcass's value and penalties among the farms that have a stake in it.
 import ./balancing { Stake }
-import ./load { Load }
+import ./load { Load, sum_by_farm }
 import ./pricing { PricedCarcass }
 import ./records { Animal, Money, Percent, Quantity, Tag }
+import ./sums { sums_agree }
 
 // Why a farm is credited with a carcass.
 pub type Basis =
@@ -33,6 +34,22 @@ pub spec fn names(credit: Credit?, whole: PricedCarcass, animal: Animal) -> Bool
   credit is some(one) and one.whole == whole and one.animals.has(animal.tag)
 }
 
+pub spec fn farm_of(load: Load, animal: Int) -> Text {
+  if 0 <= animal < load.animals.size { load.animals[animal].farm } else { "" }
+}
+
+pub spec fn parts_held(load: Load, stakes: [Stake], farm: Str) -> Int {
+  stakes.filter(stake => farm_of(load, stake.animal) == farm).sum(stake => stake.parts)
+}
+
+// Whether the farm's value and penalties are in proportion to its animals' stakes.
+pub spec fn follows_stakes(load: Load, stakes: [Stake], farm: Str, credit: Credit) -> Bool {
+  held = parts_held(load, stakes, farm)
+  total = stakes.sum(stake => stake.parts)
+  is_pro_rata(credit.gross.units, credit.whole.gross.units, held, total)
+    and is_pro_rata(credit.penalties.units, credit.whole.penalties.units, held, total)
+}
+
 // Returns the credit for each of the load's farms, or none for a farm with no stake.
 pub fn divide(load: Load, whole: PricedCarcass, stakes: [Stake], is_tagged: Bool) -> List<Credit?> {
   require stakes.all(stake => 0 <= stake.animal < load.animals.size)
@@ -54,12 +71,22 @@ pub fn divide(load: Load, whole: PricedCarcass, stakes: [Stake], is_tagged: Bool
     }
   }
 
+  claim every farm, found in result {
+    if found is some(credit) { follows_stakes(load, stakes, load.farms[farm], credit) }
+  }
+
   owned = load.farms.map(farm => stakes.filter(stake => load.animals[stake.animal].farm == farm))
   parts = owned.map(own => own.sum(stake => stake.parts))
+  prove every at, farm in load.farms { parts[at] == parts_held(load, stakes, farm) }
+  prove parts.sum() == stakes.sum(stake => stake.parts) by {
+    sum_by_farm(load, stakes, stake => farm_of(load, stake.animal), stake => stake.parts)
+    sums_agree(parts, load.farms, held => held, farm => parts_held(load, stakes, farm))
+  }
+
   gross = split(whole.gross, parts)
   penalties = split(whole.penalties, parts)
 
-  List.filled_by(load.farms.size, farm => {
+  credits: List<Credit?> = List.filled_by(load.farms.size, farm => {
     own = owned[farm]
     if own.is_empty() { return none }
     Credit {
@@ -78,6 +105,11 @@ pub fn divide(load: Load, whole: PricedCarcass, stakes: [Stake], is_tagged: Bool
       penalties: penalties[farm],
     }
   })
+
+  // These two keep the search short.
+  proof sums_agree(credits, gross, gross_cents, share => share.units)
+  proof sums_agree(credits, penalties, penalty_cents, share => share.units)
+  credits
 }
 
 // Whether a share is less than a cent away from `weight / total` of an amount.

@@ -4,7 +4,7 @@ import random
 import ./credit { Credit }
 import ./load { Load }
 import ./problem { Problem }
-import ./records { Animal, Carcass, GridRow, Penalty, Records, Sex, Tag, Weight }
+import ./records { Animal, Carcass, GridRow, Money, Penalty, Records, Sex, Tag, Weight }
 import ./samples { records_of }
 import ./settlement { Settlement, settle }
 
@@ -177,6 +177,60 @@ fn expect_heads_are_accounted_for(records: Records, settled: Settlement, all: [L
   }
 
   expect losses.values().sum() == records.animals.size - records.carcasses.size
+}
+
+// Returns each animal's share of each carcass. The table has a row for each carcass and for each
+// missing animal, and its columns and rows are scaled to 1 in turn, for longer than is needed.
+fn fair_shares(records: Records, all: [List<Animal>]) -> List<List<F64>> {
+  var shares = List.filled_by(records.animals.size, at => records.animals.map(animal => {
+    is_possible =
+      all.any(one => if at < one.size { one[at] == animal } else { not one.has(animal) })
+    if is_possible { 1.0 } else { 0.0 }
+  }))
+
+  for _ in 0..100 {
+    for animal in 0..records.animals.size {
+      total = shares.sum(row => row[animal])
+      for edit row in shares { row[animal] /= total }
+    }
+
+    for edit row in shares {
+      total = row.sum()
+      for edit share in row { share /= total }
+    }
+  }
+
+  shares
+}
+
+// Whether an amount is within a cent of a share of the whole. The parts are rounded a little too.
+fn is_share_of(amount: Money, share: F64, whole: Money) -> Bool {
+  (F64(amount) - share * F64(whole)).abs() < 0.0101
+}
+
+test "each farm's value, penalties and percentage of a carcass are the model's share" {
+  var rng = random.new(3), uneven = 0
+  for _ in 0..1000 {
+    records = make_trip(edit rng, is_careless: false).records
+    shares = fair_shares(records, assignments(records))
+    settled = settle(Load(records))
+    for at, carcass in records.carcasses {
+      for credit in credits_for(settled, carcass) {
+        var share = 0.0
+        for animal, one in records.animals {
+          if credit.animals.has(one.tag) { share += shares[at][animal] }
+        }
+
+        expect is_share_of(credit.gross, share, credit.whole.gross)
+        expect is_share_of(credit.penalties, share, credit.whole.penalties)
+        expect (F64(credit.percent) - 100.0 * share).abs() < 0.0051
+        if (60.0 * share - (60.0 * share).round()).abs() > 0.01 { uneven += 1 }
+      }
+    }
+  }
+
+  // The generator has to keep reaching shares that aren't a plain fraction.
+  expect uneven > 100
 }
 
 test "a load is settled as the model says, and refused only if nothing explains it" {

@@ -3,7 +3,7 @@
 part ownership_proof
 
 import graph
-import ./balancing { Stake }
+import ./balancing { Stake, is_one_head, parts_of }
 import ./elimination { is_assignment }
 import ./evidence { fits, is_certain }
 import ./load { Load }
@@ -58,11 +58,34 @@ pub spec fn covers_all(groups: [Group], animal_count: Int) -> Bool {
   }
 }
 
+pub spec fn parts_earning(stakes: [List<Stake>], animal: Int) -> Int {
+  stakes.sum(of_carcass => parts_of(of_carcass, animal))
+}
+
+// Each carcass is one head, made of animals that it could be, and no animal is more than one.
+pub spec fn counts_heads(load: Load, stakes: [List<Stake>]) -> Bool {
+  stakes.size == load.carcasses.size
+    and every carcass, of_carcass in stakes {
+      is_one_head(of_carcass.sum(stake => stake.parts), load.animals.size)
+        and every stake in of_carcass { could_be(load, stake.animal, carcass) }
+    }
+    and every animal in 0..load.animals.size {
+      parts_earning(stakes, animal) <= 1_000_000_000 + load.animals.size + 1
+    }
+}
+
+pub spec fn may_be_missing(groups: [Group], animal: Int) -> Bool {
+  any group in groups {
+    group.animals.has(animal) and group.animals.size != group.carcasses.size
+  }
+}
+
 pub fn find(load: Load) -> Ownership {
-  claim if succeeds { result.stakes.size == load.carcasses.size }
+  claim if succeeds { counts_heads(load, result.stakes) }
   claim if succeeds {
-    every carcass, stakes in result.stakes {
-      every stake in stakes { could_be(load, stake.animal, carcass) }
+    every animal in 0..load.animals.size {
+      may_be_missing(result.groups, animal)
+        or is_one_head(parts_earning(result.stakes, animal), load.animals.size)
     }
   }
 
@@ -95,8 +118,6 @@ pub fn find(load: Load) -> Ownership {
     )
   }
 
-  // Any animal of a group may be one that's missing from it, and that part of its head earns
-  // nothing.
   groups = find_groups(candidates, load.animals.size)
   prove every group in groups {
     every chosen: List<Int> {
@@ -106,11 +127,50 @@ pub fn find(load: Load) -> Ownership {
     closed_group_counts_missing(load, candidates, group, chosen)
   }
 
-  gaps = groups.flat_map(group => List.filled(group.missing_count(), group.animals))
-  var stakes = balancing.balance(candidates + gaps) catch _ { fail Problem.unbalanced }
-  stakes.truncate(candidates.size)
+  stakes = find_stakes(candidates, groups, load.animals.size)
 
   Ownership { by_tag, stakes, groups }
+}
+
+fn find_stakes(candidates: [List<Int>], groups: [Group], animal_count: Size) -> List<List<Stake>> {
+  claim succeeds or fails Problem.unbalanced
+  claim if succeeds { result.size == candidates.size }
+  claim if succeeds {
+    every carcass, stakes in result {
+      stakes.map(stake => stake.animal) == candidates[carcass]
+        and is_one_head(stakes.sum(stake => stake.parts), animal_count)
+    }
+  }
+
+  claim if succeeds {
+    every animal in 0..animal_count {
+      parts_earning(result, animal) <= 1_000_000_000 + animal_count + 1
+        and (may_be_missing(groups, animal)
+          or is_one_head(parts_earning(result, animal), animal_count))
+    }
+  }
+
+  // Any animal of a group may be one that's missing from it, and that part of its head earns
+  // nothing.
+  gaps = groups.flat_map(group => List.filled(group.missing_count(), group.animals))
+  if candidates.size + gaps.size != animal_count { panic("each animal is a carcass or a gap") }
+
+  prove every gap in gaps {
+    every animal in gap { may_be_missing(groups, animal) }
+  }
+
+  spec all_gaps = gaps
+  var stakes = balancing.balance(candidates + gaps) catch _ { fail Problem.unbalanced }
+  prove every animal in 0..animal_count {
+    parts_earning(stakes[..candidates.size], animal) <= parts_earning(stakes, animal)
+      and (may_be_missing(groups, animal)
+        or parts_earning(stakes[..candidates.size], animal) == parts_earning(stakes, animal))
+  } by {
+    only_gaps_are_dropped(stakes, candidates.size, all_gaps, animal)
+  }
+
+  stakes.truncate(candidates.size)
+  stakes
 }
 
 fn list_candidates(load: Load, by_tag: [Int?]) -> List<List<Int>> {

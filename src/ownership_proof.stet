@@ -1,4 +1,5 @@
-// Why a group's missing count is right, however the trip really went.
+// Why a group's missing count is right however the trip really went, and why only an animal that
+// may be missing earns less than a head.
 part of ownership
 
 // A group has all the candidates for its carcasses, and all the carcasses that its animals could
@@ -37,4 +38,24 @@ proof fn closed_group_counts_missing(
   }
 
   pigeonhole(delivered, animal => animal, paired)
+}
+
+proof fn only_gaps_are_dropped(stakes: [List<Stake>], kept: Int, gaps: [List<Int>], animal: Int) {
+  require 0 <= kept, kept + gaps.size == stakes.size
+  require every at, gap in gaps { stakes[kept + at].map(stake => stake.animal) == gap }
+  claim parts_earning(stakes[..kept], animal) <= parts_earning(stakes, animal)
+  claim if every gap in gaps { not gap.has(animal) } {
+    parts_earning(stakes[..kept], animal) == parts_earning(stakes, animal)
+  }
+
+  prove parts_earning(stakes, animal)
+    == parts_earning(stakes[..kept], animal) + parts_earning(stakes[kept..], animal)
+  prove every dropped in stakes[kept..] { parts_of(dropped, animal) >= 0 }
+
+  if every gap in gaps { not gap.has(animal) } {
+    prove every at, dropped in stakes[kept..] { parts_of(dropped, animal) == 0 } by {
+      prove not gaps[at].has(animal)
+      prove every stake in dropped { stake.animal != animal }
+    }
+  }
 }

@@ -2,12 +2,15 @@
 part settlement_proof
 
 import json { Json }
-import ./balancing { Stake }
-import ./credit { Credit, gross_cents, is_pro_rata, names, penalty_cents }
+import ./balancing { Stake, is_one_head }
+import ./credit { Credit, follows_stakes, gross_cents, is_pro_rata, names, penalty_cents }
 import ./doubts { Doubt }
 import ./evidence { is_certain }
 import ./load { Load, sum_by_farm }
-import ./ownership { Group, Ownership, could_be, counts_missing, covers_all, explains, has_stakes }
+import ./ownership {
+  Group, Ownership, could_be, counts_heads, counts_missing, covers_all, explains, has_stakes,
+  may_be_missing, parts_earning,
+}
 import ./pricing { PricedCarcass }
 import ./problem { Problem }
 import ./records { Animal, Money, Quantity, Tag }
@@ -85,6 +88,11 @@ pub fn settle(load: Load) -> Settlement {
     }
   }
 
+  // The money follows stakes in which each animal is one head, or less if it may be missing.
+  claim if succeeds {
+    any stakes: List<List<Stake>> { is_divided_by(load, stakes, result.statements) }
+  }
+
   // However the trip really went, each missing animal is reported to its farm, and each report's
   // count is right.
   claim if succeeds {
@@ -127,6 +135,8 @@ pub fn settle(load: Load) -> Settlement {
     missing_are_reported(load, owners.groups, statement, chosen)
   }
 
+  proof money_follows_stakes(load, owners, divided, statements)
+
   Settlement {
     buyer_total: load.buyer_total,
     freight: load.freight,
@@ -143,6 +153,7 @@ fn divide_carcasses(load: Load, owners: Ownership) -> List<List<Credit?>> {
   }
 
   claim is_division(load, result), credits_every_stake(load, owners.stakes, result)
+  claim rows_follow_stakes(load, owners.stakes, result)
 
   List.filled_by(load.carcasses.size, at => {
     credit.divide(load, load.carcasses[at], owners.stakes[at], owners.by_tag[at] is not none)

@@ -45,15 +45,39 @@ spec fn every_owner_shares(load: Load, chosen: [Int], statements: [Statement]) -
   }
 }
 
+spec fn is_paid_by(load: Load, stakes: [List<Stake>], statement: Statement) -> Bool {
+  every one in statement.credits {
+    any at, carcass in load.carcasses {
+      one.whole == carcass
+        and at < stakes.size
+        and follows_stakes(load, stakes[at], statement.farm, one)
+    }
+  }
+}
+
+spec fn is_reported(statement: Statement, animal: Animal) -> Bool {
+  any missing in statement.missing { missing.own.has(animal.tag) }
+}
+
+spec fn is_divided_by(load: Load, stakes: [List<Stake>], statements: [Statement]) -> Bool {
+  counts_heads(load, stakes)
+    and every statement in statements { is_paid_by(load, stakes, statement) }
+    and every statement in statements {
+      every at, animal in load.animals {
+        if animal.farm == statement.farm and not is_reported(statement, animal) {
+          is_one_head(parts_earning(stakes, at), load.animals.size)
+        }
+      }
+    }
+}
+
 spec fn is_absent(load: Load, chosen: [Int], tag: Tag) -> Bool {
   every animal in chosen { load.animals.get(animal)?.tag != tag }
 }
 
 spec fn reports_missing(load: Load, chosen: [Int], statement: Statement) -> Bool {
   every at, animal in load.animals {
-    if animal.farm == statement.farm and not chosen.has(at) {
-      any missing in statement.missing { missing.own.has(animal.tag) }
-    }
+    if animal.farm == statement.farm and not chosen.has(at) { is_reported(statement, animal) }
   }
     and every missing in statement.missing {
       missing.count > 0
@@ -122,6 +146,14 @@ spec fn credits_every_stake(load: Load, stakes: [List<Stake>], rows: [List<Credi
           names(cell_at(row, farm), load.carcasses[at], animal)
         }
       }
+    }
+  }
+}
+
+spec fn rows_follow_stakes(load: Load, stakes: [List<Stake>], rows: [List<Credit?>]) -> Bool {
+  rows.size == stakes.size and every at, row in rows {
+    every farm, name in load.farms {
+      if cell_at(row, farm) is some(one) { follows_stakes(load, stakes[at], name, one) }
     }
   }
 }
@@ -394,14 +426,88 @@ proof fn missing_are_reported(load: Load, groups: [Group], statement: Statement,
   }
 
   prove every at, animal in load.animals {
-    if animal.farm == statement.farm and not chosen.has(at) {
-      any missing in statement.missing { missing.own.has(animal.tag) }
-    }
+    if animal.farm == statement.farm and not chosen.has(at) { is_reported(statement, animal) }
   } by {
     if groups.first_where(group => group.animals.has(at)) is some(group) {
       count_range(group.animals, one => not chosen.has(one))
-      prove animals_at(load, group.animals).has(animal)
-      prove needs_report(load, group, statement.farm)
+      doubtful_animal_is_reported(load, groups, statement, at)
     }
+  }
+}
+
+proof fn doubtful_animal_is_reported(load: Load, groups: [Group], statement: Statement, at: Int) {
+  require 0 <= at < load.animals.size, load.animals[at].farm == statement.farm
+  require reports_groups(load, groups, statement), may_be_missing(groups, at)
+  claim is_reported(statement, load.animals[at])
+
+  if groups.first_where(
+    group => group.animals.has(at) and group.animals.size != group.carcasses.size
+  ) is some(group) {
+    prove animals_at(load, group.animals).has(load.animals[at])
+    prove needs_report(load, group, statement.farm)
+    prove animals_at(load, group.animals)
+      .filter(animal => animal.farm == statement.farm)
+      .map(animal => animal.tag)
+      .has(load.animals[at].tag)
+  }
+}
+
+// The sizes of the shares.
+
+proof fn column_follows_stakes(
+  load: Load,
+  stakes: [List<Stake>],
+  rows: [List<Credit?>],
+  farm: Int,
+  statement: Statement,
+) {
+  require is_division(load, rows), rows_follow_stakes(load, stakes, rows)
+  require 0 <= farm < load.farms.size, statement.farm == load.farms[farm]
+  require statement.credits == column_of(rows, farm)
+  claim is_paid_by(load, stakes, statement)
+
+  prove every one in statement.credits {
+    any at, carcass in load.carcasses {
+      one.whole == carcass
+        and at < stakes.size
+        and follows_stakes(load, stakes[at], statement.farm, one)
+    }
+  } by {
+    if rows.find_where(row => cell_at(row, farm) == one) is some(at) {
+      prove one.whole == load.carcasses[at]
+      prove follows_stakes(load, stakes[at], statement.farm, one)
+    }
+  }
+}
+
+proof fn money_follows_stakes(
+  load: Load,
+  owners: Ownership,
+  rows: [List<Credit?>],
+  statements: [Statement],
+) {
+  require is_division(load, rows), rows_follow_stakes(load, owners.stakes, rows)
+  require are_columns(statements, rows), statements.map(one => one.farm) == load.farms
+  require counts_heads(load, owners.stakes)
+  require every statement in statements { reports_groups(load, owners.groups, statement) }
+  require every animal in 0..load.animals.size {
+    may_be_missing(owners.groups, animal)
+      or is_one_head(parts_earning(owners.stakes, animal), load.animals.size)
+  }
+
+  claim is_divided_by(load, owners.stakes, statements)
+
+  prove every farm, statement in statements { is_paid_by(load, owners.stakes, statement) } by {
+    column_follows_stakes(load, owners.stakes, rows, farm, statement)
+  }
+
+  prove every statement in statements {
+    every at, animal in load.animals {
+      if animal.farm == statement.farm and may_be_missing(owners.groups, at) {
+        is_reported(statement, animal)
+      }
+    }
+  } by {
+    doubtful_animal_is_reported(load, owners.groups, statement, at)
   }
 }
