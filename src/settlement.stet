@@ -2,8 +2,10 @@
 part settlement_proof
 
 import json { Json }
-import ./balancing { Stake, is_one_head }
-import ./credit { Credit, follows_stakes, gross_cents, is_pro_rata, names, penalty_cents }
+import ./balancing { Stake, is_one_head, parts_of }
+import ./credit {
+  Credit, farm_of, follows_stakes, gross_cents, is_pro_rata, names, parts_held, penalty_cents,
+}
 import ./doubts { Doubt }
 import ./evidence { is_certain }
 import ./load { Load, sum_by_farm }
@@ -14,7 +16,7 @@ import ./ownership {
 import ./pricing { PricedCarcass }
 import ./problem { Problem }
 import ./records { Animal, Money, Quantity, Tag }
-import ./sums { sum_of_one_term, sums_agree }
+import ./sums { sum_of_one_term, sums_agree, sums_compare }
 
 pub data Settlement {
   buyer_total: Money,
@@ -93,6 +95,11 @@ pub fn settle(load: Load) -> Settlement {
     any stakes: List<List<Stake>> { is_divided_by(load, stakes, result.statements) }
   }
 
+  // Nobody is paid for more head than they loaded.
+  claim if succeeds {
+    every statement in result.statements { is_not_overpaid(load, statement) }
+  }
+
   // However the trip really went, each missing animal is reported to its farm, and each report's
   // count is right.
   claim if succeeds {
@@ -136,6 +143,9 @@ pub fn settle(load: Load) -> Settlement {
   }
 
   proof money_follows_stakes(load, owners, divided, statements)
+  prove every farm, statement in statements { is_not_overpaid(load, statement) } by {
+    farm_is_not_overpaid(load, owners.stakes, divided, farm, statement)
+  }
 
   Settlement {
     buyer_total: load.buyer_total,

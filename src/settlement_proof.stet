@@ -71,6 +71,20 @@ spec fn is_divided_by(load: Load, stakes: [List<Stake>], statements: [Statement]
     }
 }
 
+// How much of a head a credit pays for, going by its money alone, if a head is this many parts. Its
+// odd cent isn't counted.
+spec fn parts_paid(one: Credit, head: Int) -> Int {
+  if one.gross.units <= 0 or one.whole.gross.units <= 0 or head <= 0 { return 0 }
+  (one.gross.units - 1) * head / one.whole.gross.units
+}
+
+// Rounding can make a carcass a little less than a billion parts, and an animal a little more.
+spec fn is_not_overpaid(load: Load, statement: Statement) -> Bool {
+  rounding = load.animals.size + 1
+  statement.credits.sum(one => parts_paid(one, 1_000_000_000 - rounding))
+    <= load.animals.count(animal => animal.farm == statement.farm) * (1_000_000_000 + rounding)
+}
+
 spec fn is_absent(load: Load, chosen: [Int], tag: Tag) -> Bool {
   every animal in chosen { load.animals.get(animal)?.tag != tag }
 }
@@ -510,4 +524,105 @@ proof fn money_follows_stakes(
   } by {
     doubtful_animal_is_reported(load, owners.groups, statement, at)
   }
+}
+
+// Head paid for.
+
+proof fn credit_is_within_stakes(one: Credit, held: Int, total: Int, head: Int) {
+  require is_pro_rata(one.gross.units, one.whole.gross.units, held, total), held >= 0, head <= total
+  claim parts_paid(one, head) <= held
+
+  if one.gross.units > 0 and one.whole.gross.units > 0 and head > 0 {
+    prove (one.gross.units - 1) * head <= (one.gross.units - 1) * total
+    prove (one.gross.units - 1) * head <= one.whole.gross.units * held
+  }
+}
+
+spec fn own_parts(load: Load, stakes: [Stake], farm: Str, animal: Int) -> Int {
+  if farm_of(load, animal) == farm { parts_of(stakes, animal) } else { 0 }
+}
+
+proof fn parts_held_by_animal(load: Load, stakes: [Stake], farm: Str) {
+  require every stake in stakes { 0 <= stake.animal < load.animals.size }
+  claim parts_held(load, stakes, farm)
+    == range_list(0, load.animals.size).sum(animal => own_parts(load, stakes, farm, animal))
+
+  if stakes.last() is some(last) {
+    rest = stakes[..stakes.size - 1]
+    parts_held_by_animal(load, rest, farm)
+    sum_differs_at(
+      range_list(0, load.animals.size),
+      last.animal,
+      animal => own_parts(load, stakes, farm, animal),
+      animal => own_parts(load, rest, farm, animal),
+    )
+  }
+}
+
+// Added up by animal and not by carcass, a farm's stakes are at most a head for each of its own.
+proof fn farm_holds_its_head(load: Load, stakes: [List<Stake>], farm: Str, head: Int) {
+  require every row in stakes {
+    every stake in row { 0 <= stake.animal < load.animals.size }
+  }
+
+  require every animal in 0..load.animals.size { parts_earning(stakes, animal) <= head }
+  claim stakes.sum(row => parts_held(load, row, farm))
+    <= load.animals.count(animal => animal.farm == farm) * head
+
+  animals = range_list(0, load.animals.size)
+  prove every row in stakes {
+    parts_held(load, row, farm) == animals.sum(animal => own_parts(load, row, farm, animal))
+  } by {
+    parts_held_by_animal(load, row, farm)
+  }
+
+  sum_by_rows_or_columns(
+    stakes,
+    animals,
+    (row, animal) => own_parts(load, row, farm, animal),
+    row => parts_held(load, row, farm),
+    animal => if farm_of(load, animal) == farm { parts_earning(stakes, animal) } else { 0 },
+  )
+  sums_compare(
+    animals,
+    load.animals,
+    animal => if farm_of(load, animal) == farm { parts_earning(stakes, animal) } else { 0 },
+    animal => if animal.farm == farm { head } else { 0 },
+  )
+  prove load.animals.sum(animal => if animal.farm == farm { head } else { 0 })
+    == load.animals.count(animal => animal.farm == farm) * head
+}
+
+proof fn farm_is_not_overpaid(
+  load: Load,
+  stakes: [List<Stake>],
+  rows: [List<Credit?>],
+  farm: Int,
+  statement: Statement,
+) {
+  require counts_heads(load, stakes), rows_follow_stakes(load, stakes, rows)
+  require 0 <= farm < load.farms.size, statement.farm == load.farms[farm]
+  require statement.credits == column_of(rows, farm)
+  claim is_not_overpaid(load, statement)
+
+  head = 1_000_000_000 - (load.animals.size + 1)
+  prove every at, row in rows {
+    amount_in(cell_at(row, farm), one => parts_paid(one, head))
+      <= parts_held(load, stakes[at], statement.farm)
+  } by {
+    held = parts_held(load, stakes[at], statement.farm)
+    prove held >= 0
+    if cell_at(row, farm) is some(cell) {
+      credit_is_within_stakes(cell, held, stakes[at].sum(stake => stake.parts), head)
+    }
+  }
+
+  sum_of_column(rows, farm, one => parts_paid(one, head))
+  sums_compare(
+    rows,
+    stakes,
+    row => amount_in(cell_at(row, farm), one => parts_paid(one, head)),
+    row => parts_held(load, row, statement.farm),
+  )
+  farm_holds_its_head(load, stakes, statement.farm, 1_000_000_000 + load.animals.size + 1)
 }

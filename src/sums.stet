@@ -45,3 +45,13 @@ pub proof fn terms_agree(low: [Int], high: [Int], term: fn(Int) -> Int) {
     terms_agree(low[..low.size - 1], high[..high.size - 1], term)
   }
 }
+
+pub proof fn sums_compare<A: Exact, B: Exact>(
+  left: [A],
+  right: [B],
+  of_left: fn(A) -> Int,
+  of_right: fn(B) -> Int,
+) {
+  require left.size == right.size, every i, item in left { of_left(item) <= of_right(right[i]) }
+  claim left.sum(of_left) <= right.sum(of_right)
+}
