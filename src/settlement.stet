@@ -1,5 +1,5 @@
 // The library's entry point: `settle(Load(records))` gives each farm's statement.
-part settlement_proof
+part settlement_terms, settlement_proof
 
 import json { Json }
 import ./balancing { Stake, is_one_head, parts_of }

@@ -1,0 +1,136 @@
+// The terms in which `settle` states its rules.
+part of settlement
+
+// The cents of a carcass's value, and of its penalties, that are on a statement.
+spec fn gross_on(statement: Statement, carcass: PricedCarcass) -> Int {
+  statement.credits.sum(one => if one.whole == carcass { one.gross.units } else { 0 })
+}
+
+spec fn penalties_on(statement: Statement, carcass: PricedCarcass) -> Int {
+  statement.credits.sum(one => if one.whole == carcass { one.penalties.units } else { 0 })
+}
+
+spec fn is_credited_once(statements: [Statement], carcass: PricedCarcass) -> Bool {
+  statements.sum(one => gross_on(one, carcass)) == carcass.gross.units
+    and statements.sum(one => penalties_on(one, carcass)) == carcass.penalties.units
+}
+
+// Whether this is a carcass of the load, and one of the farm's animals could be it.
+spec fn may_share(load: Load, farm: Str, whole: PricedCarcass) -> Bool {
+  any carcass in 0..load.carcasses.size {
+    load.carcasses[carcass] == whole and any animal in 0..load.animals.size {
+      load.animals[animal].farm == farm and could_be(load, animal, carcass)
+    }
+  }
+}
+
+spec fn only_possible_owners(load: Load, statements: [Statement]) -> Bool {
+  every statement in statements {
+    every one in statement.credits { may_share(load, statement.farm, one.whole) }
+  }
+}
+
+spec fn has_credit(statements: [Statement], whole: PricedCarcass, animal: Animal) -> Bool {
+  any statement in statements {
+    statement.farm == animal.farm and any one in statement.credits { names(one, whole, animal) }
+  }
+}
+
+// `chosen` has the animal that each carcass came from, in one way that the trip could have gone.
+spec fn every_owner_shares(load: Load, chosen: [Int], statements: [Statement]) -> Bool {
+  chosen.size == load.carcasses.size and every carcass, animal in chosen {
+    0 <= animal < load.animals.size
+      and has_credit(statements, load.carcasses[carcass], load.animals[animal])
+  }
+}
+
+// Whether each of the statement's credits is its farm's part of the stakes in that carcass.
+spec fn is_paid_by(load: Load, stakes: [List<Stake>], statement: Statement) -> Bool {
+  every one in statement.credits {
+    any at, carcass in load.carcasses {
+      one.whole == carcass
+        and at < stakes.size
+        and follows_stakes(load, stakes[at], statement.farm, one)
+    }
+  }
+}
+
+spec fn is_reported(statement: Statement, animal: Animal) -> Bool {
+  any missing in statement.missing { missing.own.has(animal.tag) }
+}
+
+spec fn is_divided_by(load: Load, stakes: [List<Stake>], statements: [Statement]) -> Bool {
+  counts_heads(load, stakes)
+    and every statement in statements { is_paid_by(load, stakes, statement) }
+    and every statement in statements {
+      every at, animal in load.animals {
+        if animal.farm == statement.farm and not is_reported(statement, animal) {
+          is_one_head(parts_earning(stakes, at), load.animals.size)
+        }
+      }
+    }
+}
+
+// How much of a head a credit pays for, going by its money alone, if a head is this many parts. Its
+// odd cent isn't counted.
+spec fn parts_paid(one: Credit, head: Int) -> Int {
+  if one.gross.units <= 0 or one.whole.gross.units <= 0 or head <= 0 { return 0 }
+  (one.gross.units - 1) * head / one.whole.gross.units
+}
+
+// Rounding can make a carcass a little less than a billion parts, and an animal a little more.
+spec fn is_not_overpaid(load: Load, statement: Statement) -> Bool {
+  rounding = load.animals.size + 1
+  statement.credits.sum(one => parts_paid(one, 1_000_000_000 - rounding))
+    <= load.animals.count(animal => animal.farm == statement.farm) * (1_000_000_000 + rounding)
+}
+
+// Whether the animal with this tag became no carcass, if the trip went this way.
+spec fn is_absent(load: Load, chosen: [Int], tag: Tag) -> Bool {
+  every animal in chosen { load.animals.get(animal)?.tag != tag }
+}
+
+spec fn reports_missing(load: Load, chosen: [Int], statement: Statement) -> Bool {
+  every at, animal in load.animals {
+    if animal.farm == statement.farm and not chosen.has(at) { is_reported(statement, animal) }
+  }
+    and every missing in statement.missing {
+      missing.count > 0
+        and missing.count
+          == missing.own.count(tag => is_absent(load, chosen, tag))
+            + missing.others.count(tag => is_absent(load, chosen, tag))
+    }
+}
+
+spec fn adds_up(statement: Statement) -> Bool {
+  statement.gross.units == statement.credits.sum(one => one.gross.units)
+    and statement.penalties.units == statement.credits.sum(one => one.penalties.units)
+    and statement.payout.units
+      == statement.gross.units - statement.penalties.units - statement.freight.units
+}
+
+spec fn weight_loaded(load: Load, farm: Str) -> Int {
+  load.animals.filter(animal => animal.farm == farm).sum(animal => animal.live_weight.units)
+}
+
+spec fn is_charged_for_its_animals(load: Load, statement: Statement) -> Bool {
+  statement.head_loaded == load.animals.count(animal => animal.farm == statement.farm)
+    and statement.live_weight.units == weight_loaded(load, statement.farm)
+    and is_pro_rata(
+      statement.freight.units,
+      load.freight.units,
+      statement.live_weight.units,
+      load.animals.sum(animal => animal.live_weight.units),
+    )
+}
+
+spec fn is_all_paid_to(statements: [Statement], farm: Str, carcass: PricedCarcass) -> Bool {
+  every statement in statements {
+    if statement.farm == farm {
+      gross_on(statement, carcass) == carcass.gross.units
+        and penalties_on(statement, carcass) == carcass.penalties.units
+    } else {
+      every one in statement.credits { one.whole != carcass }
+    }
+  }
+}
