@@ -39,6 +39,27 @@ pub spec fn explains(load: Load, chosen: [Int]) -> Bool {
     and chosen.all_distinct(animal => animal)
 }
 
+// If tags are only lost, and every sex and weight is plausible, what really happened is one of
+// those ways. So `explains` can't shut the true owners out.
+pub proof fn truth_explains(load: Load, origins: [Int]) {
+  require origins.size == load.carcasses.size, origins.all_distinct(animal => animal)
+  require every at, animal in origins {
+    0 <= animal < load.animals.size
+      and fits(load.animals[animal], load.carcasses[at].carcass, load.dressing)
+      and every tag in load.carcasses[at].carcass.scans { tag == load.animals[animal].tag }
+  }
+
+  claim explains(load, origins)
+
+  prove every at, origin in origins {
+    every animal in 0..load.animals.size {
+      if is_certain(load, animal, at) { animal == origin }
+    }
+  } by {
+    evidence.tags_decide(load, animal, at)
+  }
+}
+
 pub spec fn has_stakes(chosen: [Int], stakes: [List<Stake>]) -> Bool {
   chosen.size == stakes.size and every carcass, animal in chosen {
     any stake in stakes[carcass] { stake.animal == animal }
