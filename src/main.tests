@@ -36,6 +36,11 @@ test "faulty records exit with 1, and print no statement" with scenarios {
     ),
     ("A102", "A101", "two animals were loaded with the tag A101"),
     (`"O"}`, `"P"}`, "the grid has no price for carcass 6"),
+    ("A102", " ", "an animal of Ashgrove has a blank tag"),
+    (`"id": "2"`, `"id": "1"`, "carcass 1 is listed twice"),
+    (`A102", "farm": "A`, `A102", "farm": "a`, `"Ashgrove" and "ashgrove" look like the same farm`),
+    (`"from_weight": 420`, `"from_weight": 348`, "more than one row of the grid prices carcass 3"),
+    ("352.5", "90000000000000000", "the weights or amounts are too large to add up"),
     ("620", "0", `"animals[0].live_weight": must be above 0`),
     ("penalties", "penalty", `"carcasses[2]": line 15: the name at column 6 isn't allowed here`),
     (
@@ -54,6 +59,13 @@ test "a file that can't be read exits with 2" with scenarios {
   with_tool(() => {
     expect run_command("x")
       == CommandResult { exit_code: 2, stderr: "proceeds: \"x\": no such file or folder\n" }
+  })
+}
+
+test "a wrong option exits with 2, and prints no statement" with scenarios {
+  with_tool(() => {
+    run = run_command("--csv load.json")
+    expect run.exit_code == 2 and run.stdout == ""
   })
 }
 

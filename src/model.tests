@@ -1,10 +1,12 @@
 // Tests whole settlements of generated loads against the rules in NOTES.md. The model tries every
 // way to assign animals to carcasses, and calls none of the library's matching.
+import json
 import random
 import ./credit { Credit }
 import ./load { Load }
 import ./problem { Problem }
 import ./records { Animal, Carcass, GridRow, Money, Penalty, Records, Sex, Tag, Weight }
+import ./report
 import ./samples { records_of }
 import ./settlement { Settlement, settle }
 
@@ -179,6 +181,24 @@ fn expect_heads_are_accounted_for(records: Records, settled: Settlement, all: [L
   expect losses.values().sum() == records.animals.size - records.carcasses.size
 }
 
+fn expect_doubtful_scans_are_listed(records: Records, settled: Settlement) {
+  var expected = Set<(Text, Tag)>()
+  for carcass in records.carcasses {
+    for tag in carcass.scans {
+      is_clear = records.animals.any(animal => {
+        animal.tag == tag
+          and is_identified(records, animal, carcass)
+          and is_plausible(animal, carcass)
+      })
+
+      if not is_clear { expected.add((carcass.id, tag)) }
+    }
+  }
+
+  expect Set.of(settled.doubts.map(doubt => (doubt.carcass, doubt.scanned))) == expected
+  expect settled.doubts.size == expected.size
+}
+
 // Returns each animal's share of each carcass. The table has a row for each carcass and for each
 // missing animal, and its columns and rows are scaled to 1 in turn, for longer than is needed.
 fn fair_shares(records: Records, all: [List<Animal>]) -> List<List<F64>> {
@@ -247,6 +267,7 @@ test "a load is settled as the model says, and refused only if nothing explains 
     expect_money_adds_up(records, settled)
     expect_only_possible_owners(records, settled, all)
     expect_heads_are_accounted_for(records, settled, all)
+    expect_doubtful_scans_are_listed(records, settled)
     if settled.statements.any(one => one.credits.any(credit => credit.basis is :pooled)) {
       pooled += 1
     }
@@ -320,4 +341,47 @@ test "nor does the order of a carcass's scans or penalties, even if the scans ar
 
   // The generator has to keep reaching carcasses with two different scans.
   expect disputed > 100
+}
+
+// Reads the amounts back from the lines that begin with this word, in the given column.
+fn printed(text: Str, first_word: Str, column: Int) -> List<Money> {
+  text.lines()
+    .map(line => line.words().list())
+    .filter(words => words.first() == first_word)
+    .map(words => {
+      Money.read(words[column].replace(",", "")) else panic("{words[column]} isn't an amount")
+    })
+}
+
+test "the text and the JSON say what was settled" (seed: u64) {
+  var rng = random.new(seed)
+  settled = settle(Load(make_trip(edit rng, is_careless: false).records))
+  expect json.decode<Settlement>(json.encode(settled)) == settled
+
+  whole_text = report.settlement_text(settled)
+  summary = whole_text.cut_text("== The whole load ==").1 else panic("there's no summary")
+  expect printed(summary, "Payout", 3) == settled.statements.map(statement => statement.payout)
+  expect printed(summary, "Freight", 1) == [settled.freight]
+  expect printed(summary, "Buyer's", 2) == [settled.buyer_total]
+
+  for statement in settled.statements {
+    text = report.statement_text(statement)
+    expect whole_text.count(text) == 1
+    expect printed(text, "Carcasses", 1) == [statement.gross]
+    expect printed(text, "Penalties", 1) == [-statement.penalties]
+    expect printed(text, "Freight", 1) == [-statement.freight]
+    expect printed(text, "Payout", if statement.payout < 0 { 5 } else { 1 }) == [statement.payout]
+    for credit in statement.credits {
+      expect printed(text, credit.whole.carcass.id, 5) == [credit.gross]
+      expect printed(text, credit.whole.carcass.id, 6) == [credit.penalties]
+    }
+
+    expect text.count("Penalty on ")
+      == statement.credits.sum(one => one.whole.carcass.penalties.size)
+    reports = text.lines().filter(line => line.starts_with("Missing: "))
+    expect reports.size == statement.missing.size
+    for at, missing in statement.missing {
+      expect (missing.own + missing.others).all(tag => reports[at].contains(tag.code))
+    }
+  }
 }
