@@ -43,6 +43,8 @@ proof fn assignments_stay_in_circles(candidates: [List<Int>], circles: Circles, 
   count = circles.circle_of.size
   sums.sum_of_distinct(chosen, count, animal => depth(circles, animal))
   sums.sum_of_distinct(circles.holders, count, animal => depth(circles, animal))
+
+  // Animal by animal, whatever `chosen` counts, the holders count too.
   sum_le(
     range_list(0, count),
     animal => if chosen.has(animal) { depth(circles, animal) } else { 0 },

@@ -5,7 +5,6 @@ import unicode
 import ./pricing { PricedCarcass }
 import ./problem { Problem }
 import ./records { Animal, Charge, Dressing, GridRow, Money, Records }
-import ./sums
 
 // Records that can be settled. The lists are sorted, so that the order in which they were typed
 // can't decide who gets an odd cent.

@@ -12,25 +12,6 @@ pub proof fn sum_by_farm<T: Exact>(
   claim load.farms.sum(farm => items.filter(item => farm_of(item) == farm).sum(amount))
     == items.sum(amount)
 
-  prove every item in items {
-    load.farms.sum(farm => if farm_of(item) == farm { amount(item) } else { 0 }) == amount(item)
-  } by {
-    if load.farms.find(farm_of(item)) is some(at) {
-      sums.sum_of_one_term(load.farms, at, farm => if farm_of(item) == farm {
-        amount(item)
-      } else {
-        0
-      })
-    }
-  }
-
-  prove every farm in load.farms {
-    items.filter(item => farm_of(item) == farm).sum(amount)
-      == items.sum(item => if farm_of(item) == farm { amount(item) } else { 0 })
-  } by {
-    filter_sum(items, item => farm_of(item) == farm, amount)
-  }
-
   sum_by_rows_or_columns(
     items,
     load.farms,
@@ -85,9 +66,7 @@ proof fn same_carcasses(first: Load, second: Load, grid: [GridRow], regrid: [Gri
     second.carcasses.map(each => each.carcass),
     (a, b) => comes_before(a.id, b.id),
   )
-  prove first.carcasses.size == second.carcasses.size
   prove every at, priced in first.carcasses { priced == second.carcasses[at] } by {
-    prove priced.carcass == second.carcasses[at].carcass
     prove priced.price == second.carcasses[at].price
   }
 }

@@ -55,8 +55,6 @@ pub proof fn truth_explains(load: Load, origins: [Int]) {
     every animal in 0..load.animals.size {
       if is_certain(load, animal, at) { animal == origin }
     }
-  } by {
-    evidence.tags_decide(load, animal, at)
   }
 }
 
@@ -266,8 +264,6 @@ fn find_leaders(candidates: [List<Int>], animal_count: Size) -> List<Size> {
 
   var linked = graph.UnionFind.new()
   for carcass, animals in candidates {
-    invariant every done in candidates[..carcass] { are_linked(linked, done) }
-
     for at, animal in animals {
       invariant every done in candidates[..carcass] { are_linked(linked, done) }
       invariant are_linked(linked, animals[..at])

@@ -33,10 +33,6 @@ proof fn closed_group_counts_missing(
   delivered = group.animals.filter(animal => chosen.has(animal))
   paired = group.carcasses.map(carcass => chosen.get(carcass) else 0)
   pigeonhole(paired, animal => animal, delivered)
-  prove every animal in delivered { paired.has(animal) } by {
-    if chosen.find(animal) is some(carcass) { prove group.carcasses.has(carcass) }
-  }
-
   pigeonhole(delivered, animal => animal, paired)
 }
 
@@ -50,12 +46,4 @@ proof fn only_gaps_are_dropped(stakes: [List<Stake>], kept: Int, gaps: [List<Int
 
   prove parts_earning(stakes, animal)
     == parts_earning(stakes[..kept], animal) + parts_earning(stakes[kept..], animal)
-  prove every dropped in stakes[kept..] { parts_of(dropped, animal) >= 0 }
-
-  if every gap in gaps { not gap.has(animal) } {
-    prove every at, dropped in stakes[kept..] { parts_of(dropped, animal) == 0 } by {
-      prove not gaps[at].has(animal)
-      prove every stake in dropped { stake.animal != animal }
-    }
-  }
 }

@@ -172,16 +172,6 @@ proof fn stakes_are_credited(
   require statements.map(one => one.farm) == load.farms
   require explains(load, chosen), has_stakes(chosen, stakes)
   claim every_owner_shares(load, chosen, statements)
-
-  prove every at, animal in chosen {
-    has_credit(statements, load.carcasses[at], load.animals[animal])
-  } by {
-    if load.farms.find(load.animals[animal].farm) is some(farm) {
-      prove names(cell_at(rows[at], farm), load.carcasses[at], load.animals[animal])
-      prove statements[farm].farm == load.animals[animal].farm
-      if cell_at(rows[at], farm) is some(one) { prove column_of(rows, farm).has(one) }
-    }
-  }
 }
 
 // No other farm may share in the carcass, and all of it is credited.
@@ -204,12 +194,6 @@ proof fn identified_is_paid_whole(load: Load, statements: [Statement], animal: I
   prove every statement in statements {
     if statement.farm != owner {
       every one in statement.credits { one.whole != carcass }
-    }
-  }
-
-  prove every statement in statements {
-    if statement.farm != owner {
-      gross_on(statement, carcass) == 0 and penalties_on(statement, carcass) == 0
     }
   }
 
@@ -312,7 +296,6 @@ proof fn missing_are_reported(load: Load, groups: [Group], statement: Statement,
     if animal.farm == statement.farm and not chosen.has(at) { is_reported(statement, animal) }
   } by {
     if groups.first_where(group => group.animals.has(at)) is some(group) {
-      count_range(group.animals, one => not chosen.has(one))
       doubtful_animal_is_reported(load, groups, statement, at)
     }
   }
@@ -327,7 +310,6 @@ proof fn doubtful_animal_is_reported(load: Load, groups: [Group], statement: Sta
     group => group.animals.has(at) and group.animals.size != group.carcasses.size
   ) is some(group) {
     prove animals_at(load, group.animals).has(load.animals[at])
-    prove needs_report(load, group, statement.farm)
     prove animals_at(load, group.animals)
       .filter(animal => animal.farm == statement.farm)
       .map(animal => animal.tag)
@@ -348,19 +330,6 @@ proof fn column_follows_stakes(
   require 0 <= farm < load.farms.size, statement.farm == load.farms[farm]
   require statement.credits == column_of(rows, farm)
   claim is_paid_by(load, stakes, statement)
-
-  prove every one in statement.credits {
-    any at, carcass in load.carcasses {
-      one.whole == carcass
-        and at < stakes.size
-        and follows_stakes(load, stakes[at], statement.farm, one)
-    }
-  } by {
-    if rows.find_where(row => cell_at(row, farm) == one) is some(at) {
-      prove one.whole == load.carcasses[at]
-      prove follows_stakes(load, stakes[at], statement.farm, one)
-    }
-  }
 }
 
 proof fn money_follows_stakes(
@@ -400,11 +369,6 @@ proof fn money_follows_stakes(
 proof fn credit_is_within_stakes(one: Credit, held: Int, total: Int, head: Int) {
   require is_pro_rata(one.gross.units, one.whole.gross.units, held, total), held >= 0, head <= total
   claim parts_paid(one, head) <= held
-
-  if one.gross.units > 0 and one.whole.gross.units > 0 and head > 0 {
-    prove (one.gross.units - 1) * head <= (one.gross.units - 1) * total
-    prove (one.gross.units - 1) * head <= one.whole.gross.units * held
-  }
 }
 
 spec fn own_parts(load: Load, stakes: [Stake], farm: Str, animal: Int) -> Int {
@@ -458,8 +422,6 @@ proof fn farm_holds_its_head(load: Load, stakes: [List<Stake>], farm: Str, head:
     animal => if farm_of(load, animal) == farm { parts_earning(stakes, animal) } else { 0 },
     animal => if animal.farm == farm { head } else { 0 },
   )
-  prove load.animals.sum(animal => if animal.farm == farm { head } else { 0 })
-    == load.animals.count(animal => animal.farm == farm) * head
 }
 
 proof fn farm_is_not_overpaid(
@@ -480,18 +442,11 @@ proof fn farm_is_not_overpaid(
       <= parts_held(load, stakes[at], statement.farm)
   } by {
     held = parts_held(load, stakes[at], statement.farm)
-    prove held >= 0
     if cell_at(row, farm) is some(cell) {
       credit_is_within_stakes(cell, held, stakes[at].sum(stake => stake.parts), head)
     }
   }
 
   sum_of_column(rows, farm, one => parts_paid(one, head))
-  sums_compare(
-    rows,
-    stakes,
-    row => amount_in(cell_at(row, farm), one => parts_paid(one, head)),
-    row => parts_held(load, row, statement.farm),
-  )
   farm_holds_its_head(load, stakes, statement.farm, 1_000_000_000 + load.animals.size + 1)
 }
