@@ -48,7 +48,14 @@ fn barely_linked_herds() -> List<List<Int>> {
   })
 }
 
+// Whether the scaling stops by itself. One that has stalled can still be close enough to pass the
+// check.
+fn settles_within(places: [List<Int>], rounds: Size) -> Bool {
+  heads_by_animal(places, scale(places, rounds)).all(head => (head - 1.0).abs() <= 1e-9)
+}
+
 test "herds that are barely linked, which plain rounds take over a minute to settle, add up" {
+  expect settles_within(barely_linked_herds(), 30_000)
   stakes = balance(barely_linked_herds(), rounds: 30_000)
   for animal in 0..60 {
     parts = stakes.sum(place => place.filter(one => one.animal == animal).sum(one => one.parts))
@@ -102,5 +109,7 @@ test "linked herds of any shape settle in a tenth of the rounds that are allowed
     }
   }
 
-  expect balance(elimination.narrow(fitting, animals.size), rounds: max_rounds / 10) succeeds
+  places = elimination.narrow(fitting, animals.size)
+  expect settles_within(places, max_rounds / 10)
+  expect balance(places, rounds: max_rounds / 10) succeeds
 }
