@@ -12,6 +12,9 @@
    paid as part of a head. An animal that is certainly missing earns nothing and still pays freight.
 4. **When is a readable tag not believed?** When the carcass is of the opposite sex, or another
    reading of that animal or carcass is as good. An odd weight alone only brings a warning.
+5. **What if the pooled shares can't be made to add up?** After 1,000,000 rounds of balancing the
+   load is refused, since paying it could break rule 5. No such load is known: the worst of 12,000
+   that were built to be slow took 59,000 rounds.
 
 ## Rules that must always hold
 
@@ -21,6 +24,8 @@
 4. What my identified animal earned comes to me whole, and is never pooled.
 5. Nobody is paid for more head than they loaded, and no missing animal goes unreported.
 6. The order in which the records were typed doesn't change what anyone is paid.
+7. If a carcass could really have been my animal, it's on my statement.
+8. A carcass is worth its weight at the grid's price, and freight follows live weight.
 
 ## Other rules that a user would notice
 
@@ -30,7 +35,8 @@
 - A steer reported as a bull, or a heifer as a cow, keeps its tag. Without a tag it doesn't fit.
 - Each scan that was ignored, or believed despite an odd fit, is listed after the statements.
 - A carcass's value is rounded to the cent, with halves going up.
-- Odd cents go to the farms that rounding cost the most, and on a tie to the first by name.
+- Odd cents go to the farms that rounding cost the most, and on a tie to the first by name. Pooled
+  shares are worked out in billionths, so equal shares of animals that don't fit alike may not tie.
 - A payout is negative if freight and penalties come to more than the farm's carcasses.
 - A condemned carcass needs a weight, and a grade that the grid prices at 0.
 - Records are refused for no animals, a blank or repeated tag, a repeated carcass id, an unknown

@@ -62,25 +62,64 @@ unit, and have up to four decimal places. Other numbers have up to two. `?` mark
 
 ## What's proved and what's tested
 
-Proved, of every settlement that `settle` returns:
+Below, an *explanation* of a load gives each carcass a different animal that it could be, by steps 1
+and 2. The proofs are about calls that return, and they assume the claims of Stet's libraries.
+
+### Proved
+
+Of every `Load` that's accepted:
+
+- Each carcass has exactly one row of the grid, and is worth its weight at that row's price, with
+  half a cent going up. Its penalties are added up, and a stated total agrees to the cent.
+- Records that differ only in the order of their animals, carcasses or grid rows give the same
+  `Load`, and so the same settlement. That both are accepted if one is, is only tested.
+
+Of every settlement that `settle` returns:
 
 - Every carcass is credited once. The farms' parts add up to its value, and to its penalties.
 - Each farm has one statement, which adds up. Payouts plus freight equal the buyer's total.
+- A farm's freight is less than a cent from its share of the live weight loaded.
 - A farm shares in an unidentified carcass only if it has an unmatched animal that fits by sex and
   weight.
 - An identified animal's value and penalties go whole to its farm, and no other farm has a part.
 - No animal is identified without its tag, or as two carcasses, and a tag that nothing disputes is
   believed.
+- If tags were only lost, and every sex and weight is plausible, what really happened is one of the
+  explanations.
 
-Only tested:
+### Checked on every call
 
-- Against a model that tries every assignment, on thousands of small loads: disputed tags,
-  elimination, the reports of missing animals, that nobody is paid for more head than they can have
-  delivered, and that a load is refused as unexplained only when no assignment exists.
-- On generated loads: that the true owner has a share when tags are only lost, and that the order of
-  the records changes nothing.
-- By examples: grid prices, the sizes of pooled shares and of freight shares, that balancing ends,
-  reading the records, and the printed text and JSON.
+Elimination uses a library that has no proof, and balancing uses floats, so each checks its own
+answer. It's proved that a settlement which gets past those checks keeps the rules below. That the
+checks pass is only tested: elimination would panic, and balancing would refuse the load.
 
-A load of 1,000 head with no tags takes about a second. The slowest load found, in which each carcass
-rules out just one more animal than the last, takes 2 seconds for 200 head and over a minute for 1,000.
+- A load is settled only if it has an explanation, and is refused as unexplained only if it has none.
+- Every possible owner shares: in any explanation, each carcass is on the statement of its animal's
+  farm, with that animal's tag. A very unlikely share can round to 0.00.
+- A farm's part of a carcass's value and penalties is less than a cent from its animals' stakes. The
+  stakes in a carcass add up to one head. So do an animal's, or to less if it's reported as possibly
+  missing.
+- Nobody is paid for more head than they loaded, counting a carcass by the fraction of its value.
+- In any explanation, each animal with no carcass is reported to its farm, and each report has the
+  right count.
+
+Head are counted to within rounding, which is about a billionth of each head for every animal in the
+load. For head paid it's twice that, and a cent on each carcass.
+
+Balancing is proved to end. It gives up after 1,000,000 rounds.
+
+### Only tested
+
+- Against a model that tries every assignment, on thousands of small loads: which disputed tags are
+  believed and which scans are listed, that a farm which elimination rules out has no share, that an
+  animal which can't be missing isn't reported, and how each credit says it was matched.
+- Against a plain model: the exact sizes of pooled shares, of the many that would add up, and their
+  percentages.
+- On generated loads: that valid records are accepted, that the order of scans and penalties changes
+  no amount, that balancing settles in a tenth of its rounds, and that the text and the JSON have the
+  settlement's amounts.
+- By examples: who gets an odd cent, that look-alikes get the same, reading and refusing records, the
+  layout of the text, and exit codes.
+
+A load of 1,000 head with no tags takes under a second. The slowest load found, in which each carcass
+rules out just one more animal than the last, takes about 5 seconds for 1,000 head.
