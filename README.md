@@ -72,7 +72,7 @@ Of every `Load` that's accepted:
 - Each carcass has exactly one row of the grid, and is worth its weight at that row's price, with
   half a cent going up. Its penalties are added up, and a stated total agrees to the cent.
 - Records that differ only in the order of their animals, carcasses or grid rows give the same
-  `Load`, and so the same settlement. That both are accepted if one is, is only tested.
+  `Load`, and so the same settlement. That the order can't get records refused is only tested.
 
 Of every settlement that `settle` returns:
 
