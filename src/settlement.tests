@@ -91,3 +91,12 @@ test "an animal that's found, by tag or otherwise, isn't missing" {
   settlement = settled(three_farms(), [carcass("1", :steer, 300, "A"), carcass("2", :heifer, 220)])
   expect settlement.statements.map(statement => statement.missing.size) == [0, 1, 0]
 }
+
+test "a tag with an accent or an unseen character still keeps its animal out of the pool" {
+  (loaded, scanned) = each(("RØD7", "rød7"), ("É7", "E\u{301}7"), ("UK101", "\u{feff}UK101"))
+  settlement = settled(
+    [animal(loaded, "Ash", :steer, 600), animal("B", "Elm", :steer, 600)],
+    [carcass("1", :steer, 360, scanned), carcass("2", :steer, 300)],
+  )
+  expect settlement.payouts() == [1800, 1500]
+}
