@@ -1,3 +1,6 @@
+import random
+import ./typing
+
 const small_load = """
   \{
     "animals": [\{"tag": "uk 101", "farm": "Ash", "sex": "steer", "live_weight": 600}],
@@ -11,6 +14,18 @@ const small_load = """
 test "a tag is the same whatever its spaces and case" {
   expect Tag(" uk 10\t1") == Tag("UK101")
   expect Tag("UK101") != Tag("UK0101")
+}
+
+test "however a tag is typed, it's kept as just its letters, in capitals" (seed: u64) {
+  var rng = random.new(seed)
+  words = List.filled_by(rng.below(4), _ => typing.word(edit rng))
+  written = typing.typed(edit rng, words)
+  expect Tag(written).code == typing.in_capitals(words)
+  expect json.decode<List<Tag>>(json.encode([written])) == [Tag(written)]
+}
+
+test "a tag that's copied from a statement is the same tag" (written: Text) {
+  expect Tag(Tag(written).code) == Tag(written)
 }
 
 test "records are read from JSON" {
