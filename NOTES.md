@@ -29,7 +29,8 @@
 
 ## Other rules that a user would notice
 
-- Tags are compared, and printed, without spaces and in capitals. Grades are compared exactly.
+- Tags are compared, and printed, in capitals and without spaces or characters that can't be seen.
+  Accents count, however they were typed, and so do hyphens. Grades are compared exactly.
 - A tag that's nearly right counts for nothing: the carcass is treated as if it had none. So is a
   carcass whose scans are tied with others.
 - A steer reported as a bull, or a heifer as a cow, keeps its tag. Without a tag it doesn't fit.

@@ -2,6 +2,7 @@
 // prices are per that unit.
 import json { Json }
 import unicode
+import ./spelling
 
 pub type Money = Decimal(2)
 pub type Charge = Money where it >= 0, "can't be negative"
@@ -22,17 +23,12 @@ pub table Sex | is_male: Bool {
   cow         | false
 }
 
-// An ear tag. It's kept without spaces and in capitals, since people and scanners write the same
-// tag differently.
+// An ear tag. It's kept in capitals, without spaces or unseen characters, since people and scanners
+// write the same tag differently.
 pub type Tag { pub readonly code: Text }
 
 pub fn Tag.new(written: Str) -> Tag {
-  var code = ""
-  for letter in written.upper_ascii().chars {
-    if not letter.is_space() { code.push_char(letter) }
-  }
-
-  Tag { code }
+  Tag { code: unicode.nfc(unicode.upper(spelling.key(written).replace(" ", ""))) }
 }
 
 pub Tag is Shown, FromText {
