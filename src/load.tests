@@ -61,3 +61,14 @@ test "totals that overflow are refused" {
   dear = ["1", "2"].map(id => carcass(id, :steer, 10_000_000_000_000_000))
   expect Load(Records { ..two_farms(), carcasses: dear }) fails :too_large
 }
+
+test "a stray space doesn't let a carcass be listed twice" {
+  var records = two_farms()
+  records.carcasses.push(carcass("10 ", :steer, 320))
+  expect Load(records) fails :repeated_carcass(_)
+}
+
+test "a space of another kind doesn't make one farm two" {
+  animals = [animal("A", "Brook End", :cow, 500), animal("B", "Brook\u{a0}End", :cow, 500)]
+  expect Load(records_of(animals, [])) fails :farm_spelled_twice(_, _)
+}
