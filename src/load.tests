@@ -1,5 +1,7 @@
+import random
 import ./records { Carcass, Penalty, Tag }
 import ./samples { animal, carcass, records_of }
+import ./typing
 
 fn two_farms() -> Records {
   bruised = Carcass {
@@ -71,4 +73,28 @@ test "a stray space doesn't let a carcass be listed twice" {
 test "a space of another kind doesn't make one farm two" {
   animals = [animal("A", "Brook End", :cow, 500), animal("B", "Brook\u{a0}End", :cow, 500)]
   expect Load(records_of(animals, [])) fails :farm_spelled_twice(_, _)
+}
+
+test "two carcasses or farms are refused just when their names read the same" (seed: u64) {
+  var rng = random.new(seed)
+  name = List.filled_by(1 + rng.below(2), _ => typing.word(edit rng))
+
+  // Where the words break counts, since carcass "1 12" isn't "11 2".
+  other = each(name, [name.flat_map(word => word)], [typing.word(edit rng)])
+  (first, second) = (typing.typed(edit rng, name), typing.typed(edit rng, other))
+
+  carcasses = [first, "X", second].map(id => carcass(id, :steer, 300))
+  by_id = Records { ..two_farms(), carcasses }
+  if name == other {
+    expect Load(by_id) fails :repeated_carcass(_)
+  } else {
+    expect Load(by_id).carcasses.size == 3
+  }
+
+  by_farm = records_of([animal("A", first, :cow, 500), animal("B", second, :cow, 500)], [])
+  if name == other and first != second {
+    expect Load(by_farm) fails :farm_spelled_twice(_, _)
+  } else {
+    expect Load(by_farm).farms.size == if name == other { 1 } else { 2 }
+  }
 }

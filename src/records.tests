@@ -28,6 +28,12 @@ test "a tag that's copied from a statement is the same tag" (written: Text) {
   expect Tag(Tag(written).code) == Tag(written)
 }
 
+test "a name is blank just when it has nothing to see" (seed: u64) {
+  var rng = random.new(seed)
+  expect Name.of(typing.typed(edit rng, [])) is none
+  expect Name.of(typing.typed(edit rng, [typing.word(edit rng)])) is not none
+}
+
 test "records are read from JSON" {
   records = json.decode_strict<Records>(small_load)
   expect records.carcasses[0].scans == [records.animals[0].tag]
