@@ -41,4 +41,6 @@
 - A payout is negative if freight and penalties come to more than the farm's carcasses.
 - A condemned carcass needs a weight, and a grade that the grid prices at 0.
 - Records are refused for no animals, a blank or repeated tag, a repeated carcass id, an unknown
-  field, farm names that differ only in case or outer spaces, or sums too large to hold.
+  field, a farm's name written in two ways, or sums too large to hold. Ids and names are the same if
+  they differ only in case, spacing, unseen characters or how an accent was typed. Where their words
+  break counts, so "1 12" isn't "11 2".

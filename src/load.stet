@@ -1,10 +1,10 @@
 // Checks a load's records against each other, and prices them.
 part load_proof
 
-import unicode
 import ./pricing { PricedCarcass }
 import ./problem { Problem }
 import ./records { Animal, Charge, Dressing, GridRow, Money, Records }
+import ./spelling
 
 // Records that can be settled. The lists are sorted, so that the order in which they were typed
 // can't decide who gets an odd cent.
@@ -55,11 +55,13 @@ pub fn Load.new(records: Records) -> Load {
   animals = records.animals.sorted_by(animal => animal.tag.code[..])
   check_animals(animals)
   farms = list_farms(animals)
-  check_spellings(farms)
+  if spelling.find_repeat(farms) is some((first, second)) {
+    fail Problem.farm_spelled_twice(first, second)
+  }
 
   reported = records.carcasses.sorted_by(carcass => (carcass.id.size, carcass.id[..]))
-  for i in 1..reported.size {
-    if reported[i - 1].id == reported[i].id { fail Problem.repeated_carcass(reported[i].id) }
+  if spelling.find_repeat(reported.map(carcass => carcass.id)) is some((id, _)) {
+    fail Problem.repeated_carcass(id)
   }
 
   carcasses = reported.map(carcass => pricing.price_carcass(carcass, records.grid))
@@ -86,15 +88,6 @@ fn check_animals(animals: [Animal]) {
   for i, animal in animals {
     if animal.tag.code.is_empty() { fail Problem.blank_tag(animal.farm) }
     if i > 0 and animals[i - 1].tag == animal.tag { fail Problem.repeated_tag(animal.tag) }
-  }
-}
-
-// Refuses names such as "Ash" and "ash ", which would give one farm two statements.
-fn check_spellings(farms: [Text]) {
-  var spellings = Map<Text, Text>()
-  for farm in farms {
-    first = spellings.get_or_insert(unicode.name_key(farm), farm)
-    if first != farm { fail Problem.farm_spelled_twice(first, farm) }
   }
 }
 

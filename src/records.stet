@@ -14,7 +14,7 @@ pub type Percent = Quantity where 0 < it <= 100, "must be above 0 and at most 10
 pub type Rate = Decimal(4)
 pub type Price = Rate where it >= 0, "can't be negative"
 
-pub type Name = Text where not unicode.trim(it).is_empty(), "can't be blank"
+pub type Name = Text where not spelling.key(it).is_empty(), "can't be blank"
 
 pub table Sex | is_male: Bool {
   steer       | true

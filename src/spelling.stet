@@ -11,3 +11,19 @@ pub fn key(name: Str) -> Text {
 
   unicode.name_key(unicode.words(seen).join(" "))
 }
+
+// Returns the first two names that have the same key, if there are any.
+pub fn find_repeat(names: [Text]) -> (Text, Text)? {
+  claim if result is none { names.all_distinct(name => name) }
+
+  var seen = Map<Text, Text>()
+  for at, name in names {
+    invariant every earlier in names[..at] { seen.has(key(earlier)) }
+    invariant names[..at].all_distinct(earlier => earlier)
+
+    if seen.get(key(name)) is some(first) { return (first, name) }
+    seen[key(name)] = name
+  }
+
+  none
+}
