@@ -113,3 +113,26 @@ test "linked herds of any shape settle in a tenth of the rounds that are allowed
   expect settles_within(places, max_rounds / 10)
   expect balance(places, rounds: max_rounds / 10) succeeds
 }
+
+// A pool that was scaled for as long as another needed would end with slightly different parts. So
+// this also shows that it doesn't wait for the other.
+test "a pool gets exactly the parts that it would alone" (fitting: [[[Bool; 6]; 6]; 2]) {
+  animals = List.filled_by(6, animal => animal)
+  pools = fitting.map(fits => {
+    candidates = List.filled_by(6, place => {
+      animals.filter(animal => animal == place or fits[place][animal])
+    })
+
+    elimination.narrow(candidates, 6)
+  })
+
+  // The first pool has the even animals and places, and the second has the odd ones.
+  together =
+    balance(List.filled_by(12, at => pools[at % 2][at / 2].map(animal => 2 * animal + at % 2)))
+  for which, pool in pools {
+    for place, stakes in balance(pool) {
+      expect together[2 * place + which]
+        == stakes.map(stake => Stake { ..stake, animal: 2 * stake.animal + which })
+    }
+  }
+}
