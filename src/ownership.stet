@@ -2,10 +2,10 @@
 // elimination. Animals and carcasses are named by their positions in the Load.
 part ownership_proof
 
-import graph
 import ./balancing { Stake, is_one_head, parts_of }
 import ./elimination { is_assignment }
 import ./evidence { fits, is_certain }
+import ./grouping { Group, covers_all, find_groups, is_closed }
 import ./load { Load }
 import ./problem { Problem }
 
@@ -14,12 +14,6 @@ pub data Ownership {
   stakes: List<List<Stake>>,  // for each carcass
   groups: List<Group>,
 }
-
-// Animals, and the carcasses that came from them. Each animal and each carcass is in one group. An
-// animal that's known is alone with its carcass, and one that's certainly missing has none.
-pub data Group { animals: List<Int>, carcasses: List<Int> }
-
-pub fn Group.missing_count(self) -> Int { @animals.size - @carcasses.size }
 
 // The rule for who may share in a carcass: the animal that it certainly is, or if there's none, an
 // animal that fits it and isn't certainly another.
@@ -69,12 +63,6 @@ pub spec fn counts_missing(load: Load, group: Group, chosen: [Int]) -> Bool {
   every animal in group.animals { 0 <= animal < load.animals.size }
     and group.animals.count(animal => not chosen.has(animal))
       == group.animals.size - group.carcasses.size
-}
-
-pub spec fn covers_all(groups: [Group], animal_count: Int) -> Bool {
-  every animal in 0..animal_count {
-    any group in groups { group.animals.has(animal) }
-  }
 }
 
 pub spec fn parts_earning(stakes: [List<Stake>], animal: Int) -> Int {
@@ -220,57 +208,4 @@ fn list_candidates(load: Load, by_tag: [Int?]) -> List<List<Int>> {
       animal => fits(load.animals[animal], load.carcasses[at].carcass, load.dressing)
     )
   })
-}
-
-fn find_groups(candidates: [List<Int>], animal_count: Size) -> List<Group> {
-  proved require every animals in candidates {
-    every animal in animals { 0 <= animal < animal_count }
-  }
-
-  claim covers_all(result, animal_count)
-  claim every group in result { is_closed(group, candidates, animal_count) }
-
-  leader_of = find_leaders(candidates, animal_count)
-  carcass_leaders = candidates.map(animals => leader_of[animals[0]])
-  Set.of(leader_of).keys().map(leader => Group {
-    animals: positions_of(leader, leader_of),
-    carcasses: positions_of(leader, carcass_leaders),
-  })
-}
-
-fn positions_of(leader: Size, leaders: [Size]) -> List<Int> {
-  claim result.all_distinct(at => at), every at in result { 0 <= at < leaders.size }
-  claim every at, one in leaders { result.has(at) == (one == leader) }
-
-  var positions = List<Int>()
-  for at, one in leaders {
-    if one == leader { positions.push(at) }
-  }
-
-  positions
-}
-
-// Returns the first animal of each animal's group. Animals that are candidates for the same carcass
-// are in the same group.
-fn find_leaders(candidates: [List<Int>], animal_count: Size) -> List<Size> {
-  claim result.size == animal_count
-  claim every animals in candidates {
-    every animal in animals {
-      if 0 <= animal < animal_count and 0 <= animals[0] < animal_count {
-        result[animal] == result[animals[0]]
-      }
-    }
-  }
-
-  var linked = graph.UnionFind.new()
-  for carcass, animals in candidates {
-    for at, animal in animals {
-      invariant every done in candidates[..carcass] { are_linked(linked, done) }
-      invariant are_linked(linked, animals[..at])
-
-      _ = linked.union(animals[0], animal)
-    }
-  }
-
-  linked.labels(animal_count)
 }

@@ -2,24 +2,6 @@
 // may be missing earns less than a head.
 part of ownership
 
-// A group has all the candidates for its carcasses, and all the carcasses that its animals could
-// be.
-spec fn is_closed(group: Group, candidates: [List<Int>], animal_count: Int) -> Bool {
-  group.animals.all_distinct(animal => animal)
-    and group.carcasses.all_distinct(carcass => carcass)
-    and every animal in group.animals { 0 <= animal < animal_count }
-    and every carcass in group.carcasses { 0 <= carcass < candidates.size }
-    and every carcass, animals in candidates {
-      every animal in animals { group.animals.has(animal) == group.carcasses.has(carcass) }
-    }
-}
-
-spec fn are_linked(linked: graph.UnionFind, animals: [Int]) -> Bool {
-  every animal in animals {
-    linked.smallest_in_set(animal) == linked.smallest_in_set(animals[0])
-  }
-}
-
 // An assignment pairs the group's carcasses with those of its animals that were delivered.
 proof fn closed_group_counts_missing(
   load: Load,

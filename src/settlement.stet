@@ -8,10 +8,11 @@ import ./credit {
 }
 import ./doubts { Doubt }
 import ./evidence { is_certain }
+import ./grouping { Group, covers_all }
 import ./load { Load, sum_by_farm }
 import ./ownership {
-  Group, Ownership, could_be, counts_heads, counts_missing, covers_all, explains, has_stakes,
-  may_be_missing, parts_earning,
+  Ownership, could_be, counts_heads, counts_missing, explains, has_stakes, may_be_missing,
+  parts_earning,
 }
 import ./pricing { PricedCarcass }
 import ./problem { Problem }
