@@ -4,6 +4,7 @@
 // Equal parts would pay an animal that fits many carcasses for more than one, at the cost of an
 // animal that fits few. So the parts start equal, and are scaled by animal and by place in turn
 // until both add up (iterative proportional fitting). Animals that fit alike get the same parts.
+import ./grouping
 
 pub const parts_per_head = 1_000_000_000
 
@@ -44,13 +45,14 @@ spec fn is_balanced(places: [List<Stake>]) -> Bool {
 // each candidate has to be in some assignment, as elimination leaves them. Otherwise the scaling
 // can't settle, and this fails with Unbalanced.
 pub fn balance(places: [List<Int>], rounds: Size = max_rounds) -> List<List<Stake>> {
+  require places.all(animals => animals.all(animal => 0 <= animal < places.size))
   claim terminates
   claim if succeeds { result.size == places.size and is_balanced(result) }
   claim if succeeds {
     every place, stakes in result { stakes.map(stake => stake.animal) == places[place] }
   }
 
-  shares = scale(places, rounds)
+  shares = scale_each_pool(places, rounds)
   stakes = List.filled_by(places.size, place => {
     List.filled_by(places[place].size, at => {
       Stake { animal: places[place][at], parts: to_parts(shares[place][at]) }
@@ -84,6 +86,25 @@ fn adds_up(places: [List<Stake>]) -> Bool {
   by_place = places.map(stakes => stakes.sum(stake => stake.parts))
   by_animal.all(parts => (parts - parts_per_head).abs() <= places.size + 1)
     and by_place.all(parts => (parts - parts_per_head).abs() <= places.size + 1)
+}
+
+// Places that have no animal in common are scaled apart. A small pool can take thousands of times
+// as many rounds as a large one, which mustn't be put through them all.
+fn scale_each_pool(places: [List<Int>], rounds: Size) -> List<List<F64>> {
+  proved require every animals in places {
+    every animal in animals { 0 <= animal < places.size }
+  }
+
+  var shares = List.filled(places.size, List<F64>())
+  var number_in_pool = List.filled(places.size, 0)
+  for pool in grouping.find_groups(places, places.size) {
+    if pool.missing_count() != 0 { fail Unbalanced {} }
+    for number, animal in pool.animals { number_in_pool[animal] = number }
+    renumbered = pool.carcasses.map(place => places[place].map(animal => number_in_pool[animal]))
+    for at, scaled in scale(renumbered, rounds) { shares[pool.carcasses[at]] = scaled }
+  }
+
+  shares
 }
 
 // Returns each candidate's share of each place, once they add up or the rounds have run out.

@@ -77,6 +77,7 @@ test "shares that don't add up in time are never returned" {
 
   // No assignment exists here, so no number of rounds would do.
   expect balance([[0], [0], [0, 1, 2]], rounds: 2_000) fails Unbalanced {}
+  expect balance([[0], [0], [1, 2]]) fails Unbalanced {}
 }
 
 test "the check allows for rounding, and no more, in both an animal and a place" {
