@@ -32,7 +32,7 @@ pub proof fn order_is_ignored(typed: Records, retyped: Records) {
 
   if Load(typed) returns first and Load(retyped) returns second {
     same_animals(first, second)
-    same_farms(first, second)
+    same_farms(first, second)  // The farms are worked out from the animals.
     same_carcasses(first, second, typed.grid, retyped.grid)
   }
 }
