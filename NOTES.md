@@ -5,16 +5,34 @@
 1. **What happens to a carcass that no loaded animal can be?** No farm may share in it, yet every
    carcass must be credited and payouts plus costs must equal the total. No settlement does all
    three, so the load is refused and the carcasses are named. The same goes for three carcasses
-   that only two animals fit. The alternative is to pay the rest and hold that money back.
+   that only two animals fit. So one untagged carcass that's a kilo too light stops every farm's
+   payment. The alternative is to pay the rest and hold that money back.
 2. **Is the buyer's total before or after penalties?** It's taken to be what the buyer pays, so
-   after penalties. The only cost that comes out of it is freight.
+   after penalties. The only cost that comes out of it is freight. If the records leave it out, the
+   sum of the carcasses is printed as the buyer's total, and a mistyped weight or price goes
+   unnoticed. The alternative is to require it.
 3. **Who bears the loss when one of several look-alike animals is missing?** They all do: each is
    paid as part of a head. An animal that is certainly missing earns nothing and still pays freight.
 4. **When is a readable tag not believed?** When the carcass is of the opposite sex, or another
-   reading of that animal or carcass is as good. An odd weight alone only brings a warning.
+   reading of that animal or carcass is as good. An odd weight alone only brings a warning, in
+   the load's summary and not on the farms' statements. So a carcass of 450 that's misread as an
+   animal of 400 live is paid to that animal's farm, while the only one that fits is reported missing
+   and earns nothing. The alternative is to disbelieve a tag, or refuse the load, beyond some weight.
 5. **What if the pooled shares can't be made to add up?** After 1,000,000 rounds of balancing the
    load is refused, since paying it could break rule 5. No such load is known: the worst of 12,000
    that were built to be slow took 59,000 rounds.
+6. **Should tied scans still narrow the owners?** They count for nothing. If carcass 1 reads A, and
+   carcass 2 reads both A and B, they're pooled with every untagged look-alike, though only 1 = A and
+   2 = B agrees with the scans. The alternative is to keep such a carcass to the animals whose tags
+   were read on it, which pays the wrong farm if they were all misread.
+7. **Should odd cents be evened out over the load?** Each carcass is rounded by itself, and a tie
+   always goes to the same farm. Two farms with 30 look-alikes each can end 0.60 apart. The
+   alternative is to take turns.
+8. **Will one pool ever hold many hundreds of head?** A pool that's built to be slow takes 0.1 seconds
+   for 100 head, 1.5 for 200 and over two minutes for 1,000. That's taken to be enough for a truck.
+   The alternative is another way of balancing.
+9. **Does another project need to import the library?** Only code in src/ can, since this is laid
+   out as a program, and `stet add` refuses it. The alternative is to lay it out as a package.
 
 ## Rules that must always hold
 
@@ -39,8 +57,9 @@
 - Odd cents go to the farms that rounding cost the most, and on a tie to the first by name. Pooled
   shares are worked out in billionths, so equal shares of animals that don't fit alike may not tie.
 - A payout is negative if freight and penalties come to more than the farm's carcasses.
+- A grid's lightest band leaves out `from_weight`, since a weight of 0 is refused.
 - A condemned carcass needs a weight, and a grade that the grid prices at 0.
 - Records are refused for no animals, a blank or repeated tag, a repeated carcass id, an unknown
   field, a farm's name written in two ways, or sums too large to hold. Ids and names are the same if
   they differ only in case, spacing, unseen characters or how an accent was typed. Where their words
-  break counts, so "1 12" isn't "11 2".
+  break counts, so "1 12" isn't "11 2", and so do leading zeros.
