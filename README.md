@@ -64,6 +64,8 @@ unit, and have up to four decimal places. Other numbers have up to two. `?` mark
 
 Below, an *explanation* of a load gives each carcass a different animal that it could be, by steps 1
 and 2. The proofs are about calls that return, and they assume the claims of Stet's libraries.
+They take each tag, carcass id and farm's name to be written one way. Recognizing the same one in
+another spelling is only tested.
 
 ### Proved
 
@@ -77,13 +79,14 @@ Of every `Load` that's accepted:
 Of every settlement that `settle` returns:
 
 - Every carcass is credited once. The farms' parts add up to its value, and to its penalties.
-- Each farm has one statement, which adds up. Payouts plus freight equal the buyer's total.
+- Each farm has one statement, which adds up. Payouts plus freight equal the buyer's total, or if
+  none was stated, the carcasses' value after penalties.
 - A farm's freight is less than a cent from its share of the live weight loaded.
 - A farm shares in an unidentified carcass only if it has an unmatched animal that fits by sex and
   weight.
 - An identified animal's value and penalties go whole to its farm, and no other farm has a part.
-- No animal is identified without its tag, or as two carcasses, and a tag that nothing disputes is
-  believed.
+- No animal is identified without its tag, or as two carcasses, and a tag that no other scan and
+  no reported sex disputes is believed, whatever the weight.
 - If tags were only lost, and every sex and weight is plausible, what really happened is one of the
   explanations.
 
@@ -116,10 +119,13 @@ Balancing is proved to end. It gives up after 1,000,000 rounds.
 - Against a plain model: the exact sizes of pooled shares, of the many that would add up, and their
   percentages.
 - On generated loads: that valid records are accepted, that the order of scans and penalties changes
-  no amount, that balancing settles in a tenth of its rounds, and that the text and the JSON have the
-  settlement's amounts.
+  no amount, that balancing settles in a tenth of its rounds, that unrelated pools don't affect each
+  other, and that the text and the JSON have the settlement's amounts.
+- On generated names: that case, spacing, unseen characters and the way an accent is typed don't hide
+  a tag, or let a carcass or a farm be listed twice.
 - By examples: who gets an odd cent, that look-alikes get the same, reading and refusing records, the
   layout of the text, and exit codes.
 
-A load of 1,000 head with no tags takes under a second. The slowest load found, in which each carcass
-rules out just one more animal than the last, takes about 5 seconds for 1,000 head.
+A load of 1,000 head with no tags takes under a second. If each carcass rules out just one more
+animal than the last, it takes about 5 seconds. The slowest load found is a single pool of barely
+linked herds, which takes 1.5 seconds for 200 head, and over two minutes for 1,000.

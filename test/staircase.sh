@@ -1,6 +1,6 @@
 #!/bin/sh
-# Settles the slowest load known: 1,000 head with no tag read, in which each carcass rules out just
-# one more animal than the last.
+# Settles a load that's slow to balance: 1,000 head with no tag read, in which each carcass rules
+# out just one more animal than the last.
 set -e
 
 awk 'BEGIN {
