@@ -18,6 +18,13 @@ pub fn fits(animal: Animal, carcass: Carcass, dressing: Dressing) -> Bool {
   live * dressing.lowest.units <= dressed <= live * dressing.highest.units
 }
 
+// The animal can have made a carcass that's no heavier than itself, and at most 10 points above the
+// highest plausible percentage.
+pub spec fn is_heavy_enough(animal: Animal, carcass: Carcass, dressing: Dressing) -> Bool {
+  carcass.weight.units <= animal.live_weight.units
+    and carcass.weight.units * 10_000 <= animal.live_weight.units * (dressing.highest.units + 1_000)
+}
+
 // How well the scans of a carcass point to one animal.
 pub table Reading | strength: Int {
   absent          | 0  // its tag wasn't read there

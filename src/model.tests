@@ -96,6 +96,7 @@ fn is_plausible(animal: Animal, carcass: Carcass) -> Bool {
 fn tag_score(animal: Animal, carcass: Carcass) -> Int {
   is_same_sex = ((carcass.sex else animal.sex) is :steer | :bull) == (animal.sex is :steer | :bull)
   if not (carcass.scans.has(animal.tag) and is_same_sex) { return 0 }
+  if carcass.weight * 10 > animal.live_weight * 7 { return 0 }
   if is_plausible(animal, carcass) { 2 } else { 1 }
 }
 

@@ -7,7 +7,7 @@ import ./credit {
   Credit, farm_of, follows_stakes, gross_cents, is_pro_rata, names, parts_held, penalty_cents,
 }
 import ./doubts { Doubt }
-import ./evidence { is_certain }
+import ./evidence { is_certain, is_heavy_enough }
 import ./grouping { Group, covers_all }
 import ./load { Load, sum_by_farm }
 import ./ownership {
@@ -91,9 +91,12 @@ pub fn settle(load: Load) -> Settlement {
     }
   }
 
-  // The money follows stakes in which each animal is one head, or less if it may be missing.
+  // The money follows stakes in which each animal is one head, or less if it may be missing. No
+  // animal has a stake in a carcass that it's too light to have made.
   claim if succeeds {
-    any stakes: List<List<Stake>> { is_divided_by(load, stakes, result.statements) }
+    any stakes: List<List<Stake>> {
+      is_divided_by(load, stakes, result.statements) and none_is_too_light(load, stakes)
+    }
   }
 
   // Nobody is paid for more head than they loaded.

@@ -71,6 +71,15 @@ spec fn is_divided_by(load: Load, stakes: [List<Stake>], statements: [Statement]
     }
 }
 
+spec fn none_is_too_light(load: Load, stakes: [List<Stake>]) -> Bool {
+  stakes.size == load.carcasses.size and every at, priced in load.carcasses {
+    every stake in stakes[at] {
+      load.animals.get(stake.animal) is some(animal)
+        and is_heavy_enough(animal, priced.carcass, load.dressing)
+    }
+  }
+}
+
 // How much of a head a credit pays for, going by its money alone, if a head is this many parts. Its
 // odd cent isn't counted.
 spec fn parts_paid(one: Credit, head: Int) -> Int {
