@@ -13,11 +13,6 @@
    unnoticed. The alternative is to require it.
 3. **Who bears the loss when one of several look-alike animals is missing?** They all do: each is
    paid as part of a head. An animal that is certainly missing earns nothing and still pays freight.
-4. **When is a readable tag not believed?** When the carcass is of the opposite sex, or another
-   reading of that animal or carcass is as good. An odd weight alone only brings a warning, in
-   the load's summary and not on the farms' statements. So a carcass of 450 that's misread as an
-   animal of 400 live is paid to that animal's farm, while the only one that fits is reported missing
-   and earns nothing. The alternative is to disbelieve a tag, or refuse the load, beyond some weight.
 5. **What if the pooled shares can't be made to add up?** After 1,000,000 rounds of balancing the
    load is refused, since paying it could break rule 5. No such load is known: the worst of 12,000
    that were built to be slow took 59,000 rounds.
@@ -44,6 +39,7 @@
 6. The order in which the records were typed doesn't change what anyone is paid.
 7. If a carcass could really have been my animal, it's on my statement.
 8. A carcass is worth its weight at the grid's price, and freight follows live weight.
+9. No farm is paid for a carcass on the strength of an animal too light to have made it.
 
 ## Other rules that a user would notice
 
@@ -52,7 +48,8 @@
 - A tag that's nearly right counts for nothing: the carcass is treated as if it had none. So is a
   carcass whose scans are tied with others.
 - A steer reported as a bull, or a heifer as a cow, keeps its tag. Without a tag it doesn't fit.
-- Each scan that was ignored, or believed despite an odd fit, is listed after the statements.
+- Each scan that was ignored, or believed despite an odd fit, is listed after the statements. If a
+  carcass is both too heavy and of the opposite sex, the sex is the reason given.
 - A carcass's value is rounded to the cent, with halves going up.
 - Odd cents go to the farms that rounding cost the most, and on a tie to the first by name. Pooled
   shares are worked out in billionths, so equal shares of animals that don't fit alike may not tie.

@@ -47,8 +47,11 @@ unit, and have up to four decimal places. Other numbers have up to two. `?` mark
 
 ## How a load is settled
 
-1. **Tags.** A scan identifies an animal, unless the carcass is of the opposite sex, or another scan
-   of that animal or carcass is as good. A scan that fits by sex and weight beats one that doesn't.
+1. **Tags.** A scan is ignored if the carcass is of the opposite sex, or is *too heavy*: more than 10
+   points above the `highest` percentage of that animal's live weight, or heavier than the animal. A
+   light carcass keeps its tag, since trimming makes those. Any other scan identifies an animal,
+   unless another of that animal or carcass is as good. A scan that fits by sex and weight beats one
+   that doesn't.
 2. **Sex and weight.** Each other carcass could be any unmatched animal of its sex and a plausible
    weight.
 3. **Elimination.** An animal is ruled out for a carcass if that would leave another carcass with no
@@ -86,7 +89,7 @@ Of every settlement that `settle` returns:
   weight.
 - An identified animal's value and penalties go whole to its farm, and no other farm has a part.
 - No animal is identified without its tag, or as two carcasses, and a tag that no other scan and
-  no reported sex disputes is believed, whatever the weight.
+  no reported sex disputes is believed, unless the carcass is too heavy.
 - If tags were only lost, and every sex and weight is plausible, what really happened is one of the
   explanations.
 
@@ -102,6 +105,7 @@ checks pass is only tested: elimination would panic, and balancing would refuse 
 - A farm's part of a carcass's value and penalties is less than a cent from its animals' stakes. The
   stakes in a carcass add up to one head. So do an animal's, or to less if it's reported as possibly
   missing.
+- No animal has a stake in a carcass that's too heavy for it.
 - Nobody is paid for more head than they loaded, counting a carcass by the fraction of its value.
 - In any explanation, each animal with no carcass is reported to its farm, and each report has the
   right count.

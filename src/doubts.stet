@@ -8,6 +8,7 @@ pub data Doubt { carcass: Text, scanned: Tag, reason: Reason }
 pub table Reason | explanation: Str {
   not_loaded     | "ignored, since no animal was loaded with that tag"
   opposite_sex   | "ignored, since that animal is of the opposite sex"
+  too_heavy      | "ignored, since the carcass is too heavy to be that animal"
   contested      | "ignored, since another scan of that animal or this carcass is at least as good"
   odd_fit        | "accepted, though the weight or class doesn't fit that animal"
 }
@@ -30,6 +31,7 @@ fn reason_to_doubt(load: Load, carcass: Carcass, scanned: Tag, identified: Int?)
   match evidence.reading(load.animals[animal], carcass, load.dressing) {
     :absent => panic("the tag is one of this carcass's scans")
     :misread => :opposite_sex
+    :too_heavy => :too_heavy
     :odd | :clear if identified != animal => :contested
     :odd => :odd_fit
     :clear => none

@@ -25,10 +25,18 @@ pub spec fn is_heavy_enough(animal: Animal, carcass: Carcass, dressing: Dressing
     and carcass.weight.units * 10_000 <= animal.live_weight.units * (dressing.highest.units + 1_000)
 }
 
+fn is_too_heavy(animal: Animal, carcass: Carcass, dressing: Dressing) -> Bool {
+  claim result == not is_heavy_enough(animal, carcass, dressing)
+
+  most = min(dressing.highest + 10, 100)
+  i128(carcass.weight.units) * 10_000 > i128(animal.live_weight.units) * most.units
+}
+
 // How well the scans of a carcass point to one animal.
 pub table Reading | strength: Int {
   absent          | 0  // its tag wasn't read there
   misread         | 0  // it was, but the carcass is of the opposite sex
+  too_heavy       | 0  // it was, but the animal is too light to have made the carcass
   odd             | 1  // it was, but the weight is implausible, or a heifer is called a cow
   clear           | 2
 }
@@ -36,6 +44,7 @@ pub table Reading | strength: Int {
 pub fn reading(animal: Animal, carcass: Carcass, dressing: Dressing) -> Reading {
   if not carcass.scans.has(animal.tag) { return :absent }
   if carcass.sex is some(sex) and sex.is_male != animal.sex.is_male { return :misread }
+  if is_too_heavy(animal, carcass, dressing) { return :too_heavy }
   if fits(animal, carcass, dressing) { :clear } else { :odd }
 }
 
@@ -91,6 +100,7 @@ spec fn is_scanned(load: Load, animal: Int, carcass: Int) -> Bool {
 spec fn is_undisputed(load: Load, animal: Int, carcass: Int) -> Bool {
   sex = load.animals[animal].sex
   (load.carcasses[carcass].carcass.sex else sex) == sex
+    and is_heavy_enough(load.animals[animal], load.carcasses[carcass].carcass, load.dressing)
     and every other in 0..load.animals.size {
       is_scanned(load, other, carcass) == (other == animal)
     }
