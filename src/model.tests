@@ -88,6 +88,21 @@ fn make_trip(edit rng: random.Rng, is_careless: Bool) -> Trip {
   Trip { records: Records { ..records_of(animals, carcasses), grid, freight: 100.03 }, origins }
 }
 
+// The reader catches most tags, and often other animals' too, so many scans are tied.
+fn make_crowded_load(edit rng: random.Rng) -> Records {
+  trip = make_trip(edit rng, is_careless: rng.below(3) == 0)
+  var records = copy trip.records
+  for at, edit carcass in records.carcasses {
+    for number, animal in records.animals {
+      if rng.below(6) < if number == trip.origins[at] { 5 } else { 2 } {
+        carcass.scans.push(animal.tag)
+      }
+    }
+  }
+
+  records
+}
+
 fn is_plausible(animal: Animal, carcass: Carcass) -> Bool {
   (carcass.sex else animal.sex) == animal.sex
     and animal.live_weight * 5 <= carcass.weight * 10 <= animal.live_weight * 6
@@ -100,11 +115,45 @@ fn tag_score(animal: Animal, carcass: Carcass) -> Int {
   if is_plausible(animal, carcass) { 2 } else { 1 }
 }
 
-fn is_identified(records: Records, animal: Animal, carcass: Carcass) -> Bool {
+fn beats_its_rivals(records: Records, animal: Animal, carcass: Carcass) -> Bool {
   score = tag_score(animal, carcass)
   score > 0
     and records.animals.count(other => tag_score(other, carcass) >= score) == 1
     and records.carcasses.count(other => tag_score(animal, other) >= score) == 1
+}
+
+fn is_linked(animal: Animal, carcass: Carcass) -> Bool { tag_score(animal, carcass) == 2 }
+
+// Grows the carcass's set, and then tries every way to give its carcasses their scanned animals.
+fn is_settled_by_set(records: Records, animal: Animal, carcass: Carcass) -> Bool {
+  if not is_linked(animal, carcass) { return false }
+
+  var animals: List<Animal> = [animal], others = List<Carcass>()
+  for _ in records.carcasses {
+    others = records.carcasses.filter(other => animals.any(one => is_linked(one, other)))
+    animals = records.animals.filter(one => others.any(other => is_linked(one, other)))
+  }
+
+  ways = all_ways(others.map(other => animals.filter(one => is_linked(one, other))))
+  animals.size == others.size
+    and ways is [only]
+    and others.find(carcass) is some(at)
+    and only[at] == animal
+}
+
+fn is_identified(records: Records, animal: Animal, carcass: Carcass) -> Bool {
+  beats_its_rivals(records, animal, carcass) or is_settled_by_set(records, animal, carcass)
+}
+
+// Every way to pick a different animal from each list.
+fn all_ways(options: [List<Animal>]) -> List<List<Animal>> {
+  var found: List<List<Animal>> = [[]]
+  for animals in options {
+    found =
+      found.flat_map(begun => animals.filter(one => not begun.has(one)).map(one => begun + [one]))
+  }
+
+  found
 }
 
 // Each assignment has an animal for each carcass.
@@ -113,18 +162,11 @@ fn assignments(records: Records) -> List<List<Animal>> {
     not records.carcasses.any(carcass => is_identified(records, animal, carcass))
   })
 
-  var found: List<List<Animal>> = [[]]
-  for carcass in records.carcasses {
-    var options = records.animals.filter(animal => is_identified(records, animal, carcass))
-    if options.is_empty() {
-      options = unmatched.filter(animal => is_plausible(animal, carcass))
-    }
-
-    found =
-      found.flat_map(begun => options.filter(one => not begun.has(one)).map(one => begun + [one]))
-  }
-
-  found
+  all_ways(records.carcasses.map(carcass => {
+    identified = records.animals.filter(animal => is_identified(records, animal, carcass))
+    if not identified.is_empty() { return identified }
+    unmatched.filter(animal => is_plausible(animal, carcass))
+  }))
 }
 
 fn credits_for(settled: Settlement, carcass: Carcass) -> List<Credit> {
@@ -254,21 +296,29 @@ test "each farm's value, penalties and percentage of a carcass are the model's s
   expect uneven > 100
 }
 
+// Returns the settlement, or none if the load is rightly refused.
+fn expect_as_modeled(records: Records) -> Settlement? {
+  all = assignments(records)
+  settled = settle(Load(records)) catch problem {
+    expect problem is :unexplained(_, _) and all.is_empty()
+    return none
+  }
+
+  expect_money_adds_up(records, settled)
+  expect_only_possible_owners(records, settled, all)
+  expect_heads_are_accounted_for(records, settled, all)
+  expect_doubtful_scans_are_listed(records, settled)
+  settled
+}
+
 test "a load is settled as the model says, and refused only if nothing explains it" {
   var rng = random.new(1), refused = 0, pooled = 0
   for _ in 0..3000 {
-    records = make_trip(edit rng, is_careless: true).records
-    all = assignments(records)
-    settled = settle(Load(records)) catch problem {
-      expect problem is :unexplained(_, _) and all.is_empty()
+    settled = expect_as_modeled(make_trip(edit rng, is_careless: true).records) else {
       refused += 1
       continue
     }
 
-    expect_money_adds_up(records, settled)
-    expect_only_possible_owners(records, settled, all)
-    expect_heads_are_accounted_for(records, settled, all)
-    expect_doubtful_scans_are_listed(records, settled)
     if settled.statements.any(one => one.credits.any(credit => credit.basis is :pooled)) {
       pooled += 1
     }
@@ -276,6 +326,26 @@ test "a load is settled as the model says, and refused only if nothing explains 
 
   // The generator has to keep reaching both.
   expect refused > 300 and pooled > 300
+}
+
+test "tied scans are believed just when the model finds one way to read their set" {
+  var rng = random.new(4), believed = 0, ignored = 0
+  for _ in 0..1500 {
+    records = make_crowded_load(edit rng)
+    if expect_as_modeled(records) is none { continue }
+    for carcass in records.carcasses {
+      linked = records.animals.filter(animal => is_linked(animal, carcass))
+      if linked.size < 2 { continue }
+      if linked.any(one => is_identified(records, one, carcass)) {
+        believed += 1
+      } else {
+        ignored += 1
+      }
+    }
+  }
+
+  // The generator has to keep reaching both.
+  expect believed > 150 and ignored > 150
 }
 
 test "if tags are only lost, the true owner always has a share" (seed: u64) {
@@ -325,8 +395,14 @@ fn Outcome.with_sorted_lists(take self) -> Outcome {
 
 test "nor does the order of a carcass's scans or penalties, even if the scans are disputed" {
   var rng = random.new(2), disputed = 0
+  is_crowded = each(false, true)
   for _ in 0..1500 {
-    records = make_trip(edit rng, is_careless: true).records
+    records = if is_crowded {
+      make_crowded_load(edit rng)
+    } else {
+      make_trip(edit rng, is_careless: true).records
+    }
+
     var retyped = shuffled(edit rng, records)
     for edit carcass in retyped.carcasses {
       carcass.scans.reverse()
