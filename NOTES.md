@@ -16,10 +16,6 @@
 5. **What if the pooled shares can't be made to add up?** After 1,000,000 rounds of balancing the
    load is refused, since paying it could break rule 5. No such load is known: the worst of 12,000
    that were built to be slow took 59,000 rounds.
-6. **Should tied scans still narrow the owners?** They count for nothing. If carcass 1 reads A, and
-   carcass 2 reads both A and B, they're pooled with every untagged look-alike, though only 1 = A and
-   2 = B agrees with the scans. The alternative is to keep such a carcass to the animals whose tags
-   were read on it, which pays the wrong farm if they were all misread.
 7. **Should odd cents be evened out over the load?** Each carcass is rounded by itself, and a tie
    always goes to the same farm. Two farms with 30 look-alikes each can end 0.60 apart. The
    alternative is to take turns.
@@ -36,17 +32,20 @@
 3. A farm shares in an unidentified carcass only if one of its unmatched animals could be that one.
 4. What my identified animal earned comes to me whole, and is never pooled.
 5. Nobody is paid for more head than they loaded, and no missing animal goes unreported.
-6. The order in which the records were typed doesn't change what anyone is paid.
+6. The order of the records, or of a carcass's scans, changes nobody's pay.
 7. If a carcass could really have been my animal, it's on my statement.
 8. A carcass is worth its weight at the grid's price, and freight follows live weight.
 9. No farm is paid for a carcass on the strength of an animal too light to have made it.
+10. A carcass that the scans settle goes whole to one farm, and no animal is believed to be two
+    carcasses.
 
 ## Other rules that a user would notice
 
 - Tags are compared, and printed, in capitals and without spaces or characters that can't be seen.
   Accents count, however they were typed, and so do hyphens. Grades are compared exactly.
-- A tag that's nearly right counts for nothing: the carcass is treated as if it had none. So is a
-  carcass whose scans are tied with others.
+- A tag that's nearly right counts for nothing: the carcass is treated as if it had none.
+- A settled set of scans is believed as firmly as a single tag. If that leaves another carcass with
+  no animal, the load is refused.
 - A steer reported as a bull, or a heifer as a cow, keeps its tag. Without a tag it doesn't fit.
 - Each scan that was ignored, or believed despite an odd fit, is listed after the statements. If a
   carcass is both too heavy and of the opposite sex, the sex is the reason given.

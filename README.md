@@ -52,6 +52,12 @@ unit, and have up to four decimal places. Other numbers have up to two. `?` mark
    light carcass keeps its tag, since trimming makes those. Any other scan identifies an animal,
    unless another of that animal or carcass is as good. A scan that fits by sex and weight beats one
    that doesn't.
+
+   Tied scans are then read together. Those that fit by sex and weight link carcasses and animals
+   into sets. A set is *settled*, and matched by tag, if it has as many animals as carcasses, and
+   those scans leave exactly one way to give each carcass a different animal. **Every other tie counts
+   for nothing,** and its carcasses are treated as untagged. That includes one tag on two carcasses,
+   two tags on one, and all of a set of which only a part can be read two ways.
 2. **Sex and weight.** Each other carcass could be any unmatched animal of its sex and a plausible
    weight.
 3. **Elimination.** An animal is ruled out for a carcass if that would leave another carcass with no
@@ -90,6 +96,8 @@ Of every settlement that `settle` returns:
 - An identified animal's value and penalties go whole to its farm, and no other farm has a part.
 - No animal is identified without its tag, or as two carcasses, and a tag that no other scan and
   no reported sex disputes is believed, unless the carcass is too heavy.
+- Every settled set is found, and its carcasses are identified in its one way. No other tied scan
+  identifies an animal.
 - If tags were only lost, and every sex and weight is plausible, what really happened is one of the
   explanations.
 

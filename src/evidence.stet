@@ -2,6 +2,7 @@
 // by their positions in the Load.
 import ./load { Load }
 import ./records { Animal, Carcass, Dressing }
+import ./ties { is_settled }
 
 // Whether this could be the animal's carcass, going by sex and weight alone.
 pub fn fits(animal: Animal, carcass: Carcass, dressing: Dressing) -> Bool {
@@ -52,8 +53,8 @@ fn strength(load: Load, animal: Int, carcass: Int) -> Int {
   reading(load.animals[animal], load.carcasses[carcass].carcass, load.dressing).strength
 }
 
-// A tag settles a carcass if no other reading of that animal, or of that carcass, is as good.
-pub fn is_certain(load: Load, animal: Int, carcass: Int) -> Bool {
+// Whether no other reading of that animal, or of that carcass, is as good.
+fn is_best(load: Load, animal: Int, carcass: Int) -> Bool {
   require 0 <= animal < load.animals.size, 0 <= carcass < load.carcasses.size
 
   best = strength(load, animal, carcass)
@@ -64,6 +65,13 @@ pub fn is_certain(load: Load, animal: Int, carcass: Int) -> Bool {
     and every other in 0..load.carcasses.size {
       other == carcass or strength(load, animal, other) < best
     }
+}
+
+// A tag identifies a carcass if it's the best reading, or if the scans of its set settle it.
+pub spec fn is_certain(load: Load, animal: Int, carcass: Int) -> Bool {
+  0 <= animal < load.animals.size
+    and 0 <= carcass < load.carcasses.size
+    and (is_best(load, animal, carcass) or is_settled(load, animal, carcass))
 }
 
 // Returns, for each carcass, the animal that its tag shows it to be, if there is one.
@@ -82,12 +90,16 @@ pub fn identify(load: Load) -> List<Int?> {
     every second in 0..first { found is none or found != result[second] }
   }
 
-  List.filled_by(load.carcasses.size, carcass => find_certain(load, carcass))
+  settled = ties.settle_sets(load)
+  List.filled_by(
+    load.carcasses.size,
+    carcass => settled.find(carcass) else find_best(load, carcass),
+  )
 }
 
-fn find_certain(load: Load, carcass: Int) -> Int? {
+fn find_best(load: Load, carcass: Int) -> Int? {
   for animal in 0..load.animals.size {
-    if is_certain(load, animal, carcass) { return animal }
+    if is_best(load, animal, carcass) { return animal }
   }
 
   none
@@ -109,9 +121,21 @@ spec fn is_undisputed(load: Load, animal: Int, carcass: Int) -> Bool {
     }
 }
 
+// A carcass is certainly at most one animal, and an animal at most one carcass.
+pub proof fn certain_is_unique(load: Load, animal: Int, carcass: Int) {
+  require is_certain(load, animal, carcass)
+  claim every other in 0..load.animals.size {
+    if is_certain(load, other, carcass) { other == animal }
+  }
+}
+
 // Nothing is identified without its tag, and a tag that nothing disputes is always believed.
 pub proof fn tags_decide(load: Load, animal: Int, carcass: Int) {
   require 0 <= animal < load.animals.size, 0 <= carcass < load.carcasses.size
   claim if is_certain(load, animal, carcass) { is_scanned(load, animal, carcass) }
+  claim if is_certain(load, animal, carcass) {
+    is_heavy_enough(load.animals[animal], load.carcasses[carcass].carcass, load.dressing)
+  }
+
   claim if is_undisputed(load, animal, carcass) { is_certain(load, animal, carcass) }
 }

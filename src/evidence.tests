@@ -50,6 +50,21 @@ test "a tag that's read on two carcasses goes to the only one that fits" {
   expect identified([carcass("1", :steer, 330, "A"), carcass("2", :steer, 331, "A")]) == "? ?"
 }
 
+test "tied scans are believed if they can be read only one way, from either end of a chain" {
+  expect identified([carcass("1", :steer, 330, "A"), carcass("2", :steer, 330, "A B")]) == "A B"
+  expect identified([carcass("1", :steer, 330, "B A"), carcass("2", :steer, 330, "A")]) == "B A"
+  expect identified([carcass("1", :steer, 330, "A B"), carcass("2", :steer, 330, "A B")]) == "? ?"
+}
+
+test "a scan that doesn't fit neither links a set nor settles one" {
+  expect identified([
+    carcass("1", :steer, 330, "A"),
+    carcass("2", :steer, 330, "A B"),
+    carcass("3", :steer, 200, "B"),
+  ]) == "A B ?"
+  expect identified([carcass("1", :steer, 200, "A"), carcass("2", :steer, 200, "A B")]) == "? ?"
+}
+
 test "a carcass with two tags goes to the only animal that fits" {
   expect identified([carcass("1", none, 330, "A C")]) == "A"
   expect identified([carcass("1", none, 330, "A B")]) == "?"

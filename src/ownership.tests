@@ -42,6 +42,15 @@ test "an animal that fits nothing is missing by itself" {
     == [Group { animals: [0, 1], carcasses: [0] }, Group { animals: [2], carcasses: [] }]
 }
 
+test "a settled set is believed even if that leaves a carcass unexplained" {
+  carcasses = [
+    carcass("1", :steer, 330, "A"),
+    carcass("2", :steer, 330, "A C"),
+    carcass("3", :steer, 380),
+  ]
+  expect find_among(three_steers(), carcasses) fails :unexplained(["3"], [])
+}
+
 test "carcasses that the loaded animals can't explain are refused" {
   expect find_among(three_steers(), [carcass("1", :cow, 330)]) fails :unexplained(["1"], [])
   _ = find_among(three_steers(), [

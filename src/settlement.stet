@@ -146,6 +146,7 @@ pub fn settle(load: Load) -> Settlement {
     missing_are_reported(load, owners.groups, statement, chosen)
   }
 
+  proof stakes_are_heavy_enough(load, owners.stakes)
   proof money_follows_stakes(load, owners, divided, statements)
   prove every farm, statement in statements { is_not_overpaid(load, statement) } by {
     farm_is_not_overpaid(load, owners.stakes, divided, farm, statement)

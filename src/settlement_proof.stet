@@ -187,6 +187,7 @@ proof fn identified_is_paid_whole(load: Load, statements: [Statement], animal: I
   owner = load.animals[animal].farm
 
   // A carcass that's certainly one animal can't be any other.
+  evidence.certain_is_unique(load, animal, at)
   prove every farm in load.farms {
     if may_share(load, farm, carcass) { farm == owner }
   }
@@ -362,6 +363,11 @@ proof fn money_follows_stakes(
   } by {
     doubtful_animal_is_reported(load, owners.groups, statement, at)
   }
+}
+
+proof fn stakes_are_heavy_enough(load: Load, stakes: [List<Stake>]) {
+  require counts_heads(load, stakes)
+  claim none_is_too_light(load, stakes)
 }
 
 // Head paid for.
