@@ -67,6 +67,7 @@ pub fn settle_sets(load: Load) -> List<Int?> {
 
   // A carcass that has just one animal left takes it, which may leave another with just one.
   while find_forced(links, way) is some((animal, carcass)) {
+    // No way differs from the pairs made so far.
     invariant is_forced(load, way), leaves_no_choice(load, way)
 
     proof last_animal_is_forced(load, way, animal, carcass)
@@ -82,6 +83,7 @@ pub fn settle_sets(load: Load) -> List<Int?> {
 
   // That finishes each set that has only one way. What was begun in any other is undone.
   while find_unfinished(links, way) is some(animal) {
+    // Pairs are only removed, and never from a set that has one way.
     invariant is_part_of(way, forced)
     invariant every only: List<Int?> {
       if is_only_way(load, only) { is_part_of(only, way) }

@@ -47,13 +47,6 @@ proof fn last_animal_is_forced(load: Load, pairs: [Int?], animal: Int, carcass: 
   claim leaves_no_choice(load, pairs.with_item_at(animal, carcass))
 
   prove not pairs.has(carcass)
-  prove every other: List<Int?> {
-    if is_way(load, other) and other[animal] is not none { other[animal] == carcass }
-  } by {
-    prove agree(pairs, other)
-    prove other.has(carcass)
-    if other.find(carcass) is some(holder) { prove holder == animal }
-  }
 }
 
 // `rival` has, for each of these animals, another of them that could take its carcass.
@@ -76,9 +69,7 @@ proof fn rivals_make_another_way(load: Load, way: [Int?], animals: [Int], rival:
 
   rivals = animals.map(animal => rival[animal])
   if animals.find_where(animal => not rivals.has(animal)) is some(at) {
-    prove every animal in animals { rivals.has(rival[animal]) }
     prove every animal in animals { animals.without(at).has(rival[animal]) }
-    prove animals.without(at).has(rival[animals[at]])
     rivals_make_another_way(load, way, animals.without(at), rival)
   } else {
     source = range_list(0, way.size)
@@ -87,8 +78,6 @@ proof fn rivals_make_another_way(load: Load, way: [Int?], animals: [Int], rival:
       animals.has(source[animal]) and rival[source[animal]] == animal
     }
 
-    prove every animal, from in source { animals.has(animal) or from == animal }
-    prove source[animals[0]] != animals[0]
     moving_makes_another_way(load, way, source, animals[0])
   }
 }
@@ -108,15 +97,10 @@ proof fn moving_makes_another_way(load: Load, way: [Int?], source: [Int], mover:
   pigeonhole_in_range(source, from => from, 0, way.size)
   moved = source.map(from => way[from])
   prove every found in moved { way.has(found) }
-  prove every at, found in way { moved.has(found) } by {
-    prove source.has(at)
-    if source.find(at) is some(animal) { prove moved[animal] == found }
-  }
+  prove every at, found in way { moved.has(found) } by { prove source.has(at) }
 
   prove is_pairing(load, moved)
   prove is_way(load, moved)
-  prove moved[mover] != way[mover]
-  prove not agree(way, moved)
 }
 
 spec fn is_rival(load: Load, way: [Int?], other: Int, animal: Int) -> Bool {
@@ -143,11 +127,6 @@ proof fn only_way_is_found(load: Load, pairs: [Int?], only: [Int?]) {
     if only[animal] is some(carcass) {
       prove not is_last_animal(load, pairs, animal, carcass)
       prove only.has(carcass)
-      if all.first_where(other => is_rival(load, only, other, animal) and pairs[other] is none)
-          is some(other) {
-        prove only[other] is not none
-        prove free.has(other)
-      }
     }
   }
 
@@ -192,5 +171,4 @@ proof fn finished_is_only_way(load: Load, links: [List<Int>], forced: [Int?], wa
   claim is_only_way(load, way)
 
   prove is_pairing(load, way)
-  prove is_way(load, way)
 }
