@@ -1,4 +1,5 @@
 // Whole loads, and exactly what's printed for them.
+import json
 import ./load { Load }
 import ./records { Animal, Carcass, Charge, Dressing, GridRow, Money, Records }
 import ./report
@@ -289,5 +290,135 @@ test "scans that can be read two ways, or that leave a carcass over, are still p
     Check carcass 3: scan "C1" was ignored, since another scan of that animal or this carcass is at least as good
     Check carcass 4: scan "C1" was ignored, since another scan of that animal or this carcass is at least as good
 
+    """
+}
+
+test "a total that the buyer didn't give isn't called the buyer's" {
+  records = load_of(
+    [
+      animal("A1", "Ash", :steer, 600),
+      animal("B1", "Birch", :steer, 600),
+      animal("C1", "Cedar", :steer, 600),
+    ],
+    [
+      carcass("1", :steer, 340, "A1"),
+      carcass("2", :steer, 350, "A1 B1"),
+      carcass("3", :steer, 330, "B1 C1"),
+    ],
+    freight: 180,
+  )
+  expect printed(records) == """
+    == Ash: 1 head loaded, live weight 600 ==
+    Carcass  Grade  Weight   Price  Share     Value  Penalties  Matched
+    1        R      340.00  5.0000   100%  1,700.00       0.00  A1, by tag
+    Carcasses  1,700.00
+    Penalties      0.00
+    Freight      -60.00
+    Payout     1,640.00
+
+    == Birch: 1 head loaded, live weight 600 ==
+    Carcass  Grade  Weight   Price  Share     Value  Penalties  Matched
+    2        R      350.00  5.0000   100%  1,750.00       0.00  B1, by tag
+    Carcasses  1,750.00
+    Penalties      0.00
+    Freight      -60.00
+    Payout     1,690.00
+
+    == Cedar: 1 head loaded, live weight 600 ==
+    Carcass  Grade  Weight   Price  Share     Value  Penalties  Matched
+    3        R      330.00  5.0000   100%  1,650.00       0.00  C1, by tag
+    Carcasses  1,650.00
+    Penalties      0.00
+    Freight      -60.00
+    Payout     1,590.00
+
+    == The whole load ==
+    Payout to Ash      1,640.00
+    Payout to Birch    1,690.00
+    Payout to Cedar    1,590.00
+    Freight              180.00
+    Total by the grid  5,100.00
+    Check carcass 2: scan "A1" was ignored, since another scan of that animal or this carcass is at least as good
+    Check carcass 3: scan "B1" was ignored, since another scan of that animal or this carcass is at least as good
+
+    """
+}
+
+test "the JSON says that a total wasn't stated, and that a carcass was too heavy" {
+  records = load_of(
+    [animal("A1", "Ash", :steer, 400), animal("B1", "Birch", :steer, 800)],
+    [carcass("1", :steer, 450, "A1")],
+    freight: 120,
+  )
+  expect json.pretty(json.encode(settle(Load(records)))) == """
+    \{
+      "buyer_total": 2250.00,
+      "total_stated": false,
+      "freight": 120.00,
+      "statements": [
+        \{
+          "farm": "Ash",
+          "head_loaded": 1,
+          "live_weight": 400.00,
+          "credits": [],
+          "missing": [
+            \{
+              "count": 1,
+              "own": [
+                "A1"
+              ],
+              "others": []
+            }
+          ],
+          "gross": 0.00,
+          "penalties": 0.00,
+          "freight": 40.00,
+          "payout": -40.00
+        },
+        \{
+          "farm": "Birch",
+          "head_loaded": 1,
+          "live_weight": 800.00,
+          "credits": [
+            \{
+              "whole": \{
+                "carcass": \{
+                  "id": "1",
+                  "scans": [
+                    "A1"
+                  ],
+                  "sex": "steer",
+                  "weight": 450.00,
+                  "grade": "R",
+                  "penalties": []
+                },
+                "price": 5.0000,
+                "gross": 2250.00,
+                "penalties": 0.00
+              },
+              "basis": "elimination",
+              "animals": [
+                "B1"
+              ],
+              "percent": 100.00,
+              "gross": 2250.00,
+              "penalties": 0.00
+            }
+          ],
+          "missing": [],
+          "gross": 2250.00,
+          "penalties": 0.00,
+          "freight": 80.00,
+          "payout": 2170.00
+        }
+      ],
+      "doubts": [
+        \{
+          "carcass": "1",
+          "scanned": "A1",
+          "reason": "too_heavy"
+        }
+      ]
+    }
     """
 }
