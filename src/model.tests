@@ -439,7 +439,7 @@ test "the text and the JSON say what was settled" (seed: u64) {
   summary = whole_text.cut_text("== The whole load ==").1 else panic("there's no summary")
   expect printed(summary, "Payout", 3) == settled.statements.map(statement => statement.payout)
   expect printed(summary, "Freight", 1) == [settled.freight]
-  expect printed(summary, "Buyer's", 2) == [settled.buyer_total]
+  expect printed(summary, "Total", 4) == [settled.buyer_total]
 
   for statement in settled.statements {
     text = report.statement_text(statement)
@@ -461,4 +461,18 @@ test "the text and the JSON say what was settled" (seed: u64) {
       expect (missing.own + missing.others).all(tag => reports[at].contains(tag.code))
     }
   }
+}
+
+test "a total is called the buyer's just when the records state it" (seed: u64) {
+  var rng = random.new(seed), records = make_trip(edit rng, is_careless: false).records
+  total = settle(Load(records)).buyer_total
+  is_stated = each(false, true)
+  if is_stated { records.buyer_total = total }
+
+  settled = settle(Load(records))
+  text = report.settlement_text(settled)
+  expect text.lower_ascii().contains("buyer") == is_stated
+  expect text.contains("Total by the grid") != is_stated
+  expect printed(text, "Buyer's", 2) + printed(text, "Total", 4) == [total]
+  expect json.encode(settled).starts_with("\{\"buyer_total\":{total},\"total_stated\":{is_stated},")
 }
