@@ -7,10 +7,6 @@
    three, so the load is refused and the carcasses are named. The same goes for three carcasses
    that only two animals fit. So one untagged carcass that's a kilo too light stops every farm's
    payment. The alternative is to pay the rest and hold that money back.
-2. **Is the buyer's total before or after penalties?** It's taken to be what the buyer pays, so
-   after penalties. The only cost that comes out of it is freight. If the records leave it out, the
-   sum of the carcasses is printed as the buyer's total, and a mistyped weight or price goes
-   unnoticed. The alternative is to require it.
 3. **Who bears the loss when one of several look-alike animals is missing?** They all do: each is
    paid as part of a head. An animal that is certainly missing earns nothing and still pays freight.
 5. **What if the pooled shares can't be made to add up?** After 1,000,000 rounds of balancing the
@@ -49,6 +45,7 @@
 - A steer reported as a bull, or a heifer as a cow, keeps its tag. Without a tag it doesn't fit.
 - Each scan that was ignored, or believed despite an odd fit, is listed after the statements. If a
   carcass is both too heavy and of the opposite sex, the sex is the reason given.
+- The buyer's total is after penalties, and is optional. The only cost that comes out of it is freight.
 - A carcass's value is rounded to the cent, with halves going up.
 - Odd cents go to the farms that rounding cost the most, and on a tie to the first by name. Pooled
   shares are worked out in billionths, so equal shares of animals that don't fit alike may not tie.

@@ -45,6 +45,9 @@ unit, and have up to four decimal places. Other numbers have up to two. `?` mark
 | `freight` | The cost of the truck |
 | `buyer_total`? | What the buyer pays, after penalties. If it's given, the carcasses must come to exactly that |
 
+With no `buyer_total`, nothing checks the carcasses' sum, and the summary calls it `Total by the grid`.
+The JSON has that sum as `buyer_total` either way, followed by `total_stated`, true or false.
+
 ## How a load is settled
 
 1. **Tags.** A scan is ignored if the carcass is of the opposite sex, or is *too heavy*: more than 10
@@ -89,7 +92,7 @@ Of every settlement that `settle` returns:
 
 - Every carcass is credited once. The farms' parts add up to its value, and to its penalties.
 - Each farm has one statement, which adds up. Payouts plus freight equal the buyer's total, or if
-  none was stated, the carcasses' value after penalties.
+  none was stated, the carcasses' value after penalties. `total_stated` says which.
 - A farm's freight is less than a cent from its share of the live weight loaded.
 - A farm shares in an unidentified carcass only if it has an unmatched animal that fits by sex and
   weight.
@@ -132,7 +135,8 @@ Balancing is proved to end. It gives up after 1,000,000 rounds.
   percentages.
 - On generated loads: that valid records are accepted, that the order of scans and penalties changes
   no amount, that balancing settles in a tenth of its rounds, that unrelated pools don't affect each
-  other, and that the text and the JSON have the settlement's amounts.
+  other, and that the text and the JSON have the settlement's amounts, and the right label for the
+  total.
 - On generated names: that case, spacing, unseen characters and the way an accent is typed don't hide
   a tag, or let a carcass or a farm be listed twice.
 - By examples: who gets an odd cent, that look-alikes get the same, reading and refusing records, the

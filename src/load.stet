@@ -15,6 +15,7 @@ pub type Load {
   pub readonly dressing: Dressing,
   pub readonly freight: Charge,
   pub readonly buyer_total: Money,
+  pub readonly total_stated: Bool,
 }
   claim @buyer_total.units == @carcasses.sum(each => each.gross.units - each.penalties.units)
   claim every i, one in @carcasses {
@@ -51,6 +52,7 @@ pub fn Load.new(records: Records) -> Load {
   }
 
   claim if succeeds and records.buyer_total is some(stated) { result.buyer_total == stated }
+  claim if succeeds { result.total_stated == (records.buyer_total is not none) }
 
   animals = records.animals.sorted_by(animal => animal.tag.code[..])
   check_animals(animals)
@@ -79,6 +81,7 @@ pub fn Load.new(records: Records) -> Load {
     dressing: records.dressing,
     freight: records.freight,
     buyer_total,
+    total_stated: records.buyer_total is not none,
   }
 }
 

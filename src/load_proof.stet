@@ -28,6 +28,7 @@ pub proof fn order_is_ignored(typed: Records, retyped: Records) {
   require is_permutation(typed.carcasses, retyped.carcasses)
   require is_permutation(typed.grid, retyped.grid)
   require typed.dressing == retyped.dressing, typed.freight == retyped.freight
+  require (typed.buyer_total is none) == (retyped.buyer_total is none)
   claim if Load(typed) returns first and Load(retyped) returns second { first == second }
 
   if Load(typed) returns first and Load(retyped) returns second {

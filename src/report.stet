@@ -78,7 +78,8 @@ fn describe_missing(missing: Missing) -> Text {
 fn summary_text(settlement: Settlement) -> Text {
   var rows = settlement.statements.map(one => ("Payout to {one.farm}", one.payout))
   rows.push(("Freight", settlement.freight))
-  rows.push(("Buyer's total", settlement.buyer_total))
+  label = if settlement.total_stated { "Buyer's total" } else { "Total by the grid" }
+  rows.push((label, settlement.buyer_total))
 
   var text = line("== The whole load ==") + amounts_table(rows)
   for doubt in settlement.doubts {

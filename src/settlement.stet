@@ -21,6 +21,7 @@ import ./sums { sum_of_one_term, sums_agree, sums_compare }
 
 pub data Settlement {
   buyer_total: Money,
+  total_stated: Bool = false,  // whether the buyer gave that total, and so it was checked
   freight: Money,
   statements: List<Statement>,  // one for each farm, in order of name
   doubts: List<Doubt>,
@@ -66,6 +67,9 @@ pub fn settle(load: Load) -> Settlement {
   claim if succeeds {
     result.statements.sum(one => one.payout.units) + load.freight.units == load.buyer_total.units
   }
+
+  // A total that the buyer didn't give isn't passed off as theirs.
+  claim if succeeds { result.total_stated == load.total_stated }
 
   // Each farm's freight follows the live weight that it loaded.
   claim if succeeds {
@@ -154,6 +158,7 @@ pub fn settle(load: Load) -> Settlement {
 
   Settlement {
     buyer_total: load.buyer_total,
+    total_stated: load.total_stated,
     freight: load.freight,
     statements,
     doubts: doubts.list(load, owners.by_tag),

@@ -92,6 +92,11 @@ test "an animal that's found, by tag or otherwise, isn't missing" {
   expect settlement.statements.map(statement => statement.missing.size) == [0, 1, 0]
 }
 
+test "a settlement that was saved with no total_stated is read as unchecked" {
+  saved = `{"buyer_total": 0, "freight": 0, "statements": [], "doubts": []}`
+  expect not json.decode<Settlement>(saved).total_stated
+}
+
 test "a tag with an accent or an unseen character still keeps its animal out of the pool" {
   (loaded, scanned) = each(("RØD7", "rød7"), ("É7", "E\u{301}7"), ("UK101", "\u{feff}UK101"))
   settlement = settled(
