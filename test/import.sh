@@ -1,0 +1,55 @@
+#!/bin/sh
+# Adds the library to a new project, and uses it from there.
+set -e
+PROCEEDS="$(cd "$(dirname "$0")/.." && pwd)"
+
+stet new user tool empty
+cd user
+stet add "$PROCEEDS" farms/proceeds
+
+# Decodes the demo, reads into each part of its settlement, and takes refusals apart.
+cp "$PROCEEDS/demo/load.json" src/load.json
+cat > src/main.stet <<'END'
+import json
+import farms/proceeds { Basis, Problem, Reason, Records, Settlement }
+
+const demo: [u8] = embed "load.json"
+
+fn check(settled: Settlement) -> Bool {
+  ashgrove = settled.statements[0]
+  pooled = ashgrove.credits[2]
+  settled.total_stated
+    and pooled.basis == Basis.pooled
+    and pooled.whole.carcass.penalties[0].amount == 35
+    and ashgrove.missing[0].own[0].code == "A103"
+    and settled.doubts[0].reason == Reason.not_loaded
+    and proceeds.settlement_text(settled).starts_with(proceeds.statement_text(ashgrove))
+    and json.decode<Settlement>(json.encode(settled)) == settled
+}
+
+fn is_wrong_total(records: Records) -> Bool {
+  _ = proceeds.settle(records) catch problem {
+    return problem == Problem.total_differs(1, 10405.29) and problem.message().contains("1.00")
+  }
+
+  false
+}
+
+fn is_malformed(input: Str) -> Bool {
+  _ = proceeds.decode(input) catch e { return "{e}".contains("carcasses[2]") }
+  false
+}
+
+fn main() -> u8 {
+  records = proceeds.decode(demo)
+  settled = proceeds.settle(records)
+  if not check(settled) { return 2 }
+  if not is_wrong_total(Records { ..records, buyer_total: 1 }) { return 3 }
+  if not is_malformed(demo.utf8_lossy().replace("penalties", "penalty")) { return 4 }
+
+  Console.print(proceeds.settlement_text(settled).trim_end())
+  0
+}
+END
+stet run > out
+diff "$PROCEEDS/demo/statements.txt" out
