@@ -18,8 +18,6 @@
 8. **Will one pool ever hold many hundreds of head?** A pool that's built to be slow takes 0.1 seconds
    for 100 head, 1.5 for 200 and over two minutes for 1,000. That's taken to be enough for a truck.
    The alternative is another way of balancing.
-9. **Does another project need to import the library?** Only code in src/ can, since this is laid
-   out as a program, and `stet add` refuses it. The alternative is to lay it out as a package.
 
 ## Rules that must always hold
 

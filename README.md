@@ -13,23 +13,47 @@ freight and missing animals.
 It exits with 1 if the records are refused, and says why. It exits with 2 for a wrong option or a
 file that can't be read, and with 3 if output was lost.
 
-From Stet code in src/:
+## Using the library
+
+Run this at the top of your own Stet project, with `PROCEEDS` set to the path of this folder. For a
+new project, `stet new DIR tool empty` makes one.
+
+    stet add "$PROCEEDS" farms/proceeds
+
+With this as its src/main.stet, `stet run` prints `Ash: 1640.00`, `Birch: 1690.00` and the statements.
 
 ```stet
-import json
-import ./load { Load }
-import ./records { Records }
-import ./settlement
+import farms/proceeds { Animal, Carcass, Dressing, GridRow, Records, Tag }
 
-fn print_payouts(input: Str) {
-  load = Load(json.decode_strict<Records>(input))
-  for statement in settlement.settle(load).statements {
-    Console.print("{statement.farm}: {statement.payout}")
+fn main() -> u8 {
+  records = Records {
+    animals: [
+      Animal { tag: Tag("A1"), farm: "Ash", sex: :steer, live_weight: 600 },
+      Animal { tag: Tag("B1"), farm: "Birch", sex: :steer, live_weight: 600 },
+    ],
+    carcasses: [
+      Carcass { id: "1", scans: [Tag("A1")], weight: 340, grade: "R" },
+      Carcass { id: "2", weight: 350, grade: "R" },
+    ],
+    grid: [GridRow { grade: "R", price: 5 }],
+    dressing: Dressing { lowest: 50, highest: 62 },
+    freight: 120,
   }
+
+  settled = proceeds.settle(records) catch problem {
+    Log.line("refused: {problem.message()}")
+    return 1
+  }
+
+  for statement in settled.statements { Console.print("{statement.farm}: {statement.payout}") }
+  Console.print(proceeds.settlement_text(settled))
+  0
 }
 ```
 
-`Load` and `settle` fail with a `Problem`, whose `message()` says what to mend.
+`proceeds.decode(input)` reads the same records from JSON, or fails with a `json.Error`. `settle` fails
+with a `Problem`, which you can match on. `statement_text` gives one farm's statement.
+[proceeds.stet](proceeds.stet) lists every type.
 
 ## The records
 
@@ -140,7 +164,7 @@ Balancing is proved to end. It gives up after 1,000,000 rounds.
 - On generated names: that case, spacing, unseen characters and the way an accent is typed don't hide
   a tag, or let a carcass or a farm be listed twice.
 - By examples: who gets an odd cent, that look-alikes get the same, reading and refusing records, the
-  layout of the text, and exit codes.
+  layout of the text, exit codes, and using the library from another project, as shown above.
 
 A load of 1,000 head with no tags takes under a second. If each carcass rules out just one more
 animal than the last, it takes about 5 seconds. The slowest load found is a single pool of barely

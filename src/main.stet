@@ -5,11 +5,7 @@ import cli
 import io
 import json
 import system
-import ./load { Load }
-import ./problem { Problem }
-import ./records { Records }
-import ./report
-import ./settlement
+import ../proceeds { Problem }
 
 // Divides the proceeds of a shared cattle load among its farms.
 data Options {
@@ -20,8 +16,8 @@ data Options {
 Options is cli.Cli { file as "FILE", as_json as "--json" }
 
 fn output_for(input: [u8], as_json: Bool) -> Text {
-  settled = settlement.settle(Load(json.decode_strict<Records>(input)))
-  if as_json { "{json.pretty(json.encode(settled))}\n" } else { report.settlement_text(settled) }
+  settled = proceeds.settle(proceeds.decode(input))
+  if as_json { "{json.pretty(json.encode(settled))}\n" } else { proceeds.settlement_text(settled) }
 }
 
 fn report_error(exit_code: u8, message: Str) -> u8 {

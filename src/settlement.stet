@@ -1,4 +1,4 @@
-// The library's entry point: `settle(Load(records))` gives each farm's statement.
+// Settles a load: `settle(Load(records))` gives each farm's statement.
 part settlement_terms, settlement_proof
 
 import json { Json }

@@ -5,7 +5,14 @@ PROCEEDS="$(cd "$(dirname "$0")/.." && pwd)"
 
 stet new user tool empty
 cd user
-stet add "$PROCEEDS" farms/proceeds
+
+# The README's command and example work as shown.
+eval "$(grep '^    stet add ' "$PROCEEDS/README.md")"
+sed -n '/^```stet$/,/^```$/p' "$PROCEEDS/README.md" | grep -v '^```' > src/main.stet
+stet run > out
+test "$(head -n 2 out)" = "Ash: 1640.00
+Birch: 1690.00"
+grep -q '^Total by the grid  3,450.00$' out
 
 # Decodes the demo, reads into each part of its settlement, and takes refusals apart.
 cp "$PROCEEDS/demo/load.json" src/load.json
