@@ -106,7 +106,9 @@ fn list_farms(animals: [Animal]) -> List<Text> {
 
   claim result.strictly_sorted((a, b) => a < b)
 
-  Set.of(animals.map(animal => animal.farm)).keys().sorted()
+  var farms = animals.map(animal => animal.farm).sorted()
+  farms.dedup()
+  farms
 }
 
 // Every sum in a settlement is a part of one of these two, so none can overflow after this.

@@ -9,10 +9,10 @@ cd user
 # The README's command and example work as shown.
 eval "$(grep '^    stet add ' "$PROCEEDS/README.md")"
 sed -n '/^```stet$/,/^```$/p' "$PROCEEDS/README.md" | grep -v '^```' > src/main.stet
-stet run > out
-test "$(head -n 2 out)" = "Ash: 1640.00
+stet run > printed
+test "$(head -n 2 printed)" = "Ash: 1640.00
 Birch: 1690.00"
-grep -q '^Total by the grid  3,450.00$' out
+grep -q '^Total by the grid  3,450.00$' printed
 
 # Decodes the demo, reads into each part of its settlement, and takes refusals apart.
 cp "$PROCEEDS/demo/load.json" src/load.json
@@ -58,5 +58,5 @@ fn main() -> u8 {
   0
 }
 END
-stet run > out
-diff "$PROCEEDS/demo/statements.txt" out
+stet run > printed
+diff "$PROCEEDS/demo/statements.txt" printed
