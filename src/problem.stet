@@ -14,6 +14,11 @@ pub type Problem =
   | unexplained(carcasses: List<Text>, animals: List<Tag>)
   | unbalanced
 
+// So a caller that doesn't catch a refusal still logs its reason.
+pub Problem is Shown {
+  fn text(self) -> Text { @message() }
+}
+
 pub fn Problem.message(self) -> Text {
   match self {
     :no_animals => "no animals were loaded"

@@ -36,7 +36,7 @@ fn check(settled: Settlement) -> Bool {
 
 fn is_wrong_total(records: Records) -> Bool {
   _ = proceeds.settle(records) catch problem {
-    return problem == Problem.total_differs(1, 10405.29) and problem.message().contains("1.00")
+    return problem == Problem.total_differs(1, 10405.29) and "{problem}".contains("is 1.00, but")
   }
 
   false
