@@ -94,7 +94,7 @@ The JSON has that sum as `buyer_total` either way, followed by `total_stated`, t
    chance of being missing, and animals that fit alike get the same.
 5. **Freight** is divided by live weight loaded.
 
-[NOTES.md](NOTES.md) has the open questions and the smaller rules.
+[NOTES.md](NOTES.md) has the rules that must always hold, and the smaller ones.
 
 ## What's proved and what's tested
 
@@ -105,7 +105,7 @@ another spelling is only tested.
 
 ### Proved
 
-Of every `Load` that's accepted:
+Of the checked and sorted records, or `Load`, that `settle` starts from:
 
 - Each carcass has exactly one row of the grid, and is worth its weight at that row's price, with
   half a cent going up. Its penalties are added up, and a stated total agrees to the cent.
@@ -152,8 +152,8 @@ Balancing is proved to end. It gives up after 1,000,000 rounds.
 
 ### Only tested
 
-- Against a model that tries every assignment, on thousands of small loads: which disputed tags are
-  believed and which scans are listed, that a farm which elimination rules out has no share, that an
+- Against a model that tries every assignment, on thousands of small loads: which of several unequal scans
+  is believed, which scans are listed, that a farm which elimination rules out has no share, that an
   animal which can't be missing isn't reported, and how each credit says it was matched.
 - Against a plain model: the exact sizes of pooled shares, of the many that would add up, and their
   percentages.
