@@ -123,8 +123,8 @@ Of every settlement that `settle` returns:
 - An identified animal's value and penalties go whole to its farm, and no other farm has a part.
 - No animal is identified without its tag, or as two carcasses, and a tag that no other scan and
   no reported sex disputes is believed, unless the carcass is too heavy.
-- Every settled set is found, and its carcasses are identified in its one way. No other tied scan
-  identifies an animal.
+- A set of scans is found to be settled just when it is, and its carcasses are identified in its one
+  way.
 - If tags were only lost, and every sex and weight is plausible, what really happened is one of the
   explanations.
 
@@ -152,8 +152,8 @@ Balancing is proved to end. It gives up after 1,000,000 rounds.
 
 ### Only tested
 
-- Against a model that tries every assignment, on thousands of small loads: which of several unequal scans
-  is believed, which scans are listed, that a farm which elimination rules out has no share, that an
+- Against a model that tries every assignment, on thousands of small loads: which disputed tags are
+  believed outside a settled set, which scans are listed, that a farm which elimination rules out has no share, that an
   animal which can't be missing isn't reported, and how each credit says it was matched.
 - Against a plain model: the exact sizes of pooled shares, of the many that would add up, and their
   percentages.

@@ -43,6 +43,8 @@ pub table Reading | strength: Int {
 }
 
 pub fn reading(animal: Animal, carcass: Carcass, dressing: Dressing) -> Reading {
+  claim (result == :clear) == (carcass.scans.has(animal.tag) and fits(animal, carcass, dressing))
+
   if not carcass.scans.has(animal.tag) { return :absent }
   if carcass.sex is some(sex) and sex.is_male != animal.sex.is_male { return :misread }
   if is_too_heavy(animal, carcass, dressing) { return :too_heavy }
