@@ -83,8 +83,10 @@ pub fn settle_sets(load: Load) -> List<Int?> {
 
   // That finishes each set that has only one way. What was begun in any other is undone.
   while find_unfinished(links, way) is some(animal) {
-    // Pairs are only removed, and never from a set that has one way.
+    // Pairs are only removed.
     invariant is_part_of(way, forced)
+
+    // A set that has one way keeps all of its pairs.
     invariant every only: List<Int?> {
       if is_only_way(load, only) { is_part_of(only, way) }
     }

@@ -45,8 +45,6 @@ proof fn last_animal_is_forced(load: Load, pairs: [Int?], animal: Int, carcass: 
   require is_last_animal(load, pairs, animal, carcass)
   claim is_forced(load, pairs.with_item_at(animal, carcass))
   claim leaves_no_choice(load, pairs.with_item_at(animal, carcass))
-
-  prove not pairs.has(carcass)
 }
 
 // `rival` has, for each of these animals, another of them that could take its carcass.
