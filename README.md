@@ -83,8 +83,8 @@ The JSON has that sum as `buyer_total` either way, followed by `total_stated`, t
    Tied scans are then read together. Those that fit by sex and weight link carcasses and animals
    into sets. A set is *settled*, and matched by tag, if it has as many animals as carcasses, and
    those scans leave exactly one way to give each carcass a different animal. **Every other tie counts
-   for nothing,** and its carcasses are treated as untagged. That includes one tag on two carcasses,
-   two tags on one, and all of a set of which only a part can be read two ways.
+   for nothing,** and its carcasses are treated as untagged. That includes a set with more animals
+   than carcasses, or fewer, and all of a set of which only a part can be read two ways.
 2. **Sex and weight.** Each other carcass could be any unmatched animal of its sex and a plausible
    weight.
 3. **Elimination.** An animal is ruled out for a carcass if that would leave another carcass with no
@@ -153,8 +153,9 @@ Balancing is proved to end. It gives up after 1,000,000 rounds.
 ### Only tested
 
 - Against a model that tries every assignment, on thousands of small loads: which disputed tags are
-  believed outside a settled set, which scans are listed, that a farm which elimination rules out has no share, that an
-  animal which can't be missing isn't reported, and how each credit says it was matched.
+  believed outside a settled set, which scans are listed, that a farm which elimination rules out has
+  no share, that an animal which can't be missing isn't reported, and how each credit says it was
+  matched.
 - Against a plain model: the exact sizes of pooled shares, of the many that would add up, and their
   percentages.
 - On generated loads: that valid records are accepted, that the order of scans and penalties changes
