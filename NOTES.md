@@ -2,22 +2,35 @@
 
 ## Rules that must always hold
 
-1. Every carcass is credited once: the farms' parts of it add up to its value and its penalties.
-2. Payouts plus freight equal the buyer's total, to the cent.
+A carcass is *identified* if the farms agreed on its animal, or a scan of it is believed. An animal
+is *set aside* if it's in `agreed` or `no_carcass`. These hold with or without `--hold`.
+
+1. Every carcass is either credited once or held. The farms' parts of a credited one add up to its
+   value and its penalties, and no farm has a part of a held one.
+2. Payouts, held amounts and freight add up to the total, to the cent.
 3. A farm shares in an unidentified carcass only if one of its unmatched animals could be that one.
+   An animal that's waiting shares in nothing.
 4. What my identified animal earned comes to me whole, and is never pooled.
-5. Nobody is paid for more head than they loaded, and no missing animal goes unreported.
+5. Nobody is paid for more head than they loaded, and no animal without a carcass goes unreported:
+   it's listed as missing or as waiting.
 6. The order of the records, or of a carcass's scans, changes nobody's pay.
-7. If a carcass could really have been my animal, it's on my statement.
+7. If a carcass could really have been my animal, it's on my statement, as a credit or as held.
 8. A carcass is worth its weight at the grid's price, and freight follows live weight.
-9. No farm is paid for a carcass on the strength of an animal too light to have made it.
+9. No farm is paid for a carcass on the strength of an animal too light to have made it, even by
+   agreement.
 10. A carcass that the scans settle goes whole to one farm, and no animal is believed to be two
-    carcasses.
+    carcasses. Scans of a set-aside animal, or on an agreed carcass, count for nothing.
+11. Nothing is held needlessly: `--hold` changes nothing in a load that settles without it, and never
+    holds an identified carcass.
+12. An agreed carcass goes whole to the agreed animal's farm, and a set-aside animal shares in no
+    other.
+13. What was paid already changes no payout. What's still due is the payout less that.
 
 ## Other rules that a user would notice
 
-- A load that can't be explained is refused, and the carcasses are named. That's one that no loaded
-  animal can be, or three that only two animals fit. Nobody is paid until the records are mended.
+- Without `--hold`, a load that can't be explained is refused, and the command names the carcasses
+  and the option. With it, just those carcasses are held. Every other refusal stands either way.
+- Nobody bears a held carcass's penalties until it's credited, and they aren't itemized until then.
 - A load whose pooled shares don't add up after 1,000,000 rounds of balancing is refused too, since
   paying it could break rule 5.
 - Look-alikes share the loss of a missing one: each is paid as part of a head. An animal that is
@@ -26,10 +39,19 @@
   Accents count, however they were typed, and so do hyphens. Grades are compared exactly.
 - A tag that's nearly right counts for nothing: the carcass is treated as if it had none.
 - A settled set of scans is believed as firmly as a single tag. If that leaves another carcass with
-  no animal, the load is refused.
+  no animal, the load is refused, or that carcass is held. The same goes for an agreement.
 - A steer reported as a bull, or a heifer as a cow, keeps its tag. Without a tag it doesn't fit.
 - Each scan that was ignored, or believed despite an odd fit, is listed after the statements. If a
-  carcass is both too heavy and of the opposite sex, the sex is the reason given.
+  carcass is both too heavy and of the opposite sex, the sex is the reason given. On an agreed
+  carcass, a tag that no animal was loaded with is still listed as that.
+- An agreed carcass is priced by the sex that the buyer reported, and not by its animal's.
+- An entry that's repeated in `agreed` or `no_carcass` is refused, even if it says the same again. One
+  that's repeated in `paid` is a second payment.
+- The rows for what's paid and due are printed even if the entries in `paid` come to 0.00. The JSON
+  can't show that, so a settlement that's read back from JSON has the rows only if some farm's `paid`
+  isn't 0.00.
+- A settlement that was saved before `held` and `paid` existed is read as holding nothing, with each
+  payout still due.
 - The buyer's total is after penalties, and is optional. The only cost that comes out of it is freight.
 - A carcass's value is rounded to the cent, with halves going up.
 - Each carcass is rounded by itself, so that a farmer can check one line alone. Odd cents aren't evened
