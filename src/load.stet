@@ -1,6 +1,7 @@
 // Checks a load's records against each other, and prices them.
 part load_proof
 
+import ./payments
 import ./pricing { PricedCarcass }
 import ./problem { Problem }
 import ./records { Animal, Charge, Dressing, GridRow, Money, Records }
@@ -16,7 +17,10 @@ pub type Load {
   pub readonly freight: Charge,
   pub readonly buyer_total: Money,
   pub readonly total_stated: Bool,
+  pub readonly paid: List<Money>,  // for each farm
+  pub readonly lists_payments: Bool,
 }
+  claim @paid.size == @farms.size
   claim @buyer_total.units == @carcasses.sum(each => each.gross.units - each.penalties.units)
   claim every i, one in @carcasses {
     every j in 0..i { one.carcass.id != @carcasses[j].carcass.id }
@@ -68,7 +72,8 @@ pub fn Load.new(records: Records) -> Load {
 
   carcasses = reported.map(carcass => pricing.price_carcass(carcass, records.grid))
   prove identical(carcasses.map(each => each.carcass), reported)
-  check_sums_fit(animals, carcasses, records.freight)
+  paid = payments.add_up(records.paid, farms)
+  check_sums_fit(animals, carcasses, records.freight, paid)
   buyer_total = carcasses.sum(each => each.gross - each.penalties)
   if records.buyer_total is some(stated) and stated != buyer_total {
     fail Problem.total_differs(stated, buyer_total)
@@ -82,6 +87,8 @@ pub fn Load.new(records: Records) -> Load {
     freight: records.freight,
     buyer_total,
     total_stated: records.buyer_total is not none,
+    paid,
+    lists_payments: not records.paid.is_empty(),
   }
 }
 
@@ -111,9 +118,10 @@ fn list_farms(animals: [Animal]) -> List<Text> {
   farms
 }
 
-// Every sum in a settlement is a part of one of these two, so none can overflow after this.
-fn check_sums_fit(animals: [Animal], carcasses: [PricedCarcass], freight: Charge) {
+// Every sum in a settlement is a part of one of these, so none can overflow after this.
+fn check_sums_fit(animals: [Animal], carcasses: [PricedCarcass], freight: Charge, paid: [Money]) {
   weight = animals.sum(animal => i128(animal.live_weight.units))
   money = carcasses.sum(each => i128(each.gross.units) + each.penalties.units) + freight.units
   if max(weight, money) > Int.max_value() { fail Problem.too_large }
+  if paid.any(one => money + i128(one.units).abs() > Int.max_value()) { fail Problem.too_large }
 }

@@ -11,6 +11,7 @@ pub type Problem =
   | several_prices(carcass: Text)
   | too_large
   | total_differs(stated: Money, by_grid: Money)
+  | unknown_farm(name: Text)
   | unexplained(carcasses: List<Text>, animals: List<Tag>)
   | unbalanced
 
@@ -31,6 +32,7 @@ pub fn Problem.message(self) -> Text {
     :too_large => "the weights or amounts are too large to add up"
     :total_differs(stated, by_grid) =>
       "the buyer's total is {stated}, but the carcasses come to {by_grid} after penalties"
+    :unknown_farm(name) => "a payment names the farm \"{name}\", which loaded no animal"
     :unexplained(carcasses, animals) => {
       noun = if carcasses.size == 1 { "carcass" } else { "carcasses" }
       fitting = animals.map(tag => tag.code).join(", ")

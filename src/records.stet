@@ -64,6 +64,9 @@ pub data GridRow {
 pub data Dressing { lowest: Percent, highest: Percent }
   where lowest <= highest, "has its lowest above its highest"
 
+// Money that a farm has had already. It's negative if the farm paid it in.
+pub data Payment { farm: Name, amount: Money }
+
 pub data Records {
   animals: List<Animal>,
   carcasses: List<Carcass>,
@@ -71,6 +74,7 @@ pub data Records {
   dressing: Dressing,
   freight: Charge,
   buyer_total: Money? = none,  // what the buyer says it pays, after penalties
+  paid: List<Payment> = [],
 }
 
 pub Records is Json

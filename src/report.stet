@@ -27,12 +27,22 @@ pub fn statement_text(statement: Statement) -> Text {
 
   for missing in statement.missing { text += line("Missing: {describe_missing(missing)}") }
 
-  text + amounts_table([
+  var rows: List<(Text, Money)> = [
     ("Carcasses", statement.gross),
     ("Penalties", -statement.penalties),
     ("Freight", -statement.freight),
-    (if statement.payout < 0 { "Payout (the farm owes this)" } else { "Payout" }, statement.payout),
-  ])
+    balance_row("Payout", statement.payout),
+  ]
+  if statement.lists_payments {
+    rows.push(("Paid already", -statement.paid))
+    rows.push(balance_row("Still due", statement.due))
+  }
+
+  text + amounts_table(rows)
+}
+
+fn balance_row(label: Str, money: Money) -> (Text, Money) {
+  (if money < 0 { "{label} (the farm owes this)" } else { label }, money)
 }
 
 fn credits_table(credits: [Credit]) -> Text {
@@ -80,6 +90,9 @@ fn summary_text(settlement: Settlement) -> Text {
   rows.push(("Freight", settlement.freight))
   label = if settlement.total_stated { "Buyer's total" } else { "Total by the grid" }
   rows.push((label, settlement.buyer_total))
+  for one in settlement.statements {
+    if one.lists_payments { rows.push(("Still due to {one.farm}", one.due)) }
+  }
 
   var text = line("== The whole load ==") + amounts_table(rows)
   for doubt in settlement.doubts {

@@ -1,5 +1,5 @@
 // Short ways to write records in tests.
-import ./records { Animal, Carcass, Dressing, GridRow, Records, Sex, Tag, Weight }
+import ./records { Animal, Carcass, Dressing, GridRow, Money, Payment, Records, Sex, Tag, Weight }
 
 pub fn animal(tag: Str, farm: Str, sex: Sex, live_weight: Weight) -> Animal {
   Animal { tag: Tag(tag), farm, sex, live_weight }
@@ -9,6 +9,8 @@ pub fn animal(tag: Str, farm: Str, sex: Sex, live_weight: Weight) -> Animal {
 pub fn carcass(id: Str, sex: Sex?, weight: Weight, scans: Str = "") -> Carcass {
   Carcass { id, scans: scans.words().map(word => Tag(word)), sex, weight, grade: "R" }
 }
+
+pub fn payment(farm: Str, amount: Money) -> Payment { Payment { farm, amount } }
 
 // A carcass is worth 5 for each unit of weight, and weighs 50% to 60% of its animal.
 pub fn records_of(animals: List<Animal>, carcasses: List<Carcass>) -> Records {

@@ -1,5 +1,5 @@
 // Settles a load: `settle(Load(records))` gives each farm's statement.
-part settlement_terms, settlement_proof
+part settlement_json, settlement_terms, settlement_proof
 
 import json { Json }
 import ./balancing { Stake, is_one_head, parts_of }
@@ -21,13 +21,11 @@ import ./sums { sum_of_one_term, sums_agree, sums_compare }
 
 pub data Settlement {
   buyer_total: Money,
-  total_stated: Bool = false,  // whether the buyer gave that total, and so it was checked
+  total_stated: Bool,  // whether the buyer gave that total, and so it was checked
   freight: Money,
   statements: List<Statement>,  // one for each farm, in order of name
   doubts: List<Doubt>,
 }
-
-pub Settlement is Json
 
 pub data Statement {
   farm: Text,
@@ -39,6 +37,9 @@ pub data Statement {
   penalties: Money,
   freight: Money,
   payout: Money,  // negative if the farm owes money
+  paid: Money,
+  due: Money,            // the payout, less what's been paid
+  lists_payments: Bool,  // whether the records have a payment to any farm
 }
 
 // Of these animals, the farm's own and other farms', `count` have no carcass. If that's fewer than
@@ -196,7 +197,7 @@ fn write_statements(load: Load, divided: [List<Credit?>], groups: [Group]) -> Li
   prove weights.sum() == load.animals.sum(animal => animal.live_weight.units)
 
   List.filled_by(load.farms.size, at => {
-    statement_for(load, load.farms[at], column(divided, at), freight[at], groups)
+    statement_for(load, load.farms[at], column(divided, at), freight[at], load.paid[at], groups)
   })
 }
 
@@ -217,6 +218,7 @@ fn statement_for(
   farm: Str,
   take credits: List<Credit>,
   freight: Money,
+  paid: Money,
   groups: [Group],
 ) -> Statement {
   claim result.farm == farm and result.credits == old credits and result.freight == freight
@@ -226,6 +228,7 @@ fn statement_for(
 
   gross = credits.sum(one => one.gross)
   penalties = credits.sum(one => one.penalties)
+  payout = gross - penalties - freight
   Statement {
     farm,
     head_loaded: load.animals.count(animal => animal.farm == farm),
@@ -235,7 +238,10 @@ fn statement_for(
     gross,
     penalties,
     freight,
-    payout: gross - penalties - freight,
+    payout,
+    paid,
+    due: payout - paid,
+    lists_payments: load.lists_payments,
   }
 }
 

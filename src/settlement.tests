@@ -97,6 +97,16 @@ test "a settlement that was saved with no total_stated is read as unchecked" {
   expect not json.decode<Settlement>(saved).total_stated
 }
 
+test "a settlement that was saved with no balances has each payout still due" {
+  statement = """
+    \{"farm": "Ash", "head_loaded": 1, "live_weight": 600, "credits": [], "missing": [],
+     "gross": 0, "penalties": 0, "freight": 40, "payout": -40}
+    """
+  saved = `{"buyer_total": 0, "freight": 40, "doubts": [], "statements": [` + statement + "]}"
+  [ash] = json.decode<Settlement>(saved).statements else panic("there's one statement")
+  expect (ash.paid, ash.due, ash.lists_payments) == (0, -40, false)
+}
+
 test "a tag with an accent or an unseen character still keeps its animal out of the pool" {
   (loaded, scanned) = each(("RØD7", "rød7"), ("É7", "E\u{301}7"), ("UK101", "\u{feff}UK101"))
   settlement = settled(

@@ -373,7 +373,9 @@ test "the JSON says that a total wasn't stated, and that a carcass was too heavy
           "gross": 0.00,
           "penalties": 0.00,
           "freight": 40.00,
-          "payout": -40.00
+          "payout": -40.00,
+          "paid": 0.00,
+          "due": -40.00
         },
         \{
           "farm": "Birch",
@@ -409,7 +411,9 @@ test "the JSON says that a total wasn't stated, and that a carcass was too heavy
           "gross": 2250.00,
           "penalties": 0.00,
           "freight": 80.00,
-          "payout": 2170.00
+          "payout": 2170.00,
+          "paid": 0.00,
+          "due": 2170.00
         }
       ],
       "doubts": [
