@@ -19,6 +19,7 @@ pub type Carcass = records.Carcass
 pub type Penalty = records.Penalty
 pub type GridRow = records.GridRow
 pub type Dressing = records.Dressing
+pub type Agreement = records.Agreement
 pub type Payment = records.Payment
 pub type Sex = records.Sex
 pub type Tag = records.Tag

@@ -7,6 +7,7 @@ import ./sums { sums_agree }
 
 // Why a farm is credited with a carcass.
 pub type Basis =
+  | agreed       // the farms agreed that it was its animal
   | tag          // its animal's tag was read on it
   | elimination  // no other farm's animal can be that one
   | pooled       // other farms' animals can too
@@ -50,8 +51,14 @@ pub spec fn follows_stakes(load: Load, stakes: [Stake], farm: Str, credit: Credi
     and is_pro_rata(credit.penalties.units, credit.whole.penalties.units, held, total)
 }
 
-// Returns the credit for each of the load's farms, or none for a farm with no stake.
-pub fn divide(load: Load, whole: PricedCarcass, stakes: [Stake], is_tagged: Bool) -> List<Credit?> {
+// Returns the credit for each of the load's farms, or none for a farm with no stake. `known_by` is
+// how the carcass was identified, if it was.
+pub fn divide(
+  load: Load,
+  whole: PricedCarcass,
+  stakes: [Stake],
+  known_by: Basis?,
+) -> List<Credit?> {
   require stakes.all(stake => 0 <= stake.animal < load.animals.size)
   claim result.size == load.farms.size
   claim result.sum(gross_cents) == whole.gross.units
@@ -91,13 +98,7 @@ pub fn divide(load: Load, whole: PricedCarcass, stakes: [Stake], is_tagged: Bool
     if own.is_empty() { return none }
     Credit {
       whole,
-      basis: if is_tagged {
-        :tag
-      } else if own.size == stakes.size {
-        :elimination
-      } else {
-        :pooled
-      },
+      basis: known_by else if own.size == stakes.size { :elimination } else { :pooled },
       animals: own.map(stake => load.animals[stake.animal].tag),
       percent: Quantity.from_ratio(100 * parts[farm], parts.sum(), :half_up)
         else panic("a percentage is at most 100"),

@@ -6,13 +6,13 @@ fn divided(
   gross: Charge,
   penalties: Charge,
   stakes: List<Stake>,
-  is_tagged: Bool = false,
+  known_by: Basis? = none,
 ) -> List<Credit?> {
   animals = [("A", "Ash"), ("B", "Ash"), ("C", "Elm"), ("D", "Oak")].map(
     ((tag, farm)) => animal(tag, farm, :steer, 600)
   )
   whole = PricedCarcass { carcass: carcass("1", :steer, 330), price: 5, gross, penalties }
-  divide(Load(records_of(animals, [])), whole, stakes, is_tagged)
+  divide(Load(records_of(animals, [])), whole, stakes, known_by)
 }
 
 fn equal_stakes(animals: List<Int>) -> List<Stake> {
@@ -38,6 +38,6 @@ test "a carcass that only one farm's animals can be is that farm's" {
 }
 
 test "a tagged carcass says so" {
-  expect divided(1000, 0, equal_stakes([2]), is_tagged: true).map(credit => credit?.basis)
+  expect divided(1000, 0, equal_stakes([2]), known_by: :tag).map(credit => credit?.basis)
     == [none, :tag, none]
 }

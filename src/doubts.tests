@@ -1,3 +1,4 @@
+import ./records { Carcass }
 import ./samples { animal, carcass, records_of }
 
 fn doubted(carcasses: List<Carcass>) -> List<Text> {

@@ -1,5 +1,5 @@
-// What sex, weight and tags say about which animal a carcass was. Animals and carcasses are named
-// by their positions in the Load.
+// What sex, weight, tags and agreements say about which animal a carcass was. Animals and carcasses
+// are named by their positions in the Load.
 import ./load { Load }
 import ./records { Animal, Carcass, Dressing }
 import ./ties { is_settled }
@@ -26,7 +26,7 @@ pub spec fn is_heavy_enough(animal: Animal, carcass: Carcass, dressing: Dressing
     and carcass.weight.units * 10_000 <= animal.live_weight.units * (dressing.highest.units + 1_000)
 }
 
-fn is_too_heavy(animal: Animal, carcass: Carcass, dressing: Dressing) -> Bool {
+pub fn is_too_heavy(animal: Animal, carcass: Carcass, dressing: Dressing) -> Bool {
   claim result == not is_heavy_enough(animal, carcass, dressing)
 
   most = min(dressing.highest + 10, 100)
@@ -36,6 +36,7 @@ fn is_too_heavy(animal: Animal, carcass: Carcass, dressing: Dressing) -> Bool {
 // How well the scans of a carcass point to one animal.
 pub table Reading | strength: Int {
   absent          | 0  // its tag wasn't read there
+  overruled       | 0  // it was, but the animal or the carcass is set aside
   misread         | 0  // it was, but the carcass is of the opposite sex
   too_heavy       | 0  // it was, but the animal is too light to have made the carcass
   odd             | 1  // it was, but the weight is implausible, or a heifer is called a cow
@@ -51,8 +52,19 @@ pub fn reading(animal: Animal, carcass: Carcass, dressing: Dressing) -> Reading 
   if fits(animal, carcass, dressing) { :clear } else { :odd }
 }
 
+// The reading, once what the farms agreed has been set aside.
+pub fn reading_in(load: Load, animal: Int, carcass: Int) -> Reading {
+  found = reading(load.animals[animal], load.carcasses[carcass].carcass, load.dressing)
+  if found == :absent { return :absent }
+  if load.agreed.is_set_aside[animal] or load.agreed.animal_of[carcass] is not none {
+    return :overruled
+  }
+
+  found
+}
+
 fn strength(load: Load, animal: Int, carcass: Int) -> Int {
-  reading(load.animals[animal], load.carcasses[carcass].carcass, load.dressing).strength
+  reading_in(load, animal, carcass).strength
 }
 
 // Whether no other reading of that animal, or of that carcass, is as good.
@@ -69,14 +81,18 @@ fn is_best(load: Load, animal: Int, carcass: Int) -> Bool {
     }
 }
 
-// A tag identifies a carcass if it's the best reading, or if the scans of its set settle it.
+// A carcass is identified if the farms agreed on it, if a tag is its best reading, or if the scans
+// of its set settle it.
 pub spec fn is_certain(load: Load, animal: Int, carcass: Int) -> Bool {
   0 <= animal < load.animals.size
     and 0 <= carcass < load.carcasses.size
-    and (is_best(load, animal, carcass) or is_settled(load, animal, carcass))
+    and (load.agreed.animal_of[carcass] == animal
+      or is_best(load, animal, carcass)
+      or is_settled(load, animal, carcass))
 }
 
-// Returns, for each carcass, the animal that its tag shows it to be, if there is one.
+// Returns, for each carcass, the animal that it's agreed or shown by its tag to be, if there is
+// one.
 pub fn identify(load: Load) -> List<Int?> {
   claim result.size == load.carcasses.size
   claim every found in result {
@@ -95,7 +111,9 @@ pub fn identify(load: Load) -> List<Int?> {
   settled = ties.settle_sets(load)
   List.filled_by(
     load.carcasses.size,
-    carcass => settled.find(carcass) else find_best(load, carcass),
+    carcass => load.agreed.animal_of[carcass]
+      else settled.find(carcass)
+      else find_best(load, carcass),
   )
 }
 

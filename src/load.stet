@@ -1,6 +1,7 @@
 // Checks a load's records against each other, and prices them.
 part load_proof
 
+import ./agreements { Agreements }
 import ./payments
 import ./pricing { PricedCarcass }
 import ./problem { Problem }
@@ -17,10 +18,12 @@ pub type Load {
   pub readonly freight: Charge,
   pub readonly buyer_total: Money,
   pub readonly total_stated: Bool,
+  pub readonly agreed: Agreements,
   pub readonly paid: List<Money>,  // for each farm
   pub readonly lists_payments: Bool,
 }
   claim @paid.size == @farms.size
+  claim @agreed.animal_of.size == @carcasses.size and @agreed.is_set_aside.size == @animals.size
   claim @buyer_total.units == @carcasses.sum(each => each.gross.units - each.penalties.units)
   claim every i, one in @carcasses {
     every j in 0..i { one.carcass.id != @carcasses[j].carcass.id }
@@ -72,6 +75,7 @@ pub fn Load.new(records: Records) -> Load {
 
   carcasses = reported.map(carcass => pricing.price_carcass(carcass, records.grid))
   prove identical(carcasses.map(each => each.carcass), reported)
+  agreed = agreements.resolve(records, animals, reported)
   paid = payments.add_up(records.paid, farms)
   check_sums_fit(animals, carcasses, records.freight, paid)
   buyer_total = carcasses.sum(each => each.gross - each.penalties)
@@ -87,6 +91,7 @@ pub fn Load.new(records: Records) -> Load {
     freight: records.freight,
     buyer_total,
     total_stated: records.buyer_total is not none,
+    agreed,
     paid,
     lists_payments: not records.paid.is_empty(),
   }

@@ -1,5 +1,5 @@
-// Decides which animals have a stake in each carcass: by tag first, then by sex and weight, then by
-// elimination. Animals and carcasses are named by their positions in the Load.
+// Decides which animals have a stake in each carcass: by agreement or tag first, then by sex and
+// weight, then by elimination. Animals and carcasses are named by their positions in the Load.
 part ownership_proof
 
 import ./balancing { Stake, is_one_head, parts_of }
@@ -10,18 +10,19 @@ import ./load { Load }
 import ./problem { Problem }
 
 pub data Ownership {
-  by_tag: List<Int?>,         // for each carcass, the animal that its tag identifies
+  identified: List<Int?>,     // for each carcass, the animal that it's agreed or scanned to be
   stakes: List<List<Stake>>,  // for each carcass
   groups: List<Group>,
 }
 
 // The rule for who may share in a carcass: the animal that it certainly is, or if there's none, an
-// animal that fits it and isn't certainly another.
+// animal that fits it, and isn't set aside or certainly another.
 pub spec fn could_be(load: Load, animal: Int, carcass: Int) -> Bool {
   0 <= animal < load.animals.size
     and 0 <= carcass < load.carcasses.size
     and (is_certain(load, animal, carcass)
       or (fits(load.animals[animal], load.carcasses[carcass].carcass, load.dressing)
+        and not load.agreed.is_set_aside[animal]
         and every other in 0..load.animals.size { not is_certain(load, other, carcass) }
         and every other in 0..load.carcasses.size { not is_certain(load, animal, other) }))
 }
@@ -115,8 +116,8 @@ pub fn find(load: Load) -> Ownership {
     }
   }
 
-  by_tag = evidence.identify(load)
-  fitting = list_candidates(load, by_tag)
+  identified = evidence.identify(load)
+  fitting = list_candidates(load, identified)
   prove every chosen: List<Int> { explains(load, chosen) == is_assignment(fitting, chosen) }
   candidates = elimination.narrow(fitting, load.animals.size) catch shortage {
     fail Problem.unexplained(
@@ -136,7 +137,7 @@ pub fn find(load: Load) -> Ownership {
 
   stakes = find_stakes(candidates, groups, load.animals.size)
 
-  Ownership { by_tag, stakes, groups }
+  Ownership { identified, stakes, groups }
 }
 
 fn find_stakes(candidates: [List<Int>], groups: [Group], animal_count: Size) -> List<List<Stake>> {
@@ -180,9 +181,9 @@ fn find_stakes(candidates: [List<Int>], groups: [Group], animal_count: Size) -> 
   stakes
 }
 
-fn list_candidates(load: Load, by_tag: [Int?]) -> List<List<Int>> {
-  proved require by_tag.size == load.carcasses.size
-  proved require every carcass, found in by_tag {
+fn list_candidates(load: Load, identified: [Int?]) -> List<List<Int>> {
+  proved require identified.size == load.carcasses.size
+  proved require every carcass, found in identified {
     (if found is some(animal) { 0 <= animal < load.animals.size })
       and every animal in 0..load.animals.size {
         (found == animal) == is_certain(load, animal, carcass)
@@ -200,10 +201,11 @@ fn list_candidates(load: Load, by_tag: [Int?]) -> List<List<Int>> {
     }
   }
 
-  unmatched =
-    List.filled_by(load.animals.size, animal => animal).filter(animal => not by_tag.has(animal))
+  unmatched = List
+    .filled_by(load.animals.size, animal => animal)
+    .filter(animal => not load.agreed.is_set_aside[animal] and not identified.has(animal))
   List.filled_by(load.carcasses.size, at => {
-    if by_tag[at] is some(animal) { return [animal] }
+    if identified[at] is some(animal) { return [animal] }
     unmatched.filter(
       animal => fits(load.animals[animal], load.carcasses[at].carcass, load.dressing)
     )

@@ -11,6 +11,11 @@ pub type Problem =
   | several_prices(carcass: Text)
   | too_large
   | total_differs(stated: Money, by_grid: Money)
+  | unknown_tag(Tag)
+  | unknown_carcass(id: Text)
+  | tag_named_twice(Tag)
+  | carcass_named_twice(id: Text)
+  | agreed_too_heavy(tag: Tag, carcass: Text)
   | unknown_farm(name: Text)
   | unexplained(carcasses: List<Text>, animals: List<Tag>)
   | unbalanced
@@ -32,6 +37,12 @@ pub fn Problem.message(self) -> Text {
     :too_large => "the weights or amounts are too large to add up"
     :total_differs(stated, by_grid) =>
       "the buyer's total is {stated}, but the carcasses come to {by_grid} after penalties"
+    :unknown_tag(tag) => "agreed or no_carcass names the tag \"{tag}\", which wasn't loaded"
+    :unknown_carcass(id) => "agreed names carcass \"{id}\", which the buyer didn't report"
+    :tag_named_twice(tag) => "agreed and no_carcass name the tag {tag} more than once"
+    :carcass_named_twice(id) => "agreed names carcass {id} more than once"
+    :agreed_too_heavy(tag, carcass) =>
+      "carcass {carcass} is agreed to be {tag}, but is too heavy to be that animal"
     :unknown_farm(name) => "a payment names the farm \"{name}\", which loaded no animal"
     :unexplained(carcasses, animals) => {
       noun = if carcasses.size == 1 { "carcass" } else { "carcasses" }

@@ -64,6 +64,9 @@ pub data GridRow {
 pub data Dressing { lowest: Percent, highest: Percent }
   where lowest <= highest, "has its lowest above its highest"
 
+// The farms agree that this carcass was that animal.
+pub data Agreement { tag: Tag, carcass: Name }
+
 // Money that a farm has had already. It's negative if the farm paid it in.
 pub data Payment { farm: Name, amount: Money }
 
@@ -74,6 +77,8 @@ pub data Records {
   dressing: Dressing,
   freight: Charge,
   buyer_total: Money? = none,  // what the buyer says it pays, after penalties
+  agreed: List<Agreement> = [],
+  no_carcass: List<Tag> = [],  // the animals that are known to have none
   paid: List<Payment> = [],
 }
 

@@ -68,6 +68,7 @@ fn credits_table(credits: [Credit]) -> Text {
 fn describe_match(credit: Credit) -> Text {
   animals = list_tags(credit.animals, " or ")
   match credit.basis {
+    :agreed => "{animals}, by agreement"
     :tag => "{animals}, by tag"
     :elimination => "{animals}, by elimination"
     :pooled => "pooled, could be {animals}"

@@ -1,5 +1,7 @@
 // Short ways to write records in tests.
-import ./records { Animal, Carcass, Dressing, GridRow, Money, Payment, Records, Sex, Tag, Weight }
+import ./records {
+  Agreement, Animal, Carcass, Dressing, GridRow, Money, Payment, Records, Sex, Tag, Weight,
+}
 
 pub fn animal(tag: Str, farm: Str, sex: Sex, live_weight: Weight) -> Animal {
   Animal { tag: Tag(tag), farm, sex, live_weight }
@@ -9,6 +11,8 @@ pub fn animal(tag: Str, farm: Str, sex: Sex, live_weight: Weight) -> Animal {
 pub fn carcass(id: Str, sex: Sex?, weight: Weight, scans: Str = "") -> Carcass {
   Carcass { id, scans: scans.words().map(word => Tag(word)), sex, weight, grade: "R" }
 }
+
+pub fn agreement(tag: Str, carcass: Str) -> Agreement { Agreement { tag: Tag(tag), carcass } }
 
 pub fn payment(farm: Str, amount: Money) -> Payment { Payment { farm, amount } }
 

@@ -4,7 +4,8 @@ part settlement_json, settlement_terms, settlement_proof
 import json { Json }
 import ./balancing { Stake, is_one_head, parts_of }
 import ./credit {
-  Credit, farm_of, follows_stakes, gross_cents, is_pro_rata, names, parts_held, penalty_cents,
+  Basis, Credit, farm_of, follows_stakes, gross_cents, is_pro_rata, names, parts_held,
+  penalty_cents,
 }
 import ./doubts { Doubt }
 import ./evidence { is_certain, is_heavy_enough }
@@ -162,7 +163,7 @@ pub fn settle(load: Load) -> Settlement {
     total_stated: load.total_stated,
     freight: load.freight,
     statements,
-    doubts: doubts.list(load, owners.by_tag),
+    doubts: doubts.list(load, owners.identified),
   }
 }
 
@@ -177,8 +178,13 @@ fn divide_carcasses(load: Load, owners: Ownership) -> List<List<Credit?>> {
   claim rows_follow_stakes(load, owners.stakes, result)
 
   List.filled_by(load.carcasses.size, at => {
-    credit.divide(load, load.carcasses[at], owners.stakes[at], owners.by_tag[at] is not none)
+    credit.divide(load, load.carcasses[at], owners.stakes[at], known_by(load, owners, at))
   })
+}
+
+fn known_by(load: Load, owners: Ownership, carcass: Int) -> Basis? {
+  if load.agreed.animal_of[carcass] is not none { return :agreed }
+  if owners.identified[carcass] is not none { :tag } else { none }
 }
 
 fn write_statements(load: Load, divided: [List<Credit?>], groups: [Group]) -> List<Statement> {

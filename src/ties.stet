@@ -2,14 +2,14 @@
 // sets, and a set is settled if there's just one way to pair all its carcasses and animals by them.
 part ties_proof
 
-import ./evidence { reading }
+import ./evidence { reading_in }
 import ./load { Load }
 
 pub spec fn is_linked(load: Load, animal: Int, carcass: Int) -> Bool {
   opaque
   0 <= animal < load.animals.size
     and 0 <= carcass < load.carcasses.size
-    and reading(load.animals[animal], load.carcasses[carcass].carcass, load.dressing) == :clear
+    and reading_in(load, animal, carcass) == :clear
 }
 
 // Gives some of the animals a different carcass each, which it's linked to.
@@ -104,8 +104,8 @@ fn list_links(load: Load) -> List<List<Int>> {
   claim lists_links(load, result)
 
   animals = List.filled_by(load.animals.size, animal => animal)
-  load.carcasses.map(priced => {
-    animals.filter(animal => reading(load.animals[animal], priced.carcass, load.dressing) == :clear)
+  List.filled_by(load.carcasses.size, carcass => {
+    animals.filter(animal => reading_in(load, animal, carcass) == :clear)
   })
 }
 
