@@ -22,7 +22,7 @@ test "every animal and every place adds up to one head" (fitting: [[Bool; 6]; 6]
     animals.filter(animal => animal == place or fitting[place][animal])
   })
 
-  stakes = balance(elimination.narrow(candidates, 6))
+  stakes = balance(elimination.narrow(candidates, 6).kept)
 
   // Each of six stakes is rounded by at most a part, and the tolerance is one more.
   for at in 0..6 {
@@ -110,7 +110,7 @@ test "linked herds of any shape settle in a tenth of the rounds that are allowed
     }
   }
 
-  places = elimination.narrow(fitting, animals.size)
+  places = elimination.narrow(fitting, animals.size).kept
   expect settles_within(places, max_rounds / 10)
   expect balance(places, rounds: max_rounds / 10) succeeds
 }
@@ -124,7 +124,7 @@ test "a pool gets exactly the parts that it would alone" (fitting: [[[Bool; 6]; 
       animals.filter(animal => animal == place or fits[place][animal])
     })
 
-    elimination.narrow(candidates, 6)
+    elimination.narrow(candidates, 6).kept
   })
 
   // The first pool has the even animals and places, and the second has the odd ones.

@@ -1,12 +1,12 @@
 // Rules out candidates by reasoning about the whole load. An animal that fits a carcass still can't
 // be that one if another carcass would then be left with no animal.
 //
-// `candidates` lists, for each carcass, the animals that fit it. An assignment gives each carcass a
-// different one of its candidates, and the animals that are left over are missing.
+// `candidates` lists, for each carcass, the animals that fit it. An assignment gives as many
+// carcasses as possible a different one of their candidates, and the animals left over are missing.
 part elimination_proof
 
 import graph
-import ./sums
+import ./sums { term_of }
 
 pub spec fn is_assignment(candidates: [List<Int>], chosen: [Int]) -> Bool {
   chosen.size == candidates.size
@@ -14,76 +14,168 @@ pub spec fn is_assignment(candidates: [List<Int>], chosen: [Int]) -> Bool {
     and chosen.all_distinct(animal => animal)
 }
 
-// These carcasses have too few candidates between them, so there's no assignment.
+// Gives some of the carcasses a different candidate each.
+pub spec fn is_pairing(candidates: [List<Int>], chosen: [Int?]) -> Bool {
+  chosen.size == candidates.size
+    and every carcass, found in chosen {
+      if found is some(animal) { candidates[carcass].has(animal) }
+    }
+    and has_no_repeat(chosen)
+}
+
+pub spec fn has_no_repeat(chosen: [Int?]) -> Bool {
+  every first, found in chosen {
+    every second in 0..first { found is none or found != chosen[second] }
+  }
+}
+
+pub spec fn paired_count(chosen: [Int?]) -> Int { chosen.count(found => found is not none) }
+
+pub spec fn is_largest(candidates: [List<Int>], chosen: [Int?]) -> Bool {
+  is_pairing(candidates, chosen) and every other: List<Int?> {
+    if is_pairing(candidates, other) { paired_count(other) <= paired_count(chosen) }
+  }
+}
+
+pub spec fn may_go_without(candidates: [List<Int>], carcass: Int) -> Bool {
+  any chosen: List<Int?> {
+    is_largest(candidates, chosen) and 0 <= carcass < chosen.size and chosen[carcass] is none
+  }
+}
+
+// These carcasses have too few candidates between them, so any of them may be left without one. If
+// every carcass can have an animal, both lists are empty.
 pub data Shortage { carcasses: List<Int>, animals: List<Int> }
 
-// Keeps the candidates that are in some assignment, or fails with a Shortage.
-pub fn narrow(candidates: [List<Int>], animal_count: Size) -> List<List<Int>> {
-  claim if succeeds { result.size == candidates.size }
-  claim if succeeds {
-    every carcass, kept in result {
-      every animal in kept { candidates[carcass].has(animal) }
+pub data Narrowed {
+  kept: List<List<Int>>,  // for each carcass. One that's in the shortage has none.
+  shortage: Shortage,
+}
+
+pub spec fn are_in_range(candidates: [List<Int>], animal_count: Int) -> Bool {
+  every animals in candidates {
+    every animal in animals { 0 <= animal < animal_count }
+  }
+}
+
+pub spec fn lists_wanted(candidates: [List<Int>], shortage: Shortage) -> Bool {
+  every carcass, animals in candidates {
+    every animal in animals {
+      if shortage.carcasses.has(carcass) { shortage.animals.has(animal) }
+    }
+  }
+    and every animal in shortage.animals {
+      any carcass, animals in candidates { shortage.carcasses.has(carcass) and animals.has(animal) }
+    }
+}
+
+// Each carcass outside the shortage has a candidate that was kept, and no animal in it is left
+// over.
+pub spec fn is_within(narrowed: Narrowed, chosen: [Int?]) -> Bool {
+  chosen.size == narrowed.kept.size
+    and every carcass, found in chosen {
+      narrowed.shortage.carcasses.has(carcass)
+        or (found is some(animal) and narrowed.kept[carcass].has(animal))
+    }
+    and every animal in narrowed.shortage.animals { chosen.has(animal) }
+}
+
+// Finds the shortage, and keeps each other carcass's candidates that are in some assignment.
+pub fn narrow(candidates: [List<Int>], animal_count: Size) -> Narrowed {
+  proved require are_in_range(candidates, animal_count)
+
+  claim result.kept.size == candidates.size
+  claim every carcass, kept in result.kept {
+    every animal in kept {
+      candidates[carcass].has(animal)
+        and not result.shortage.carcasses.has(carcass)
+        and not result.shortage.animals.has(animal)
     }
   }
 
-  // No assignment is lost, and it fails just when there's none.
-  claim every chosen: List<Int> {
-    if is_assignment(candidates, chosen) { succeeds and is_assignment(result, chosen) }
+  // The shortage has just the carcasses that some assignment leaves out, and their candidates.
+  claim every carcass in result.shortage.carcasses { 0 <= carcass < candidates.size }
+  claim every carcass in 0..candidates.size {
+    result.shortage.carcasses.has(carcass) == may_go_without(candidates, carcass)
   }
 
-  claim if succeeds {
-    any chosen: List<Int> { is_assignment(candidates, chosen) }
+  claim lists_wanted(candidates, result.shortage)
+
+  // There's an assignment, and none is lost.
+  claim any chosen: List<Int?> { is_largest(candidates, chosen) }
+  claim every chosen: List<Int?> {
+    if is_largest(candidates, chosen) { is_within(result, chosen) }
   }
 
   // The graph library proves nothing about matchings or components, so its answers are checked.
   matching = match_most(candidates, animal_count)
-  if matching.animal_of.has(none) {
-    shortage = find_shortage(candidates, matching)
-    if not is_short(candidates, shortage) { panic("a largest matching shows a shortage") }
-    prove every chosen: List<Int> { not is_assignment(candidates, chosen) } by {
-      shortage_rules_out(candidates, shortage, chosen)
-    }
-
-    fail shortage
-  }
+  holders = matching.animal_of
 
   // Any other assignment is this one with animals passed around in circles. So an animal can take
   // a carcass just when it's on a circle with the one that has it now.
   labels = replacements(candidates, matching).strongly_connected_components().labels
   circles = Circles {
-    holders: matching.animal_of.map(animal => animal else panic("every carcass was matched")),
+    holders,
     circle_of: labels[..animal_count].map(label => Int(label)),
     spare: labels[animal_count],
   }
 
   if not are_in_order(candidates, circles) { panic("components are numbered in order") }
-  prove every chosen: List<Int> {
-    if is_assignment(candidates, chosen) { stays_in_circles(circles, chosen) }
+
+  rivals = find_rivals(candidates, matching)
+  if not are_rivals(candidates, holders, rivals) { panic("the matching is a largest one") }
+
+  shortage = list_shortage(candidates, holders, rivals)
+  proof holders_are_largest(candidates, animal_count, holders, shortage)
+  proof rivals_may_go_without(candidates, holders, rivals)
+  prove every chosen: List<Int?> {
+    if is_largest(candidates, chosen) { stays_in_circles(circles, shortage, chosen) }
   } by {
-    assignments_stay_in_circles(candidates, circles, chosen)
+    assignments_stay_in_circles(candidates, circles, shortage, chosen)
   }
 
+  Narrowed { kept: keep_circles(candidates, circles, shortage), shortage }
+}
+
+fn list_shortage(candidates: [List<Int>], holders: [Int?], rivals: [Int]) -> Shortage {
+  proved require is_pairing(candidates, holders), are_closed(candidates, holders, rivals)
+  claim is_permutation(result.carcasses, rivals), is_shortage(candidates, holders, result)
+
+  Shortage {
+    carcasses: rivals.sorted(),
+    animals: rivals.filter_map(carcass => holders[carcass]).sorted(),
+  }
+}
+
+fn keep_circles(candidates: [List<Int>], circles: Circles, shortage: Shortage) -> List<List<Int>> {
+  short = Set.of(shortage.carcasses)
+  wanted = Set.of(shortage.animals)
   List.filled_by(candidates.size, carcass => {
-    circle = circles.circle_of[circles.holders[carcass]]
-    candidates[carcass].filter(animal => circles.circle_of[animal] == circle)
+    if short.has(carcass) { return [] }
+    circle =
+      circles.circle_of[circles.holders[carcass] else panic("the other carcasses were matched")]
+    candidates[carcass].filter(
+      animal => circles.circle_of[animal] == circle and not wanted.has(animal)
+    )
   })
 }
 
 data Circles {
-  holders: List<Int>,    // one assignment
+  holders: List<Int?>,   // one assignment
   circle_of: List<Int>,  // for each animal
   spare: Int,            // the circle of the animals that it leaves out
 }
 
-// Whether the holders are an assignment, no candidate is in a later circle than its carcass's
-// holder, and the spare circle is the last.
+// Whether the holders are different candidates, no candidate is in a later circle than its
+// carcass's holder, and the spare circle is the last.
 fn are_in_order(candidates: [List<Int>], circles: Circles) -> Bool {
   claim if result { is_ordering(candidates, circles) }
 
   Circles { holders, circle_of, spare } = circles
   if holders.size != candidates.size { return false }
-  for carcass, holder in holders {
-    if not candidates[carcass].has(holder) or holders[..carcass].has(holder) { return false }
+  for carcass, found in holders {
+    holder = found else continue
+    if not candidates[carcass].has(holder) or holders[..carcass].has(found) { return false }
     if candidates[carcass].any(animal => circle_of[animal] > circle_of[holder]) { return false }
   }
 
@@ -94,14 +186,29 @@ fn are_in_order(candidates: [List<Int>], circles: Circles) -> Bool {
   true
 }
 
-// Whether these are different carcasses, which only those fewer animals fit.
-fn is_short(candidates: [List<Int>], shortage: Shortage) -> Bool {
-  animals = Set.of(shortage.animals)
-  shortage.animals.size < shortage.carcasses.size and every at, carcass in shortage.carcasses {
-    0 <= carcass < candidates.size
-      and every earlier in 0..at { shortage.carcasses[earlier] != carcass }
-      and candidates[carcass].all(animal => animals.has(animal))
+// Whether these include every carcass that has no animal, each other one has an animal that an
+// earlier one wants, and between them they have every animal that they want.
+fn are_rivals(candidates: [List<Int>], holders: [Int?], rivals: [Int]) -> Bool {
+  proved require holders.size == candidates.size
+  claim if result { are_closed(candidates, holders, rivals) }
+
+  var seen = Set<Int>(), wanted = Set<Int>()
+  for at, carcass in rivals {
+    invariant are_chained(candidates, holders, rivals[..at])
+    invariant every one: Int { seen.has(one) == rivals[..at].has(one) }
+    invariant every animal: Int {
+      wanted.has(animal) == any earlier in rivals[..at] { candidates[earlier].has(animal) }
+    }
+
+    if seen.has(carcass) { return false }
+    if holders[carcass] is some(holder) and not wanted.has(holder) { return false }
+    seen.add(carcass)
+    wanted.extend(candidates[carcass])
   }
+
+  taken = Set.of(rivals.filter_map(carcass => holders[carcass]))
+  rivals.all(carcass => candidates[carcass].all(animal => taken.has(animal)))
+    and every carcass, found in holders { found is not none or seen.has(carcass) }
 }
 
 data Matching { animal_of: List<Int?>, carcass_of: List<Int?> }
@@ -137,20 +244,16 @@ fn replacements(candidates: [List<Int>], matching: Matching) -> graph.Graph {
   graph.Graph.of_lists(successors)
 }
 
-// Finds the carcasses that were left out, and all those that could be left out in their place.
-fn find_shortage(candidates: [List<Int>], matching: Matching) -> Shortage {
+// Finds the carcasses that were left out, and then all those that could be left out in their place.
+fn find_rivals(candidates: [List<Int>], matching: Matching) -> List<Int> {
   var left_out = List<Int>()
   for carcass, animal in matching.animal_of {
     if animal is none { left_out.push(carcass) }
   }
 
-  rivals = graph.reachable(left_out, carcass => {
-    candidates[carcass].filter_map(animal => matching.carcass_of[animal])
-  })
-
-  carcasses = rivals.keys().sorted()
-  Shortage {
-    carcasses,
-    animals: carcasses.filter_map(carcass => matching.animal_of[carcass]).sorted(),
-  }
+  graph
+    .reachable(left_out, carcass => {
+      candidates[carcass].filter_map(animal => matching.carcass_of[animal])
+    })
+    .keys()
 }

@@ -3,7 +3,7 @@
 part ownership_proof
 
 import ./balancing { Stake, is_one_head, parts_of }
-import ./elimination { is_assignment }
+import ./elimination { Narrowed, is_assignment }
 import ./evidence { fits, is_certain }
 import ./grouping { Group, covers_all, find_groups, is_closed }
 import ./load { Load }
@@ -119,7 +119,8 @@ pub fn find(load: Load) -> Ownership {
   identified = evidence.identify(load)
   fitting = list_candidates(load, identified)
   prove every chosen: List<Int> { explains(load, chosen) == is_assignment(fitting, chosen) }
-  candidates = elimination.narrow(fitting, load.animals.size) catch shortage {
+  Narrowed { kept: candidates, shortage } = elimination.narrow(fitting, load.animals.size)
+  if not shortage.carcasses.is_empty() {
     fail Problem.unexplained(
       shortage.carcasses.map(at => load.carcasses[at].carcass.id),
       shortage.animals.map(at => load.animals[at].tag),
