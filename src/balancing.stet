@@ -34,25 +34,34 @@ pub spec fn is_one_head(parts: Int, animal_count: Int) -> Bool {
   (parts - 1_000_000_000).abs() <= animal_count + 1
 }
 
-spec fn is_balanced(places: [List<Stake>]) -> Bool {
-  every stakes in places { is_one_head(stakes.sum(stake => stake.parts), places.size) }
-    and every animal in 0..places.size {
-      is_one_head(places.sum(stakes => parts_of(stakes, animal)), places.size)
+spec fn is_balanced(places: [List<Stake>], animal_count: Int) -> Bool {
+  every stakes in places {
+    stakes.size == 0 or is_one_head(stakes.sum(stake => stake.parts), animal_count)
+  }
+    and every animal in 0..animal_count {
+      is_one_head(places.sum(stakes => parts_of(stakes, animal)), animal_count)
     }
 }
 
-// Returns a stake for each candidate of each place. There have to be as many places as animals, and
-// each candidate has to be in some assignment, as elimination leaves them. Otherwise the scaling
-// can't settle, and this fails with Unbalanced.
-pub fn balance(places: [List<Int>], rounds: Size = max_rounds) -> List<List<Stake>> {
-  require places.all(animals => animals.all(animal => 0 <= animal < places.size))
+// Returns a stake for each candidate of each place. A place with no candidates is passed over.
+// There have to be as many others as animals, and each candidate has to be in some assignment, as
+// elimination leaves them. Otherwise the scaling can't settle, and this fails with Unbalanced.
+pub fn balance(
+  places: [List<Int>],
+  animal_count: Size,
+  rounds: Size = max_rounds,
+) -> List<List<Stake>> {
+  require places.all(animals => animals.all(animal => 0 <= animal < animal_count))
   claim terminates
-  claim if succeeds { result.size == places.size and is_balanced(result) }
+  claim if succeeds {
+    result.size == places.size and is_balanced(result, animal_count)
+  }
+
   claim if succeeds {
     every place, stakes in result { stakes.map(stake => stake.animal) == places[place] }
   }
 
-  shares = scale_each_pool(places, rounds)
+  shares = scale_each_pool(places, animal_count, rounds)
   stakes = List.filled_by(places.size, place => {
     List.filled_by(places[place].size, at => {
       Stake { animal: places[place][at], parts: to_parts(shares[place][at]) }
@@ -60,21 +69,21 @@ pub fn balance(places: [List<Int>], rounds: Size = max_rounds) -> List<List<Stak
   })
 
   // Nothing is proved about the floats, so the parts that come from them are checked.
-  if not adds_up(stakes) { fail Unbalanced {} }
+  if not adds_up(stakes, animal_count) { fail Unbalanced {} }
   stakes
 }
 
-fn adds_up(places: [List<Stake>]) -> Bool {
-  claim if result { is_balanced(places) }
+fn adds_up(places: [List<Stake>], animal_count: Size) -> Bool {
+  claim if result { is_balanced(places, animal_count) }
 
-  var by_animal = List.filled(places.size, 0)
+  var by_animal = List.filled(animal_count, 0)
   for place, stakes in places {
-    invariant every animal in 0..places.size {
+    invariant every animal in 0..animal_count {
       by_animal[animal] == places[..place].sum(done => parts_of(done, animal))
     }
 
     for at, stake in stakes {
-      invariant every animal in 0..places.size {
+      invariant every animal in 0..animal_count {
         by_animal[animal]
           == places[..place].sum(done => parts_of(done, animal)) + parts_of(stakes[..at], animal)
       }
@@ -83,21 +92,23 @@ fn adds_up(places: [List<Stake>]) -> Bool {
     }
   }
 
-  by_place = places.map(stakes => stakes.sum(stake => stake.parts))
-  by_animal.all(parts => (parts - parts_per_head).abs() <= places.size + 1)
-    and by_place.all(parts => (parts - parts_per_head).abs() <= places.size + 1)
+  by_animal.all(parts => (parts - parts_per_head).abs() <= animal_count + 1)
+    and places.all(stakes => {
+      stakes.is_empty()
+        or (stakes.sum(stake => stake.parts) - parts_per_head).abs() <= animal_count + 1
+    })
 }
 
 // Places that have no animal in common are scaled apart. A small pool can take thousands of times
 // as many rounds as a large one, which mustn't be put through them all.
-fn scale_each_pool(places: [List<Int>], rounds: Size) -> List<List<F64>> {
+fn scale_each_pool(places: [List<Int>], animal_count: Size, rounds: Size) -> List<List<F64>> {
   proved require every animals in places {
-    every animal in animals { 0 <= animal < places.size }
+    every animal in animals { 0 <= animal < animal_count }
   }
 
   var shares = List.filled(places.size, List<F64>())
-  var number_in_pool = List.filled(places.size, 0)
-  for pool in grouping.find_groups(places, places.size) {
+  var number_in_pool = List.filled(animal_count, 0)
+  for pool in grouping.find_groups(places, animal_count) {
     if pool.missing_count() != 0 { fail Unbalanced {} }
     for number, animal in pool.animals { number_in_pool[animal] = number }
     renumbered = pool.carcasses.map(place => places[place].map(animal => number_in_pool[animal]))

@@ -2,12 +2,18 @@ import random
 import ./elimination
 
 fn thousandths(places: [List<Int>]) -> List<List<Int>> {
-  balance(places).map(stakes => stakes.map(stake => (stake.parts + 500_000) / 1_000_000))
+  balance(places, places.size)
+    .map(stakes => stakes.map(stake => (stake.parts + 500_000) / 1_000_000))
 }
 
 test "a sole candidate has the whole place, and look-alikes have equal parts" {
-  expect balance([[0]]) == [[Stake { animal: 0, parts: parts_per_head }]]
+  expect balance([[0]], 1) == [[Stake { animal: 0, parts: parts_per_head }]]
   expect thousandths([[0], [1, 2], [1, 2]]) == [[1000], [500, 500], [500, 500]]
+}
+
+test "a place with no candidates has no stakes, and changes no other" {
+  [first, second] = balance([[0, 1], [0, 1]], 2) else panic("there are two places")
+  expect balance([[], [0, 1], [], [0, 1]], 2) == [[], first, [], second]
 }
 
 test "an animal that fits more carcasses has less of each" {
@@ -22,7 +28,7 @@ test "every animal and every place adds up to one head" (fitting: [[Bool; 6]; 6]
     animals.filter(animal => animal == place or fitting[place][animal])
   })
 
-  stakes = balance(elimination.narrow(candidates, 6).kept)
+  stakes = balance(elimination.narrow(candidates, 6).kept, 6)
 
   // Each of six stakes is rounded by at most a part, and the tolerance is one more.
   for at in 0..6 {
@@ -56,7 +62,7 @@ fn settles_within(places: [List<Int>], rounds: Size) -> Bool {
 
 test "herds that are barely linked, which plain rounds take over a minute to settle, add up" {
   expect settles_within(barely_linked_herds(), 30_000)
-  stakes = balance(barely_linked_herds(), rounds: 30_000)
+  stakes = balance(barely_linked_herds(), 60, rounds: 30_000)
   for animal in 0..60 {
     parts = stakes.sum(place => place.filter(one => one.animal == animal).sum(one => one.parts))
     expect (parts - parts_per_head).abs() <= 61
@@ -67,17 +73,17 @@ test "look-alikes have the same parts after many rounds too" {
   // Animals 2n and 2n + 1 are alike, and the pairs form a chain.
   animals = List.filled_by(120, animal => animal)
   chain = List.filled_by(120, place => animals.filter(one => (one / 2 - place / 2).abs() <= 1))
-  for stakes in balance(chain) {
+  for stakes in balance(chain, 120) {
     for at in 0..stakes.size by 2 { expect stakes[at].parts == stakes[at + 1].parts }
   }
 }
 
 test "shares that don't add up in time are never returned" {
-  expect balance(barely_linked_herds(), rounds: 100) fails Unbalanced {}
+  expect balance(barely_linked_herds(), 60, rounds: 100) fails Unbalanced {}
 
   // No assignment exists here, so no number of rounds would do.
-  expect balance([[0], [0], [0, 1, 2]], rounds: 2_000) fails Unbalanced {}
-  expect balance([[0], [0], [1, 2]]) fails Unbalanced {}
+  expect balance([[0], [0], [0, 1, 2]], 3, rounds: 2_000) fails Unbalanced {}
+  expect balance([[0], [0], [1, 2]], 3) fails Unbalanced {}
 }
 
 test "the check allows for rounding, and no more, in both an animal and a place" {
@@ -90,7 +96,7 @@ test "the check allows for rounding, and no more, in both an animal and a place"
     List.filled_by(2, animal => Stake { animal, parts: parts[2 * place + animal] })
   })
 
-  expect adds_up(places) == is_right
+  expect adds_up(places, 2) == is_right
 }
 
 // Up to four herds like those above, each with a carcass of unknown sex near one of its ends.
@@ -112,7 +118,7 @@ test "linked herds of any shape settle in a tenth of the rounds that are allowed
 
   places = elimination.narrow(fitting, animals.size).kept
   expect settles_within(places, max_rounds / 10)
-  expect balance(places, rounds: max_rounds / 10) succeeds
+  expect balance(places, animals.size, rounds: max_rounds / 10) succeeds
 }
 
 // A pool that was scaled for as long as another needed would end with slightly different parts. So
@@ -129,9 +135,9 @@ test "a pool gets exactly the parts that it would alone" (fitting: [[[Bool; 6]; 
 
   // The first pool has the even animals and places, and the second has the odd ones.
   together =
-    balance(List.filled_by(12, at => pools[at % 2][at / 2].map(animal => 2 * animal + at % 2)))
+    balance(List.filled_by(12, at => pools[at % 2][at / 2].map(animal => 2 * animal + at % 2)), 12)
   for which, pool in pools {
-    for place, stakes in balance(pool) {
+    for place, stakes in balance(pool, 6) {
       expect together[2 * place + which]
         == stakes.map(stake => Stake { ..stake, animal: 2 * stake.animal + which })
     }

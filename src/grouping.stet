@@ -1,8 +1,9 @@
 // Splits a load into groups that have no animal or carcass in common.
 import graph
 
-// Animals, and the carcasses that came from them. Each animal and each carcass is in one group. An
-// animal that's known is alone with its carcass, and one that's certainly missing has none.
+// Animals, and the carcasses that came from them. Each animal is in one group, and so is each
+// carcass that has a candidate. An animal that's known is alone with its carcass, and one that's
+// certainly missing has none.
 pub data Group { animals: List<Int>, carcasses: List<Int> }
 
 pub fn Group.missing_count(self) -> Int { @animals.size - @carcasses.size }
@@ -22,14 +23,14 @@ pub fn find_groups(candidates: [List<Int>], animal_count: Size) -> List<Group> {
   claim every group in result { is_closed(group, candidates, animal_count) }
 
   leader_of = find_leaders(candidates, animal_count)
-  carcass_leaders = candidates.map(animals => leader_of[animals[0]])
+  carcass_leaders = candidates.map(animals => animals.first().map(animal => leader_of[animal]))
   Set.of(leader_of).keys().map(leader => Group {
     animals: positions_of(leader, leader_of),
-    carcasses: positions_of(leader, carcass_leaders),
+    carcasses: positions_of(some(leader), carcass_leaders),
   })
 }
 
-fn positions_of(leader: Size, leaders: [Size]) -> List<Int> {
+fn positions_of<T: Equal>(leader: T, leaders: [T]) -> List<Int> {
   claim result.all_distinct(at => at), every at in result { 0 <= at < leaders.size }
   claim every at, one in leaders { result.has(at) == (one == leader) }
 
@@ -72,7 +73,9 @@ pub spec fn is_closed(group: Group, candidates: [List<Int>], animal_count: Int) 
   group.animals.all_distinct(animal => animal)
     and group.carcasses.all_distinct(carcass => carcass)
     and every animal in group.animals { 0 <= animal < animal_count }
-    and every carcass in group.carcasses { 0 <= carcass < candidates.size }
+    and every carcass in group.carcasses {
+      0 <= carcass < candidates.size and candidates[carcass].size > 0
+    }
     and every carcass, animals in candidates {
       every animal in animals { group.animals.has(animal) == group.carcasses.has(carcass) }
     }

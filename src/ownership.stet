@@ -169,7 +169,10 @@ fn find_stakes(candidates: [List<Int>], groups: [Group], animal_count: Size) -> 
   }
 
   spec all_gaps = gaps
-  var stakes = balancing.balance(candidates + gaps) catch _ { fail Problem.unbalanced }
+  var stakes = balancing.balance(candidates + gaps, animal_count) catch _ {
+    fail Problem.unbalanced
+  }
+
   prove every animal in 0..animal_count {
     parts_earning(stakes[..candidates.size], animal) <= parts_earning(stakes, animal)
       and (may_be_missing(groups, animal)
