@@ -38,6 +38,7 @@ pub type Price = records.Price
 pub type Settlement = settlement.Settlement
 pub type Statement = settlement.Statement
 pub type Missing = settlement.Missing
+pub type Held = settlement.Held
 pub type Credit = credit.Credit
 pub type Basis = credit.Basis
 pub type PricedCarcass = pricing.PricedCarcass
@@ -49,8 +50,11 @@ pub type Problem = problem.Problem
 // total.
 pub fn decode(input: [u8]) -> Records fails json.Error { json.decode_strict<Records>(input) }
 
-// Gives each farm's statement, or fails with a Problem, whose `message()` says what to mend.
-pub fn settle(written: Records) -> Settlement fails Problem { settlement.settle(Load(written)) }
+// Gives each farm's statement, or fails with a Problem, whose `message()` says what to mend. With
+// `hold`, carcasses that the loaded animals can't account for are held, and the rest are paid.
+pub fn settle(written: Records, hold: Bool = false) -> Settlement fails Problem {
+  settlement.settle(Load(written), may_hold: hold)
+}
 
 // Every farm's statement, and then a summary of the load.
 pub fn settlement_text(settled: Settlement) -> Text { report.settlement_text(settled) }

@@ -8,6 +8,10 @@ pub data Group { animals: List<Int>, carcasses: List<Int> }
 
 pub fn Group.missing_count(self) -> Int { @animals.size - @carcasses.size }
 
+pub fn Group.without(self, left_out: Set<Int>) -> Group {
+  Group { animals: @animals.filter(animal => not left_out.has(animal)), carcasses: @carcasses }
+}
+
 pub spec fn covers_all(groups: [Group], animal_count: Int) -> Bool {
   every animal in 0..animal_count {
     any group in groups { group.animals.has(animal) }

@@ -1,4 +1,4 @@
-// proceeds [--json] [FILE]
+// proceeds [--hold] [--json] [FILE]
 //
 // Reads one load's records as JSON, and prints its settlement.
 import cli
@@ -10,14 +10,20 @@ import ../proceeds { Problem }
 // Divides the proceeds of a shared cattle load among its farms.
 data Options {
   file: cli.File?,  // the load's records, as JSON (default: standard input)
+  hold: Bool,       // pay what's clear, and hold the carcasses that can't be explained
   as_json: Bool,    // print the settlement as JSON
 }
 
 Options is cli.Cli { file as "FILE", as_json as "--json" }
 
-fn output_for(input: [u8], as_json: Bool) -> Text {
-  settled = proceeds.settle(proceeds.decode(input))
+fn output_for(input: [u8], hold: Bool, as_json: Bool) -> Text {
+  settled = proceeds.settle(proceeds.decode(input), hold)
   if as_json { "{json.pretty(json.encode(settled))}\n" } else { proceeds.settlement_text(settled) }
+}
+
+fn explain(problem: Problem) -> Text {
+  hint = if problem is :unexplained(_, _) { ", or use --hold to pay the rest" } else { "" }
+  problem.message() + hint
 }
 
 fn report_error(exit_code: u8, message: Str) -> u8 {
@@ -30,10 +36,10 @@ fn main() -> u8 {
     return report_error(2, "{e}")
   }
 
-  output = output_for(input, options.as_json) catch e {
+  output = output_for(input, options.hold, options.as_json) catch e {
     return match e {
       json.Error(malformed) => report_error(1, "{malformed}")
-      Problem(problem) => report_error(1, problem.message())
+      Problem(problem) => report_error(1, explain(problem))
     }
   }
 

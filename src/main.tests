@@ -46,12 +46,25 @@ test "faulty records exit with 1, and print no statement" with scenarios {
     (
       "760",
       "500",
-      "no unmatched animal could be carcass 4: check the scans, sexes, weights and dressing range",
+      "no unmatched animal could be carcass 4: check the scans, sexes, weights and dressing range, or use --hold to pay the rest",
     ),
   )
   with_tool(() => {
     expect run_command("", input: demo_text().replace(good, bad))
       == CommandResult { exit_code: 1, stderr: "proceeds: {message}\n" }
+  })
+}
+
+test "--hold pays the rest of a load that's unexplained, and leaves other refusals" with scenarios {
+  with_tool(() => {
+    expect run_command("--hold load.json") == run_command("load.json")
+
+    run = run_command("--hold", input: demo_text().replace("760", "500"))
+    expect run.exit_code == 0 and run.stdout.contains("\nHeld for carcass 4    2,227.05\n")
+
+    wrong_total = demo_text().replace("760", "500").replace("10405.29", "10405")
+    expect run_command("--hold", input: wrong_total) == run_command("", input: wrong_total)
+    expect run_command("--hold", input: wrong_total).exit_code == 1
   })
 }
 
@@ -70,13 +83,13 @@ test "a wrong option exits with 2, and prints no statement" with scenarios {
 }
 
 // Changes one byte of the demo, or truncates it there.
-test "damaged input doesn't hang or crash the program" (position: u16, new_byte: u8?) {
+test "damaged input doesn't hang or crash the program" (position: u16, new_byte: u8?, hold: Bool) {
   var input = copy demo
   index = Int(position) % input.size
   if new_byte is some(byte) { input[index] = byte } else { input.truncate(index) }
   _ = tasks.isolated(
     limits: tasks.Limits { cpu: :total(1s), memory: 1 << 28 },
-    () => output_for(input, as_json: false).size catch _ { 0 },
+    () => output_for(input, hold, as_json: false).size catch _ { 0 },
   )
 }
 

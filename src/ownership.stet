@@ -11,8 +11,10 @@ import ./problem { Problem }
 
 pub data Ownership {
   identified: List<Int?>,     // for each carcass, the animal that it's agreed or scanned to be
-  stakes: List<List<Stake>>,  // for each carcass
-  groups: List<Group>,
+  stakes: List<List<Stake>>,  // for each carcass. One that's held has none.
+  groups: List<Group>,        // without what's held or waiting
+  held: List<Int>,            // the carcasses that there are too few animals for
+  waiting: List<Int>,         // the animals that fit those
 }
 
 // The rule for who may share in a carcass: the animal that it certainly is, or if there's none, an
@@ -88,7 +90,8 @@ pub spec fn may_be_missing(groups: [Group], animal: Int) -> Bool {
   }
 }
 
-pub fn find(load: Load) -> Ownership {
+// Unless it `may_hold` them, carcasses that there are too few animals for refuse the load.
+pub fn find(load: Load, may_hold: Bool = false) -> Ownership {
   claim if succeeds { counts_heads(load, result.stakes) }
   claim if succeeds {
     every animal in 0..load.animals.size {
@@ -120,14 +123,16 @@ pub fn find(load: Load) -> Ownership {
   fitting = list_candidates(load, identified)
   prove every chosen: List<Int> { explains(load, chosen) == is_assignment(fitting, chosen) }
   Narrowed { kept: candidates, shortage } = elimination.narrow(fitting, load.animals.size)
-  if not shortage.carcasses.is_empty() {
+  if not (may_hold or shortage.carcasses.is_empty()) {
     fail Problem.unexplained(
       shortage.carcasses.map(at => load.carcasses[at].carcass.id),
       shortage.animals.map(at => load.animals[at].tag),
     )
   }
 
-  groups = find_groups(candidates, load.animals.size)
+  // An animal that's waiting is nobody's candidate now, but it isn't missing.
+  waiting = Set.of(shortage.animals)
+  groups = find_groups(candidates, load.animals.size).map(group => group.without(waiting))
   prove every group in groups {
     every chosen: List<Int> {
       if explains(load, chosen) { counts_missing(load, group, chosen) }
@@ -136,12 +141,17 @@ pub fn find(load: Load) -> Ownership {
     closed_group_counts_missing(load, candidates, group, chosen)
   }
 
-  stakes = find_stakes(candidates, groups, load.animals.size)
+  stakes = find_stakes(candidates, groups, shortage.animals, load.animals.size)
 
-  Ownership { identified, stakes, groups }
+  Ownership { identified, stakes, groups, held: shortage.carcasses, waiting: shortage.animals }
 }
 
-fn find_stakes(candidates: [List<Int>], groups: [Group], animal_count: Size) -> List<List<Stake>> {
+fn find_stakes(
+  candidates: [List<Int>],
+  groups: [Group],
+  waiting: [Int],
+  animal_count: Size,
+) -> List<List<Stake>> {
   claim succeeds or fails Problem.unbalanced
   claim if succeeds { result.size == candidates.size }
   claim if succeeds {
@@ -160,9 +170,12 @@ fn find_stakes(candidates: [List<Int>], groups: [Group], animal_count: Size) -> 
   }
 
   // Any animal of a group may be one that's missing from it, and that part of its head earns
-  // nothing.
-  gaps = groups.flat_map(group => List.filled(group.missing_count(), group.animals))
-  if candidates.size + gaps.size != animal_count { panic("each animal is a carcass or a gap") }
+  // nothing. Nor does any of an animal that's waiting.
+  var gaps = groups.flat_map(group => List.filled(group.missing_count(), group.animals))
+  for animal in waiting { gaps.push([animal]) }
+  if candidates.count(animals => not animals.is_empty()) + gaps.size != animal_count {
+    panic("each animal is a carcass or a gap")
+  }
 
   prove every gap in gaps {
     every animal in gap { may_be_missing(groups, animal) }

@@ -26,6 +26,13 @@ pub fn statement_text(statement: Statement) -> Text {
   }
 
   for missing in statement.missing { text += line("Missing: {describe_missing(missing)}") }
+  if not statement.waiting.is_empty() {
+    text += line("Waiting: {list_tags(statement.waiting, ", ")}")
+  }
+
+  for held in statement.held {
+    text += line("Held: carcass {held.carcass}, {amount(held.amount)}")
+  }
 
   var rows: List<(Text, Money)> = [
     ("Carcasses", statement.gross),
@@ -88,6 +95,7 @@ fn describe_missing(missing: Missing) -> Text {
 
 fn summary_text(settlement: Settlement) -> Text {
   var rows = settlement.statements.map(one => ("Payout to {one.farm}", one.payout))
+  for held in settlement.held { rows.push(("Held for carcass {held.carcass}", held.amount)) }
   rows.push(("Freight", settlement.freight))
   label = if settlement.total_stated { "Buyer's total" } else { "Total by the grid" }
   rows.push((label, settlement.buyer_total))

@@ -21,3 +21,9 @@ test "a farm with no carcass is told what it owes, and its name can't forge a li
     "Payout (the farm owes this)  -1,200.00",
   ]
 }
+
+test "a held carcass's id can't forge a line" {
+  records = records_of([animal("A", "Ash", :cow, 500)], [carcass("1\nPayout 9", :bull, 300)])
+  text = settlement_text(settlement.settle(Load(records), may_hold: true))
+  expect text.count("carcass 1\u{fffd}Payout 9") == 2
+}

@@ -24,9 +24,13 @@ pub data Settlement {
   buyer_total: Money,
   total_stated: Bool,  // whether the buyer gave that total, and so it was checked
   freight: Money,
+  held: List<Held>,
   statements: List<Statement>,  // one for each farm, in order of name
   doubts: List<Doubt>,
 }
+
+// A carcass that's paid to nobody yet, and its value less its penalties.
+pub data Held { carcass: Text, amount: Money }
 
 pub data Statement {
   farm: Text,
@@ -37,7 +41,9 @@ pub data Statement {
   gross: Money,
   penalties: Money,
   freight: Money,
-  payout: Money,  // negative if the farm owes money
+  payout: Money,       // negative if the farm owes money
+  waiting: List<Tag>,  // the farm's animals that fit a held carcass
+  held: List<Held>,    // all the held carcasses, if the farm has an animal that one may prove to be
   paid: Money,
   due: Money,            // the payout, less what's been paid
   lists_payments: Bool,  // whether the records have a payment to any farm
@@ -47,9 +53,10 @@ pub data Statement {
 // are listed, the records can't tell which.
 pub data Missing { count: Int, own: List<Tag>, others: List<Tag> }
 
-// Fails with `Problem.unexplained` if the loaded animals can't account for every carcass, or with
-// `Problem.unbalanced` if the pooled shares don't settle in time.
-pub fn settle(load: Load) -> Settlement {
+// If the loaded animals can't account for every carcass, it holds those in doubt if it `may_hold`,
+// and otherwise fails with `Problem.unexplained`. It fails with `Problem.unbalanced` if the pooled
+// shares don't settle in time.
+pub fn settle(load: Load, may_hold: Bool = false) -> Settlement {
   // Each farm has one statement, which adds up.
   claim if succeeds { result.statements.map(one => one.farm) == load.farms }
   claim if succeeds {
@@ -131,9 +138,10 @@ pub fn settle(load: Load) -> Settlement {
     }
   }
 
-  owners = ownership.find(load)
+  owners = ownership.find(load, may_hold)
   divided = divide_carcasses(load, owners)
-  statements = write_statements(load, divided, owners.groups)
+  held = owners.held.map(at => hold(load.carcasses[at]))
+  statements = write_statements(load, divided, owners, held)
   proof each_carcass_is_credited_once(load, divided, statements)
   proof payouts_add_up(load, divided, statements)
   proof only_possible_owners_share(load, divided, statements)
@@ -162,9 +170,14 @@ pub fn settle(load: Load) -> Settlement {
     buyer_total: load.buyer_total,
     total_stated: load.total_stated,
     freight: load.freight,
+    held,
     statements,
     doubts: doubts.list(load, owners.identified),
   }
+}
+
+fn hold(priced: PricedCarcass) -> Held {
+  Held { carcass: priced.carcass.id, amount: priced.gross - priced.penalties }
 }
 
 // Returns a row for each carcass, with a cell for each farm.
@@ -178,6 +191,7 @@ fn divide_carcasses(load: Load, owners: Ownership) -> List<List<Credit?>> {
   claim rows_follow_stakes(load, owners.stakes, result)
 
   List.filled_by(load.carcasses.size, at => {
+    if owners.stakes[at].is_empty() { return List.filled(load.farms.size, none) }
     credit.divide(load, load.carcasses[at], owners.stakes[at], known_by(load, owners, at))
   })
 }
@@ -187,13 +201,18 @@ fn known_by(load: Load, owners: Ownership, carcass: Int) -> Basis? {
   if owners.identified[carcass] is not none { :tag } else { none }
 }
 
-fn write_statements(load: Load, divided: [List<Credit?>], groups: [Group]) -> List<Statement> {
+fn write_statements(
+  load: Load,
+  divided: [List<Credit?>],
+  owners: Ownership,
+  held: [Held],
+) -> List<Statement> {
   claim result.map(one => one.farm) == load.farms
   claim are_columns(result, divided)
   claim every statement in result { adds_up(statement) }
   claim result.sum(one => one.freight.units) == load.freight.units
   claim every statement in result { is_charged_for_its_animals(load, statement) }
-  claim every statement in result { reports_groups(load, groups, statement) }
+  claim every statement in result { reports_groups(load, owners.groups, statement) }
 
   // Freight goes by live weight loaded, since a missing animal took up room too.
   weights = load.farms.map(farm => live_weight(load, farm).units)
@@ -203,7 +222,15 @@ fn write_statements(load: Load, divided: [List<Credit?>], groups: [Group]) -> Li
   prove weights.sum() == load.animals.sum(animal => animal.live_weight.units)
 
   List.filled_by(load.farms.size, at => {
-    statement_for(load, load.farms[at], column(divided, at), freight[at], load.paid[at], groups)
+    statement_for(
+      load,
+      load.farms[at],
+      column(divided, at),
+      freight[at],
+      load.paid[at],
+      owners,
+      held,
+    )
   })
 }
 
@@ -225,10 +252,11 @@ fn statement_for(
   take credits: List<Credit>,
   freight: Money,
   paid: Money,
-  groups: [Group],
+  owners: Ownership,
+  held: [Held],
 ) -> Statement {
   claim result.farm == farm and result.credits == old credits and result.freight == freight
-  claim adds_up(result), reports_groups(load, groups, result)
+  claim adds_up(result), reports_groups(load, owners.groups, result)
   claim result.live_weight.units == weight_loaded(load, farm)
   claim result.head_loaded == load.animals.count(animal => animal.farm == farm)
 
@@ -240,15 +268,31 @@ fn statement_for(
     head_loaded: load.animals.count(animal => animal.farm == farm),
     live_weight: live_weight(load, farm),
     credits,
-    missing: groups.filter_map(group => missing_from(load, group, farm)),
+    missing: owners.groups.filter_map(group => missing_from(load, group, farm)),
     gross,
     penalties,
     freight,
     payout,
+    waiting: own_tags(load, owners.waiting, farm),
+    held: if has_open_animal(load, owners, farm) { held } else { [] },
     paid,
     due: payout - paid,
     lists_payments: load.lists_payments,
   }
+}
+
+fn own_tags(load: Load, animals: [Int], farm: Str) -> List<Tag> {
+  animals.filter(at => load.animals[at].farm == farm).map(at => load.animals[at].tag)
+}
+
+// Whether the farm has an animal that's waiting, or that may be missing and isn't known to be.
+fn has_open_animal(load: Load, owners: Ownership, farm: Str) -> Bool {
+  owners.waiting.any(at => load.animals[at].farm == farm) or owners.groups.any(group => {
+    group.missing_count() != 0
+      and group.animals.any(
+        at => load.animals[at].farm == farm and not load.agreed.is_set_aside[at]
+      )
+  })
 }
 
 fn missing_from(load: Load, group: Group, farm: Str) -> Missing? {

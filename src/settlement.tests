@@ -92,6 +92,39 @@ test "an animal that's found, by tag or otherwise, isn't missing" {
   expect settlement.statements.map(statement => statement.missing.size) == [0, 1, 0]
 }
 
+// Two carcasses that only the heifer fits, and one for the two steers.
+fn held_load() -> Records {
+  records_of(three_farms(), [
+    carcass("1", :steer, 300),
+    carcass("2", :heifer, 200),
+    penalized(carcass("3", :heifer, 220), 1110),
+  ])
+}
+
+test "carcasses that too few animals fit are all held, and those animals wait" {
+  expect settle(Load(held_load())) fails :unexplained(["2", "3"], _)
+
+  settlement = settle(Load(Records { ..held_load(), freight: 160 }), may_hold: true)
+  expect settlement.held
+    == [Held { carcass: "2", amount: 1000 }, Held { carcass: "3", amount: -10 }]
+  expect settlement.payouts() == [690, 690, -40]
+  expect settlement.statements.map(one => (one.waiting, one.missing.size))
+    == [([], 1), ([], 1), ([Tag("C")], 0)]
+  expect settlement.statements.all(one => one.held == settlement.held)
+}
+
+test "a farm isn't shown what's held if its animals are found, or known to have no carcass" {
+  settlement = settle(Load(Records { ..held_load(), no_carcass: [Tag("A")] }), may_hold: true)
+  expect settlement.statements.map(one => one.held.size) == [0, 0, 2]
+}
+
+test "a settlement is read back with its held amounts, and refused if it lacks one" {
+  settlement = settle(Load(held_load()), may_hold: true)
+  saved = json.encode(settlement)
+  expect json.decode<Settlement>(saved) == settlement
+  expect json.try_decode<Settlement>(saved.replace(`"carcass":"3"`, `"carcass":"4"`)) is none
+}
+
 test "a settlement that was saved with no total_stated is read as unchecked" {
   saved = `{"buyer_total": 0, "freight": 0, "statements": [], "doubts": []}`
   expect not json.decode<Settlement>(saved).total_stated

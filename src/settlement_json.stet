@@ -10,18 +10,27 @@ pub Settlement is StandIn {
       buyer_total: @buyer_total,
       total_stated: @total_stated,
       freight: @freight,
+      held: @held,
       statements: @statements.map(statement => save(statement)),
       doubts: @doubts,
     }
   }
 
+  rejection = "has a statement that names a carcass which isn't held"
+
   fn from_stand_in(take saved: SavedSettlement) -> Settlement? {
+    amounts = Map.of(saved.held, one => (one.carcass, one.amount))
+    if not saved.statements.all(statement => statement.held.all(id => amounts.has(id))) {
+      return none
+    }
+
     lists_payments = saved.statements.any(statement => statement.paid != 0)
     Settlement {
       buyer_total: saved.buyer_total,
       total_stated: saved.total_stated,
       freight: saved.freight,
-      statements: saved.statements.map(statement => restore(statement, lists_payments)),
+      held: saved.held,
+      statements: saved.statements.map(statement => restore(statement, amounts, lists_payments)),
       doubts: saved.doubts,
     }
   }
@@ -31,6 +40,7 @@ pub data SavedSettlement {
   buyer_total: Money,
   total_stated: Bool = false,
   freight: Money,
+  held: List<Held> = [],
   statements: List<SavedStatement>,
   doubts: List<Doubt>,
 }
@@ -45,6 +55,8 @@ pub data SavedStatement {
   penalties: Money,
   freight: Money,
   payout: Money,
+  waiting: List<Tag> = [],
+  held: List<Text> = [],
   paid: Money = 0,
   due: Money? = none,
 }
@@ -60,12 +72,14 @@ fn save(statement: Statement) -> SavedStatement {
     penalties: statement.penalties,
     freight: statement.freight,
     payout: statement.payout,
+    waiting: statement.waiting,
+    held: statement.held.map(one => one.carcass),
     paid: statement.paid,
     due: statement.due,
   }
 }
 
-fn restore(saved: SavedStatement, lists_payments: Bool) -> Statement {
+fn restore(saved: SavedStatement, amounts: Map<Text, Money>, lists_payments: Bool) -> Statement {
   Statement {
     farm: saved.farm,
     head_loaded: saved.head_loaded,
@@ -76,6 +90,11 @@ fn restore(saved: SavedStatement, lists_payments: Bool) -> Statement {
     penalties: saved.penalties,
     freight: saved.freight,
     payout: saved.payout,
+    waiting: saved.waiting,
+    held: saved.held.map(id => Held {
+      carcass: id,
+      amount: amounts.get(id) else panic("it's held"),
+    }),
     paid: saved.paid,
     due: saved.due else saved.payout,
     lists_payments,

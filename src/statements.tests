@@ -355,6 +355,7 @@ test "the JSON says that a total wasn't stated, and that a carcass was too heavy
       "buyer_total": 2250.00,
       "total_stated": false,
       "freight": 120.00,
+      "held": [],
       "statements": [
         \{
           "farm": "Ash",
@@ -374,6 +375,8 @@ test "the JSON says that a total wasn't stated, and that a carcass was too heavy
           "penalties": 0.00,
           "freight": 40.00,
           "payout": -40.00,
+          "waiting": [],
+          "held": [],
           "paid": 0.00,
           "due": -40.00
         },
@@ -412,6 +415,8 @@ test "the JSON says that a total wasn't stated, and that a carcass was too heavy
           "penalties": 0.00,
           "freight": 80.00,
           "payout": 2170.00,
+          "waiting": [],
+          "held": [],
           "paid": 0.00,
           "due": 2170.00
         }
