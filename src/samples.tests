@@ -1,6 +1,7 @@
 // Short ways to write records in tests.
 import ./records {
-  Agreement, Animal, Carcass, Dressing, GridRow, Money, Payment, Records, Sex, Tag, Weight,
+  Agreement, Animal, Carcass, Charge, Dressing, GridRow, Money, Payment, Penalty, Records, Sex, Tag,
+  Weight,
 }
 
 pub fn animal(tag: Str, farm: Str, sex: Sex, live_weight: Weight) -> Animal {
@@ -25,4 +26,27 @@ pub fn records_of(animals: List<Animal>, carcasses: List<Carcass>) -> Records {
     dressing: Dressing { lowest: 50, highest: 60 },
     freight: 0,
   }
+}
+
+// The same, but with a range up to 62%, and a grade for condemned carcasses.
+pub fn load_of(
+  animals: List<Animal>,
+  carcasses: List<Carcass>,
+  freight: Charge,
+  buyer_total: Money? = none,
+) -> Records {
+  Records {
+    animals,
+    carcasses,
+    grid: [GridRow { grade: "R", price: 5 }, GridRow { grade: "X", price: 0 }],
+    dressing: Dressing { lowest: 50, highest: 62 },
+    freight,
+    buyer_total,
+  }
+}
+
+pub fn condemned(carcass: Carcass) -> Carcass { Carcass { ..carcass, grade: "X" } }
+
+pub fn penalized(carcass: Carcass, amount: Charge, reason: Str = "bruising") -> Carcass {
+  Carcass { ..carcass, penalties: [Penalty { reason, amount }] }
 }

@@ -1,5 +1,5 @@
-import ./records { Animal, Carcass, Charge, GridRow, Penalty, Records }
-import ./samples { animal, carcass, records_of }
+import ./records { Animal, Carcass, Charge, GridRow, Records }
+import ./samples { animal, carcass, penalized, records_of }
 
 fn settled(animals: List<Animal>, carcasses: List<Carcass>, freight: Charge = 0) -> Settlement {
   settle(Load(Records { ..records_of(animals, carcasses), freight }))
@@ -13,10 +13,6 @@ fn three_farms() -> List<Animal> {
     animal("B", "Elm", :steer, 600),
     animal("C", "Oak", :heifer, 400),
   ]
-}
-
-fn penalized(carcass: Carcass, amount: Charge) -> Carcass {
-  Carcass { ..carcass, penalties: [Penalty { reason: "bruising", amount }] }
 }
 
 test "a farm gets its own carcass, less its penalties and its part of the freight" {

@@ -1,28 +1,10 @@
 // Whole loads, and exactly what's printed for them.
 import json
 import ./load { Load }
-import ./records { Animal, Carcass, Charge, Dressing, GridRow, Money, Records }
+import ./records { Records }
 import ./report
-import ./samples { animal, carcass }
+import ./samples { animal, carcass, condemned, load_of }
 import ./settlement { settle }
-
-fn load_of(
-  animals: List<Animal>,
-  carcasses: List<Carcass>,
-  freight: Charge,
-  buyer_total: Money? = none,
-) -> Records {
-  Records {
-    animals,
-    carcasses,
-    grid: [GridRow { grade: "R", price: 5 }, GridRow { grade: "X", price: 0 }],
-    dressing: Dressing { lowest: 50, highest: 62 },
-    freight,
-    buyer_total,
-  }
-}
-
-fn condemned(carcass: Carcass) -> Carcass { Carcass { ..carcass, grade: "X" } }
 
 fn printed(records: Records) -> Text { report.settlement_text(settle(Load(records))) }
 
