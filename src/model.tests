@@ -7,8 +7,8 @@ import ./load { Load }
 import ./problem { Problem }
 import ./records { Animal, Carcass, GridRow, Money, Penalty, Records, Sex, Tag, Weight }
 import ./report
-import ./samples { records_of }
-import ./settlement { Settlement, settle }
+import ./samples { agreement, payment, records_of }
+import ./settlement { Held, Settlement, settle }
 
 // A load, and the animal that each carcass really came from.
 data Trip { records: Records, origins: List<Int> }
@@ -103,6 +103,40 @@ fn make_crowded_load(edit rng: random.Rng) -> Records {
   records
 }
 
+// The buyer reports a stranger or two, and the farms have agreed on some animals, not always
+// rightly, and had some money.
+fn make_troubled_load(edit rng: random.Rng) -> Records {
+  var records = if rng.below(4) == 0 {
+    make_crowded_load(edit rng)
+  } else {
+    make_trip(edit rng, is_careless: true).records
+  }
+
+  for at in 0..rng.below(3) {
+    stranger = Carcass { id: "S{at}", weight: Weight(250 + rng.below(150)), grade: "R" }
+    records.carcasses.push(stranger)
+  }
+
+  var free = copy records.carcasses
+  rng.shuffle(edit free)
+  for animal in copy records.animals {
+    match rng.below(10) {
+      0 => records.no_carcass.push(animal.tag)
+      1 | 2 => if free.pop() is some(carcass) and not is_too_heavy(animal, carcass) {
+        records.agreed.push(agreement(animal.tag.code, carcass.id))
+      }
+      3 | 4 => records.paid.push(payment(animal.farm, Money.units(rng.below(300_000) - 50_000)))
+      else => {}
+    }
+  }
+
+  records
+}
+
+fn is_too_heavy(animal: Animal, carcass: Carcass) -> Bool {
+  carcass.weight * 10 > animal.live_weight * 7
+}
+
 fn is_plausible(animal: Animal, carcass: Carcass) -> Bool {
   (carcass.sex else animal.sex) == animal.sex
     and animal.live_weight * 5 <= carcass.weight * 10 <= animal.live_weight * 6
@@ -111,7 +145,7 @@ fn is_plausible(animal: Animal, carcass: Carcass) -> Bool {
 fn tag_score(animal: Animal, carcass: Carcass) -> Int {
   is_same_sex = ((carcass.sex else animal.sex) is :steer | :bull) == (animal.sex is :steer | :bull)
   if not (carcass.scans.has(animal.tag) and is_same_sex) { return 0 }
-  if carcass.weight * 10 > animal.live_weight * 7 { return 0 }
+  if is_too_heavy(animal, carcass) { return 0 }
   if is_plausible(animal, carcass) { 2 } else { 1 }
 }
 
@@ -141,87 +175,154 @@ fn is_settled_by_set(records: Records, animal: Animal, carcass: Carcass) -> Bool
     and only[at] == animal
 }
 
-fn is_identified(records: Records, animal: Animal, carcass: Carcass) -> Bool {
-  beats_its_rivals(records, animal, carcass) or is_settled_by_set(records, animal, carcass)
+fn is_agreed(records: Records, animal: Animal, carcass: Carcass) -> Bool {
+  records.agreed.has(agreement(animal.tag.code, carcass.id))
 }
 
-// Every way to pick a different animal from each list.
-fn all_ways(options: [List<Animal>]) -> List<List<Animal>> {
-  var found: List<List<Animal>> = [[]]
+// The records without the animals and carcasses that are set aside.
+fn remaining(records: Records) -> Records {
+  named = records.agreed.map(pair => pair.tag) + records.no_carcass
+  records_of(
+    records.animals.filter(animal => not named.has(animal.tag)),
+    records.carcasses.filter(carcass => not records.agreed.any(pair => pair.carcass == carcass.id)),
+  )
+}
+
+fn is_identified(records: Records, animal: Animal, carcass: Carcass) -> Bool {
+  if is_agreed(records, animal, carcass) { return true }
+  if not carcass.scans.has(animal.tag) { return false }
+
+  rest = remaining(records)
+  rest.animals.has(animal)
+    and rest.carcasses.has(carcass)
+    and (beats_its_rivals(rest, animal, carcass) or is_settled_by_set(rest, animal, carcass))
+}
+
+// Every way to pick a different animal from each list, passing over at most `skips` of the lists.
+fn all_ways(options: [List<Animal>], skips: Int = 0) -> List<List<Animal?>> {
+  var found: List<List<Animal?>> = [[]]
   for animals in options {
-    found =
-      found.flat_map(begun => animals.filter(one => not begun.has(one)).map(one => begun + [one]))
+    found = found.flat_map(begun => {
+      var next: List<Animal?> = animals.filter(one => not begun.has(one)).map(one => some(one))
+      if begun.count(one => one is none) < skips { next.push(none) }
+      next.map(one => begun + [one])
+    })
   }
 
   found
 }
 
-// Each assignment has an animal for each carcass.
-fn assignments(records: Records) -> List<List<Animal>> {
-  unmatched = records.animals.filter(animal => {
+// The animals that each carcass could be.
+fn options_for(records: Records) -> List<List<Animal>> {
+  unmatched = remaining(records).animals.filter(animal => {
     not records.carcasses.any(carcass => is_identified(records, animal, carcass))
   })
 
-  all_ways(records.carcasses.map(carcass => {
+  records.carcasses.map(carcass => {
     identified = records.animals.filter(animal => is_identified(records, animal, carcass))
     if not identified.is_empty() { return identified }
     unmatched.filter(animal => is_plausible(animal, carcass))
-  }))
+  })
+}
+
+// Each assignment has an animal for as many carcasses as can have one.
+fn assignments(records: Records) -> List<List<Animal?>> {
+  options = options_for(records)
+  for skips in 0..=options.size {
+    all = all_ways(options, skips)
+    if not all.is_empty() { return all }
+  }
+
+  panic("every carcass can be passed over")
+}
+
+fn is_held(all: [List<Animal?>], carcass: Int) -> Bool { all.any(one => one[carcass] is none) }
+
+fn waiting_animals(records: Records, all: [List<Animal?>]) -> List<Animal> {
+  options = options_for(records)
+  records.animals.filter(animal => any at, fitting in options {
+    fitting.has(animal) and is_held(all, at)
+  })
 }
 
 fn credits_for(settled: Settlement, carcass: Carcass) -> List<Credit> {
   settled.statements.flat_map(one => one.credits.filter(credit => credit.whole.carcass == carcass))
 }
 
-fn expect_money_adds_up(records: Records, settled: Settlement) {
-  var total = 0
-  for carcass in records.carcasses {
+fn expect_money_adds_up(records: Records, settled: Settlement, all: [List<Animal?>]) {
+  var total = 0, held = List<Held>()
+  for at, carcass in records.carcasses {
     credits = credits_for(settled, carcass)
     penalties = carcass.penalties.sum(penalty => penalty.amount.units)
-    expect credits.sum(credit => credit.gross.units) == value_of(carcass)
-    expect credits.sum(credit => credit.penalties.units) == penalties
+    if is_held(all, at) {
+      expect credits.is_empty()
+      held.push(Held { carcass: carcass.id, amount: Money.units(value_of(carcass) - penalties) })
+    } else {
+      expect credits.sum(credit => credit.gross.units) == value_of(carcass)
+      expect credits.sum(credit => credit.penalties.units) == penalties
+    }
+
     total += value_of(carcass) - penalties
   }
 
   expect settled.buyer_total.units == total
-  expect settled.statements.sum(one => one.payout.units) + records.freight.units == total
+  expect settled.held == held
+  expect settled.statements.sum(one => one.payout.units) + records.freight.units
+    == total - held.sum(one => one.amount.units)
+  for statement in settled.statements {
+    paid = records.paid.filter(one => one.farm == statement.farm).sum(one => one.amount)
+    expect (statement.paid, statement.due) == (paid, statement.payout - paid)
+  }
 }
 
-fn expect_only_possible_owners(records: Records, settled: Settlement, all: [List<Animal>]) {
+fn expect_only_possible_owners(records: Records, settled: Settlement, all: [List<Animal?>]) {
   for statement in settled.statements {
     for at, carcass in records.carcasses {
+      if is_held(all, at) { continue }
       possible = records.animals.filter(animal => all.any(one => one[at] == animal))
       own = possible.filter(animal => animal.farm == statement.farm)
       credits = statement.credits.filter(credit => credit.whole.carcass == carcass)
       expect credits.size == min(own.size, 1)
       [credit] = credits else continue
       expect credit.animals == own.map(animal => animal.tag)
-      expect (credit.basis is :tag) == is_identified(records, own[0], carcass)
+      expect (credit.basis is :agreed) == is_agreed(records, own[0], carcass)
+      expect (credit.basis is :agreed | :tag) == is_identified(records, own[0], carcass)
       expect (credit.basis is :pooled) == (own != possible)
     }
   }
 }
 
-fn expect_heads_are_accounted_for(records: Records, settled: Settlement, all: [List<Animal>]) {
+fn expect_heads_are_accounted_for(records: Records, settled: Settlement, all: [List<Animal?>]) {
+  waiting = waiting_animals(records, all)
   var losses = Map<List<Tag>, Int>()
   for statement in settled.statements {
     own = records.animals.filter(animal => animal.farm == statement.farm)
     maybe_missing = own.filter(animal => all.any(one => not one.has(animal)))
     expect Set.of(statement.missing.flat_map(missing => missing.own))
       == Set.of(maybe_missing.map(animal => animal.tag))
+    for animal in own.filter(one => records.no_carcass.has(one.tag)) {
+      expect statement.missing.any(missing => missing.own + missing.others == [animal.tag])
+    }
+
+    expect statement.waiting == own.filter(animal => waiting.has(animal)).map(animal => animal.tag)
+    is_open = not statement.waiting.is_empty()
+      or maybe_missing.any(animal => not records.no_carcass.has(animal.tag))
+    expect statement.held == if is_open { settled.held } else { [] }
+
     for missing in statement.missing {
       losses[(missing.own + missing.others).sorted_by(tag => tag.code[..])] = missing.count
     }
 
     // A farm is paid for no more head than it can have delivered, and no fewer than it must have.
     // Each credit is rounded to a cent, of a carcass that's worth at least 1,000.
-    delivered = all.map(one => one.count(animal => animal.farm == statement.farm))
+    delivered = all.map(one => own.count(animal => one.has(animal) and not waiting.has(animal)))
     paid = statement.credits.sum(credit => F64(credit.gross) / F64(credit.whole.gross))
     expect delivered.any(head => paid <= F64(head) + 0.0001)
     expect delivered.any(head => paid >= F64(head) - 0.0001)
   }
 
-  expect losses.values().sum() == records.animals.size - records.carcasses.size
+  expect losses.values().sum()
+    == (records.animals.size - waiting.size) - (records.carcasses.size - settled.held.size)
 }
 
 fn expect_doubtful_scans_are_listed(records: Records, settled: Settlement) {
@@ -231,7 +332,7 @@ fn expect_doubtful_scans_are_listed(records: Records, settled: Settlement) {
       is_clear = records.animals.any(animal => {
         animal.tag == tag
           and is_identified(records, animal, carcass)
-          and is_plausible(animal, carcass)
+          and (is_agreed(records, animal, carcass) or is_plausible(animal, carcass))
       })
 
       if not is_clear { expected.add((carcass.id, tag)) }
@@ -240,11 +341,19 @@ fn expect_doubtful_scans_are_listed(records: Records, settled: Settlement) {
 
   expect Set.of(settled.doubts.map(doubt => (doubt.carcass, doubt.scanned))) == expected
   expect settled.doubts.size == expected.size
+
+  rest = remaining(records)
+  for doubt in settled.doubts {
+    is_in_rest = rest.animals.any(animal => animal.tag == doubt.scanned)
+      and rest.carcasses.any(carcass => carcass.id == doubt.carcass)
+    expect (doubt.reason is :overruled)
+      == (records.animals.any(animal => animal.tag == doubt.scanned) and not is_in_rest)
+  }
 }
 
 // Returns each animal's share of each carcass. The table has a row for each carcass and for each
 // missing animal, and its columns and rows are scaled to 1 in turn, for longer than is needed.
-fn fair_shares(records: Records, all: [List<Animal>]) -> List<List<F64>> {
+fn fair_shares(records: Records, all: [List<Animal?>]) -> List<List<F64>> {
   var shares = List.filled_by(records.animals.size, at => records.animals.map(animal => {
     is_possible =
       all.any(one => if at < one.size { one[at] == animal } else { not one.has(animal) })
@@ -297,14 +406,15 @@ test "each farm's value, penalties and percentage of a carcass are the model's s
 }
 
 // Returns the settlement, or none if the load is rightly refused.
-fn expect_as_modeled(records: Records) -> Settlement? {
+fn expect_as_modeled(records: Records, may_hold: Bool = false) -> Settlement? {
   all = assignments(records)
-  settled = settle(Load(records)) catch problem {
-    expect problem is :unexplained(_, _) and all.is_empty()
+  settled = settle(Load(records), may_hold) catch problem {
+    expect problem is :unexplained(_, _) and all[0].has(none) and not may_hold
     return none
   }
 
-  expect_money_adds_up(records, settled)
+  expect may_hold or settled.held.is_empty()
+  expect_money_adds_up(records, settled, all)
   expect_only_possible_owners(records, settled, all)
   expect_heads_are_accounted_for(records, settled, all)
   expect_doubtful_scans_are_listed(records, settled)
@@ -348,6 +458,56 @@ test "tied scans are believed just when the model finds one way to read their se
   expect believed > 150 and ignored > 150
 }
 
+test "loads are held, agreed on and paid as the model says, and holding changes nothing else" {
+  var rng = random.new(5), all = List<Settlement>()
+  for _ in 0..2000 {
+    records = make_troubled_load(edit rng)
+    settled = expect_as_modeled(records, may_hold: true) else panic("holding refused a load")
+    expect expect_as_modeled(records) == if settled.held.is_empty() { some(settled) } else { none }
+    all.push(settled)
+  }
+
+  // The generator has to keep reaching each of these.
+  expect all.count(settled => settled.held.is_empty()) > 300
+  expect all.count(settled => settled.doubts.any(doubt => doubt.reason is :overruled)) > 300
+  expect all.count(settled => settled.statements.any(one => not one.waiting.is_empty())) > 300
+  expect all.count(settled => {
+    not settled.held.is_empty()
+      and settled.statements.any(one => one.credits.any(credit => credit.basis is :pooled))
+  }) > 50
+}
+
+test "the rest of a load is credited as it would be without what's held and waiting" {
+  var rng = random.new(6)
+  for _ in 0..1000 {
+    // Taking a carcass away would change how the other scans are read.
+    var records = make_troubled_load(edit rng)
+    for edit carcass in records.carcasses { carcass.scans.clear() }
+
+    settled = settle(Load(records), may_hold: true)
+    records.carcasses.retain(carcass => not settled.held.any(one => one.carcass == carcass.id))
+    records.no_carcass.extend(settled.statements.flat_map(one => one.waiting))
+    expect settle(Load(records)).statements.map(one => (one.credits, one.payout))
+      == settled.statements.map(one => (one.credits, one.payout))
+  }
+}
+
+test "after a first payment, what's still due comes to what was held" (seed: u64) {
+  var rng = random.new(seed)
+  trip = make_trip(edit rng, is_careless: false)
+  var records = copy trip.records
+  for edit carcass in records.carcasses {
+    if rng.below(3) == 0 { carcass.sex = :bull }
+  }
+
+  first = settle(Load(records), may_hold: true)
+  records.paid = first.statements.map(one => payment(one.farm, one.payout))
+  for origin in trip.origins { records.agreed.push(agreement("T{origin}", "{origin}")) }
+
+  last = settle(Load(records))
+  expect last.statements.sum(one => one.due) == first.held.sum(one => one.amount)
+}
+
 test "if tags are only lost, the true owner always has a share" (seed: u64) {
   var rng = random.new(seed)
   trip = make_trip(edit rng, is_careless: false)
@@ -365,17 +525,29 @@ fn shuffled(edit rng: random.Rng, take records: Records) -> Records {
   rng.shuffle(edit records.animals)
   rng.shuffle(edit records.carcasses)
   rng.shuffle(edit records.grid)
+  rng.shuffle(edit records.agreed)
+  rng.shuffle(edit records.no_carcass)
+  rng.shuffle(edit records.paid)
   records
 }
 
-fn outcome(records: Records) -> Outcome {
-  :settled(settle(Load(records)) catch problem { return :refused(problem) })
+fn outcome(records: Records, may_hold: Bool = false) -> Outcome {
+  :settled(settle(Load(records), may_hold) catch problem { return :refused(problem) })
 }
 
 test "the order of the animals, carcasses and grid changes nothing, even in a refusal" (seed: u64) {
   var rng = random.new(seed)
   records = make_trip(edit rng, is_careless: each(false, true)).records
   expect outcome(shuffled(edit rng, records)) == outcome(records)
+}
+
+test "nor does the order of what's agreed and paid, or of a load that's held" (
+  seed: u64,
+  may_hold: Bool,
+) {
+  var rng = random.new(seed)
+  records = make_troubled_load(edit rng)
+  expect outcome(shuffled(edit rng, records), may_hold) == outcome(records, may_hold)
 }
 
 // A settlement repeats each carcass's scans and penalties as they were typed, so this sorts them.
@@ -432,7 +604,13 @@ fn printed(text: Str, first_word: Str, column: Int) -> List<Money> {
 
 test "the text and the JSON say what was settled" (seed: u64) {
   var rng = random.new(seed)
-  settled = settle(Load(make_trip(edit rng, is_careless: false).records))
+  records = if each(false, true) {
+    make_troubled_load(edit rng)
+  } else {
+    make_trip(edit rng, is_careless: false).records
+  }
+
+  settled = settle(Load(records), may_hold: true)
   expect json.decode<Settlement>(json.encode(settled)) == settled
 
   whole_text = report.settlement_text(settled)
@@ -440,6 +618,10 @@ test "the text and the JSON say what was settled" (seed: u64) {
   expect printed(summary, "Payout", 3) == settled.statements.map(statement => statement.payout)
   expect printed(summary, "Freight", 1) == [settled.freight]
   expect printed(summary, "Total", 4) == [settled.buyer_total]
+  expect printed(summary, "Held", 4) == settled.held.map(one => one.amount)
+
+  balances = if records.paid.is_empty() { [] } else { settled.statements }
+  expect printed(summary, "Still", 4) == balances.map(statement => statement.due)
 
   for statement in settled.statements {
     text = report.statement_text(statement)
@@ -448,6 +630,12 @@ test "the text and the JSON say what was settled" (seed: u64) {
     expect printed(text, "Penalties", 1) == [-statement.penalties]
     expect printed(text, "Freight", 1) == [-statement.freight]
     expect printed(text, "Payout", if statement.payout < 0 { 5 } else { 1 }) == [statement.payout]
+    expect printed(text, "Held:", 3) == statement.held.map(one => one.amount)
+    if not records.paid.is_empty() {
+      expect printed(text, "Paid", 2) == [-statement.paid]
+      expect printed(text, "Still", if statement.due < 0 { 6 } else { 2 }) == [statement.due]
+    }
+
     for credit in statement.credits {
       expect printed(text, credit.whole.carcass.id, 5) == [credit.gross]
       expect printed(text, credit.whole.carcass.id, 6) == [credit.penalties]
