@@ -54,6 +54,10 @@ pub fn reading(animal: Animal, carcass: Carcass, dressing: Dressing) -> Reading 
 
 // The reading, once what the farms agreed has been set aside.
 pub fn reading_in(load: Load, animal: Int, carcass: Int) -> Reading {
+  claim (result == :clear)
+    == (counts_as_scanned(load, animal, carcass)
+      and fits(load.animals[animal], load.carcasses[carcass].carcass, load.dressing))
+
   found = reading(load.animals[animal], load.carcasses[carcass].carcass, load.dressing)
   if found == :absent { return :absent }
   if load.agreed.is_set_aside[animal] or load.agreed.animal_of[carcass] is not none {
@@ -129,15 +133,22 @@ spec fn is_scanned(load: Load, animal: Int, carcass: Int) -> Bool {
   load.carcasses[carcass].carcass.scans.has(load.animals[animal].tag)
 }
 
+// A scan counts unless its animal or its carcass is set aside.
+spec fn counts_as_scanned(load: Load, animal: Int, carcass: Int) -> Bool {
+  is_scanned(load, animal, carcass)
+    and not load.agreed.is_set_aside[animal]
+    and load.agreed.animal_of[carcass] is none
+}
+
 spec fn is_undisputed(load: Load, animal: Int, carcass: Int) -> Bool {
   sex = load.animals[animal].sex
   (load.carcasses[carcass].carcass.sex else sex) == sex
     and is_heavy_enough(load.animals[animal], load.carcasses[carcass].carcass, load.dressing)
     and every other in 0..load.animals.size {
-      is_scanned(load, other, carcass) == (other == animal)
+      counts_as_scanned(load, other, carcass) == (other == animal)
     }
     and every other in 0..load.carcasses.size {
-      is_scanned(load, animal, other) == (other == carcass)
+      counts_as_scanned(load, animal, other) == (other == carcass)
     }
 }
 
@@ -149,13 +160,19 @@ pub proof fn certain_is_unique(load: Load, animal: Int, carcass: Int) {
   }
 }
 
-// Nothing is identified without its tag, and a tag that nothing disputes is always believed.
+// Nothing is identified without an agreement or its tag. An agreement is always believed, and so is
+// a tag that nothing disputes.
 pub proof fn tags_decide(load: Load, animal: Int, carcass: Int) {
   require 0 <= animal < load.animals.size, 0 <= carcass < load.carcasses.size
-  claim if is_certain(load, animal, carcass) { is_scanned(load, animal, carcass) }
+  claim if is_certain(load, animal, carcass) {
+    load.agreed.animal_of[carcass] == animal or counts_as_scanned(load, animal, carcass)
+  }
+
   claim if is_certain(load, animal, carcass) {
     is_heavy_enough(load.animals[animal], load.carcasses[carcass].carcass, load.dressing)
   }
 
-  claim if is_undisputed(load, animal, carcass) { is_certain(load, animal, carcass) }
+  claim if load.agreed.animal_of[carcass] == animal or is_undisputed(load, animal, carcass) {
+    is_certain(load, animal, carcass)
+  }
 }

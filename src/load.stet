@@ -23,7 +23,7 @@ pub type Load {
   pub readonly lists_payments: Bool,
 }
   claim @paid.size == @farms.size
-  claim @agreed.animal_of.size == @carcasses.size and @agreed.is_set_aside.size == @animals.size
+  claim agreements.is_possible(@agreed, @animals, @carcasses.map(each => each.carcass), @dressing)
   claim @buyer_total.units == @carcasses.sum(each => each.gross.units - each.penalties.units)
   claim every i, one in @carcasses {
     every j in 0..i { one.carcass.id != @carcasses[j].carcass.id }
@@ -44,6 +44,17 @@ spec fn comes_before(id: Str, other: Str) -> Bool {
   id.size < other.size or (id.size == other.size and id < other)
 }
 
+spec fn has_agreements(load: Load, records: Records) -> Bool {
+  carcasses = load.carcasses.map(each => each.carcass)
+  agreements.is_as_written(load.agreed, records.agreed, records.no_carcass, load.animals, carcasses)
+}
+
+spec fn has_payments(load: Load, records: Records) -> Bool {
+  load.lists_payments == (records.paid.size > 0) and every at, farm in load.farms {
+    load.paid[at].units == payments.cents_paid(records.paid, farm)
+  }
+}
+
 pub fn Load.new(records: Records) -> Load {
   claim if succeeds { is_permutation(result.animals, records.animals) }
   claim if succeeds {
@@ -60,6 +71,9 @@ pub fn Load.new(records: Records) -> Load {
 
   claim if succeeds and records.buyer_total is some(stated) { result.buyer_total == stated }
   claim if succeeds { result.total_stated == (records.buyer_total is not none) }
+  claim if succeeds {
+    has_agreements(result, records) and has_payments(result, records)
+  }
 
   animals = records.animals.sorted_by(animal => animal.tag.code[..])
   check_animals(animals)

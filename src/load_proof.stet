@@ -21,12 +21,15 @@ pub proof fn sum_by_farm<T: Exact>(
   )
 }
 
-// Records that differ only in the order of their animals, carcasses and grid give the same Load,
-// and that's all that `settle` sees.
+// Records that differ only in the order of their lists give the same Load, and that's all that
+// `settle` sees.
 pub proof fn order_is_ignored(typed: Records, retyped: Records) {
   require is_permutation(typed.animals, retyped.animals)
   require is_permutation(typed.carcasses, retyped.carcasses)
   require is_permutation(typed.grid, retyped.grid)
+  require is_permutation(typed.agreed, retyped.agreed)
+  require is_permutation(typed.no_carcass, retyped.no_carcass)
+  require is_permutation(typed.paid, retyped.paid)
   require typed.dressing == retyped.dressing, typed.freight == retyped.freight
   require (typed.buyer_total is none) == (retyped.buyer_total is none)
   claim if Load(typed) returns first and Load(retyped) returns second { first == second }
@@ -35,7 +38,28 @@ pub proof fn order_is_ignored(typed: Records, retyped: Records) {
     same_animals(first, second)
     same_farms(first, second)  // The farms are worked out from the animals.
     same_carcasses(first, second, typed.grid, retyped.grid)
+    same_agreements(first, second, typed, retyped)
+    same_payments(first, second, typed, retyped)
   }
+}
+
+proof fn same_agreements(first: Load, second: Load, typed: Records, retyped: Records) {
+  require first.animals == second.animals, first.carcasses == second.carcasses
+  require is_permutation(typed.agreed, retyped.agreed)
+  require is_permutation(typed.no_carcass, retyped.no_carcass)
+  require has_agreements(first, typed), has_agreements(second, retyped)
+  claim first.agreed == second.agreed
+
+  prove every at, found in first.agreed.animal_of { found == second.agreed.animal_of[at] }
+  prove every at, found in first.agreed.is_set_aside { found == second.agreed.is_set_aside[at] }
+}
+
+proof fn same_payments(first: Load, second: Load, typed: Records, retyped: Records) {
+  require first.farms == second.farms, is_permutation(typed.paid, retyped.paid)
+  require has_payments(first, typed), has_payments(second, retyped)
+  claim first.paid == second.paid
+
+  prove every at, paid in first.paid { paid == second.paid[at] }
 }
 
 proof fn same_animals(first: Load, second: Load) {

@@ -12,14 +12,22 @@ pub fn key(name: Str) -> Text {
   unicode.name_key(unicode.words(seen).join(" "))
 }
 
+pub spec fn is_same(name: Text, other: Text) -> Bool { key(name) == key(other) }
+
+pub spec fn are_told_apart(names: [Text]) -> Bool {
+  every at, name in names {
+    every earlier in 0..at { not is_same(names[earlier], name) }
+  }
+}
+
 // Returns the first two names that have the same key, if there are any.
 pub fn find_repeat(names: [Text]) -> (Text, Text)? {
-  claim if result is none { names.all_distinct(name => name) }
+  claim if result is none { names.all_distinct(name => name) and are_told_apart(names) }
 
   var seen = Map<Text, Text>()
   for at, name in names {
     invariant every earlier in names[..at] { seen.has(key(earlier)) }
-    invariant names[..at].all_distinct(earlier => earlier)
+    invariant are_told_apart(names[..at])
 
     if seen.get(key(name)) is some(first) { return (first, name) }
     seen[key(name)] = name
