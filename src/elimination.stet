@@ -8,12 +8,6 @@ part elimination_proof
 import graph
 import ./sums { term_of }
 
-pub spec fn is_assignment(candidates: [List<Int>], chosen: [Int]) -> Bool {
-  chosen.size == candidates.size
-    and every carcass, animal in chosen { candidates[carcass].has(animal) }
-    and chosen.all_distinct(animal => animal)
-}
-
 // Gives some of the carcasses a different candidate each.
 pub spec fn is_pairing(candidates: [List<Int>], chosen: [Int?]) -> Bool {
   chosen.size == candidates.size
@@ -31,7 +25,7 @@ pub spec fn has_no_repeat(chosen: [Int?]) -> Bool {
 
 pub spec fn paired_count(chosen: [Int?]) -> Int { chosen.count(found => found is not none) }
 
-pub spec fn is_largest(candidates: [List<Int>], chosen: [Int?]) -> Bool {
+pub spec fn is_assignment(candidates: [List<Int>], chosen: [Int?]) -> Bool {
   is_pairing(candidates, chosen) and every other: List<Int?> {
     if is_pairing(candidates, other) { paired_count(other) <= paired_count(chosen) }
   }
@@ -39,7 +33,7 @@ pub spec fn is_largest(candidates: [List<Int>], chosen: [Int?]) -> Bool {
 
 pub spec fn may_go_without(candidates: [List<Int>], carcass: Int) -> Bool {
   any chosen: List<Int?> {
-    is_largest(candidates, chosen) and 0 <= carcass < chosen.size and chosen[carcass] is none
+    is_assignment(candidates, chosen) and 0 <= carcass < chosen.size and chosen[carcass] is none
   }
 }
 
@@ -56,6 +50,11 @@ pub spec fn are_in_range(candidates: [List<Int>], animal_count: Int) -> Bool {
   every animals in candidates {
     every animal in animals { 0 <= animal < animal_count }
   }
+}
+
+pub spec fn is_in_order(shortage: Shortage) -> Bool {
+  shortage.carcasses.strictly_sorted((a, b) => a < b)
+    and shortage.animals.strictly_sorted((a, b) => a < b)
 }
 
 pub spec fn lists_wanted(candidates: [List<Int>], shortage: Shortage) -> Bool {
@@ -99,12 +98,12 @@ pub fn narrow(candidates: [List<Int>], animal_count: Size) -> Narrowed {
     result.shortage.carcasses.has(carcass) == may_go_without(candidates, carcass)
   }
 
-  claim lists_wanted(candidates, result.shortage)
+  claim lists_wanted(candidates, result.shortage), is_in_order(result.shortage)
 
   // There's an assignment, and none is lost.
-  claim any chosen: List<Int?> { is_largest(candidates, chosen) }
+  claim any chosen: List<Int?> { is_assignment(candidates, chosen) }
   claim every chosen: List<Int?> {
-    if is_largest(candidates, chosen) { is_within(result, chosen) }
+    if is_assignment(candidates, chosen) { is_within(result, chosen) }
   }
 
   // The graph library proves nothing about matchings or components, so its answers are checked.
@@ -129,7 +128,7 @@ pub fn narrow(candidates: [List<Int>], animal_count: Size) -> Narrowed {
   proof holders_are_largest(candidates, animal_count, holders, shortage)
   proof rivals_may_go_without(candidates, holders, rivals)
   prove every chosen: List<Int?> {
-    if is_largest(candidates, chosen) { stays_in_circles(circles, shortage, chosen) }
+    if is_assignment(candidates, chosen) { stays_in_circles(circles, shortage, chosen) }
   } by {
     assignments_stay_in_circles(candidates, circles, shortage, chosen)
   }
@@ -140,6 +139,7 @@ pub fn narrow(candidates: [List<Int>], animal_count: Size) -> Narrowed {
 fn list_shortage(candidates: [List<Int>], holders: [Int?], rivals: [Int]) -> Shortage {
   proved require is_pairing(candidates, holders), are_closed(candidates, holders, rivals)
   claim is_permutation(result.carcasses, rivals), is_shortage(candidates, holders, result)
+  claim is_in_order(result)
 
   Shortage {
     carcasses: rivals.sorted(),

@@ -100,9 +100,9 @@ proof fn holders_are_largest(
   shortage: Shortage,
 ) {
   require are_in_range(candidates, count), is_shortage(candidates, holders, shortage)
-  claim is_largest(candidates, holders)
+  claim is_assignment(candidates, holders)
   claim every chosen: List<Int?> {
-    if is_largest(candidates, chosen) { fills_shortage(shortage, chosen) }
+    if is_assignment(candidates, chosen) { fills_shortage(shortage, chosen) }
   }
 
   prove every chosen: List<Int?> {
@@ -183,10 +183,10 @@ proof fn rival_is_left_out(candidates: [List<Int>], holders: [Int?], rivals: [In
 }
 
 proof fn rivals_may_go_without(candidates: [List<Int>], holders: [Int?], rivals: [Int]) {
-  require is_largest(candidates, holders), are_chained(candidates, holders, rivals)
+  require is_assignment(candidates, holders), are_chained(candidates, holders, rivals)
   claim every at, carcass in rivals { may_go_without(candidates, carcass) } by {
     rival_is_left_out(candidates, holders, rivals, at)
-    prove is_largest(candidates, leaving_out(candidates, holders, rivals, at))
+    prove is_assignment(candidates, leaving_out(candidates, holders, rivals, at))
   }
 }
 

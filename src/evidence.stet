@@ -54,6 +54,8 @@ pub fn reading(animal: Animal, carcass: Carcass, dressing: Dressing) -> Reading 
 
 // The reading, once what the farms agreed has been set aside.
 pub fn reading_in(load: Load, animal: Int, carcass: Int) -> Reading {
+  require 0 <= animal < load.animals.size, 0 <= carcass < load.carcasses.size
+  claim never panics
   claim (result == :clear)
     == (counts_as_scanned(load, animal, carcass)
       and fits(load.animals[animal], load.carcasses[carcass].carcass, load.dressing))
@@ -157,6 +159,10 @@ pub proof fn certain_is_unique(load: Load, animal: Int, carcass: Int) {
   require is_certain(load, animal, carcass)
   claim every other in 0..load.animals.size {
     if is_certain(load, other, carcass) { other == animal }
+  }
+
+  claim every other in 0..load.carcasses.size {
+    if is_certain(load, animal, other) { other == carcass }
   }
 }
 

@@ -3,9 +3,9 @@
 part ownership_proof
 
 import ./balancing { Stake, is_one_head, parts_of }
-import ./elimination { Narrowed, is_assignment }
+import ./elimination { Narrowed, Shortage, has_no_repeat, is_assignment, is_within, paired_count }
 import ./evidence { fits, is_certain }
-import ./grouping { Group, covers_all, find_groups, is_closed }
+import ./grouping { Group, find_groups, is_closed }
 import ./load { Load }
 import ./problem { Problem }
 
@@ -29,55 +29,147 @@ pub spec fn could_be(load: Load, animal: Int, carcass: Int) -> Bool {
         and every other in 0..load.carcasses.size { not is_certain(load, animal, other) }))
 }
 
-// One way that the trip could really have gone: a different animal for each carcass.
-pub spec fn explains(load: Load, chosen: [Int]) -> Bool {
+// Gives some of the carcasses a different animal each, which it could be.
+pub spec fn is_possible(load: Load, chosen: [Int?]) -> Bool {
   chosen.size == load.carcasses.size
-    and every carcass, animal in chosen { could_be(load, animal, carcass) }
-    and chosen.all_distinct(animal => animal)
+    and every carcass, found in chosen {
+      if found is some(animal) { could_be(load, animal, carcass) }
+    }
+    and has_no_repeat(chosen)
 }
 
-// If tags are only lost, and every sex and weight is plausible, what really happened is one of
-// those ways. So `explains` can't shut the true owners out.
-pub proof fn truth_explains(load: Load, origins: [Int]) {
-  require origins.size == load.carcasses.size, origins.all_distinct(animal => animal)
-  require every at, animal in origins {
-    0 <= animal < load.animals.size
-      and fits(load.animals[animal], load.carcasses[at].carcass, load.dressing)
-      and every tag in load.carcasses[at].carcass.scans { tag == load.animals[animal].tag }
+pub spec fn explains_all(load: Load, chosen: [Int?]) -> Bool {
+  is_possible(load, chosen) and not chosen.has(none)
+}
+
+// One way that the trip could really have gone: an animal for as many carcasses as can have one.
+pub spec fn explains(load: Load, chosen: [Int?]) -> Bool {
+  is_possible(load, chosen) and is_unbeaten(load, paired_count(chosen))
+}
+
+pub spec fn is_unbeaten(load: Load, count: Int) -> Bool {
+  opaque
+  every other: List<Int?> {
+    if is_possible(load, other) { paired_count(other) <= count }
+  }
+}
+
+// The rule for what's held: a carcass that any of those ways leaves without an animal.
+pub spec fn is_held(load: Load, carcass: Int) -> Bool {
+  opaque
+  any chosen: List<Int?> {
+    explains(load, chosen) and 0 <= carcass < chosen.size and chosen[carcass] is none
+  }
+}
+
+pub spec fn is_waiting(load: Load, animal: Int) -> Bool {
+  opaque
+  any carcass in 0..load.carcasses.size {
+    is_held(load, carcass) and could_be(load, animal, carcass)
+  }
+}
+
+pub spec fn held_carcasses(load: Load) -> [Int] {
+  range_list(0, load.carcasses.size).filter(carcass => is_held(load, carcass))
+}
+
+pub spec fn waiting_animals(load: Load) -> [Int] {
+  range_list(0, load.animals.size).filter(animal => is_waiting(load, animal))
+}
+
+// Nothing is held if every carcass can have an animal, and those are then the only ways.
+pub proof fn explained_is_not_held(load: Load, full: [Int?]) {
+  require explains_all(load, full)
+  claim every carcass in 0..load.carcasses.size { not is_held(load, carcass) }
+  claim every animal in 0..load.animals.size { not is_waiting(load, animal) }
+  claim every chosen: List<Int?> { explains(load, chosen) == explains_all(load, chosen) }
+
+  prove paired_count(full) == load.carcasses.size
+  prove is_unbeaten(load, load.carcasses.size)
+  prove every chosen: List<Int?> { explains(load, chosen) == explains_all(load, chosen) } by {
+    prove (paired_count(chosen) == chosen.size) == not chosen.has(none)
+  }
+}
+
+// A way that left an identified carcass out could give it its animal, which is no other's.
+pub proof fn identified_is_not_held(load: Load, animal: Int, carcass: Int) {
+  require is_certain(load, animal, carcass)
+  claim not is_held(load, carcass)
+
+  evidence.certain_is_unique(load, animal, carcass)
+  prove every chosen: List<Int?> {
+    if is_possible(load, chosen) and chosen[carcass] is none { not explains(load, chosen) }
+  } by {
+    prove not chosen.has(animal)
+    prove is_possible(load, chosen.with_item_at(carcass, animal))
+    prove paired_count(chosen.with_item_at(carcass, animal)) == paired_count(chosen) + 1
+  }
+}
+
+// If tags are only lost, every sex and weight is plausible, and the farms agreed only on what's
+// true, what really happened is one of those ways. So `explains` can't shut the true owners out.
+pub proof fn truth_explains(load: Load, origins: [Int?]) {
+  require origins.size == load.carcasses.size, has_no_repeat(origins)
+  require every at, origin in origins {
+    origin is some(animal)
+      and 0 <= animal < load.animals.size
+      and if load.agreed.animal_of[at] is some(agreed) {
+        agreed == animal
+      } else {
+        not load.agreed.is_set_aside[animal]
+          and fits(load.animals[animal], load.carcasses[at].carcass, load.dressing)
+          and every tag in load.carcasses[at].carcass.scans { tag == load.animals[animal].tag }
+      }
   }
 
-  claim explains(load, origins)
+  claim explains_all(load, origins), explains(load, origins)
 
   prove every at, origin in origins {
     every animal in 0..load.animals.size {
-      if is_certain(load, animal, at) { animal == origin }
+      if is_certain(load, animal, at) { origin == animal }
     }
+  } by {
+    evidence.tags_decide(load, animal, at)
   }
+
+  explained_is_not_held(load, origins)
 }
 
-pub spec fn has_stakes(chosen: [Int], stakes: [List<Stake>]) -> Bool {
-  chosen.size == stakes.size and every carcass, animal in chosen {
-    any stake in stakes[carcass] { stake.animal == animal }
+pub spec fn has_stakes(load: Load, chosen: [Int?], stakes: [List<Stake>]) -> Bool {
+  chosen.size == stakes.size and every carcass, found in chosen {
+    is_held(load, carcass) or any stake in stakes[carcass] { found == stake.animal }
   }
 }
 
 // Whether the group's missing count is right, if the trip went this way.
-pub spec fn counts_missing(load: Load, group: Group, chosen: [Int]) -> Bool {
+pub spec fn counts_missing(load: Load, group: Group, chosen: [Int?]) -> Bool {
   every animal in group.animals { 0 <= animal < load.animals.size }
     and group.animals.count(animal => not chosen.has(animal))
       == group.animals.size - group.carcasses.size
+}
+
+pub spec fn finds_missing(load: Load, groups: [Group], chosen: [Int?]) -> Bool {
+  every group in groups { counts_missing(load, group, chosen) }
+    and every animal in 0..load.animals.size {
+      chosen.has(animal) or any group in groups { group.animals.has(animal) }
+    }
 }
 
 pub spec fn parts_earning(stakes: [List<Stake>], animal: Int) -> Int {
   stakes.sum(of_carcass => parts_of(of_carcass, animal))
 }
 
-// Each carcass is one head, made of animals that it could be, and no animal is more than one.
+// Each carcass that isn't held is one head, made of animals that it could be and that aren't
+// waiting. No animal is more than one.
 pub spec fn counts_heads(load: Load, stakes: [List<Stake>]) -> Bool {
   stakes.size == load.carcasses.size
     and every carcass, of_carcass in stakes {
-      is_one_head(of_carcass.sum(stake => stake.parts), load.animals.size)
-        and every stake in of_carcass { could_be(load, stake.animal, carcass) }
+      (of_carcass.size == 0) == is_held(load, carcass)
+        and (is_held(load, carcass)
+          or is_one_head(of_carcass.sum(stake => stake.parts), load.animals.size))
+        and every stake in of_carcass {
+          could_be(load, stake.animal, carcass) and not is_waiting(load, stake.animal)
+        }
     }
     and every animal in 0..load.animals.size {
       parts_earning(stakes, animal) <= 1_000_000_000 + load.animals.size + 1
@@ -96,54 +188,94 @@ pub fn find(load: Load, may_hold: Bool = false) -> Ownership {
   claim if succeeds {
     every animal in 0..load.animals.size {
       may_be_missing(result.groups, animal)
+        or is_waiting(load, animal)
         or is_one_head(parts_earning(result.stakes, animal), load.animals.size)
     }
   }
 
   claim if succeeds {
-    any chosen: List<Int> { explains(load, chosen) }
+    result.held == held_carcasses(load) and result.waiting == waiting_animals(load)
   }
 
-  claim every chosen: List<Int> {
-    if explains(load, chosen) {
-      if succeeds { has_stakes(chosen, result.stakes) } else { fails Problem.unbalanced }
+  claim if succeeds {
+    any chosen: List<Int?> { explains(load, chosen) }
+  }
+
+  claim if succeeds and not may_hold {
+    any chosen: List<Int?> { explains_all(load, chosen) }
+  }
+
+  claim if may_hold { succeeds or fails Problem.unbalanced }
+  claim every chosen: List<Int?> {
+    if explains_all(load, chosen) { succeeds or fails Problem.unbalanced }
+  }
+
+  claim if succeeds {
+    every chosen: List<Int?> {
+      if explains(load, chosen) { has_stakes(load, chosen, result.stakes) }
     }
   }
 
-  claim if succeeds { covers_all(result.groups, load.animals.size) }
   claim if succeeds {
-    every chosen: List<Int> {
-      if explains(load, chosen) {
-        every group in result.groups { counts_missing(load, group, chosen) }
-      }
+    every chosen: List<Int?> {
+      if explains(load, chosen) { finds_missing(load, result.groups, chosen) }
     }
   }
 
   identified = evidence.identify(load)
   fitting = list_candidates(load, identified)
-  prove every chosen: List<Int> { explains(load, chosen) == is_assignment(fitting, chosen) }
-  Narrowed { kept: candidates, shortage } = elimination.narrow(fitting, load.animals.size)
-  if not (may_hold or shortage.carcasses.is_empty()) {
+  narrowed = elimination.narrow(fitting, load.animals.size)
+  proof shortage_is_held(load, fitting, narrowed.shortage)
+  Shortage { carcasses: held, animals: waiting } = narrowed.shortage
+  prove every chosen: List<Int?> {
+    if explains_all(load, chosen) { held.size == 0 }
+  } by {
+    explained_is_not_held(load, chosen)
+  }
+
+  if not (may_hold or held.is_empty()) {
     fail Problem.unexplained(
-      shortage.carcasses.map(at => load.carcasses[at].carcass.id),
-      shortage.animals.map(at => load.animals[at].tag),
+      held.map(at => load.carcasses[at].carcass.id),
+      waiting.map(at => load.animals[at].tag),
     )
   }
 
-  // An animal that's waiting is nobody's candidate now, but it isn't missing.
-  waiting = Set.of(shortage.animals)
-  groups = find_groups(candidates, load.animals.size).map(group => group.without(waiting))
+  prove is_narrowing(load, narrowed)
+  groups = group_the_rest(load, narrowed)
+  stakes = find_stakes(narrowed.kept, groups, waiting, load.animals.size)
+  proof stakes_count_heads(load, narrowed, stakes)
+
+  Ownership { identified, stakes, groups, held, waiting }
+}
+
+// An animal that's waiting is nobody's candidate now, but it isn't missing. So it's taken out of
+// its group, which leaves that one empty.
+fn group_the_rest(load: Load, narrowed: Narrowed) -> List<Group> {
+  proved require is_narrowing(load, narrowed)
+  claim every chosen: List<Int?> {
+    if explains(load, chosen) { finds_missing(load, result, chosen) }
+  }
+
+  waiting = Set.of(narrowed.shortage.animals)
+  all = find_groups(narrowed.kept, load.animals.size)
+  groups = all.map(group => group.without(waiting))
+  prove every at, group in groups {
+    is_closed(group, narrowed.kept, load.animals.size)
+      and every animal in group.animals { not narrowed.shortage.animals.has(animal) }
+      and every animal in all[at].animals {
+        group.animals.has(animal) or narrowed.shortage.animals.has(animal)
+      }
+  }
+
   prove every group in groups {
-    every chosen: List<Int> {
+    every chosen: List<Int?> {
       if explains(load, chosen) { counts_missing(load, group, chosen) }
     }
   } by {
-    closed_group_counts_missing(load, candidates, group, chosen)
+    closed_group_counts_missing(load, narrowed, group, chosen)
   }
 
-  stakes = find_stakes(candidates, groups, shortage.animals, load.animals.size)
-
-  Ownership { identified, stakes, groups, held: shortage.carcasses, waiting: shortage.animals }
+  groups
 }
 
 fn find_stakes(
@@ -157,7 +289,7 @@ fn find_stakes(
   claim if succeeds {
     every carcass, stakes in result {
       stakes.map(stake => stake.animal) == candidates[carcass]
-        and is_one_head(stakes.sum(stake => stake.parts), animal_count)
+        and (stakes.size == 0 or is_one_head(stakes.sum(stake => stake.parts), animal_count))
     }
   }
 
@@ -165,6 +297,7 @@ fn find_stakes(
     every animal in 0..animal_count {
       parts_earning(result, animal) <= 1_000_000_000 + animal_count + 1
         and (may_be_missing(groups, animal)
+          or waiting.has(animal)
           or is_one_head(parts_earning(result, animal), animal_count))
     }
   }
@@ -178,7 +311,7 @@ fn find_stakes(
   }
 
   prove every gap in gaps {
-    every animal in gap { may_be_missing(groups, animal) }
+    every animal in gap { may_be_missing(groups, animal) or waiting.has(animal) }
   }
 
   spec all_gaps = gaps
@@ -189,6 +322,7 @@ fn find_stakes(
   prove every animal in 0..animal_count {
     parts_earning(stakes[..candidates.size], animal) <= parts_earning(stakes, animal)
       and (may_be_missing(groups, animal)
+        or waiting.has(animal)
         or parts_earning(stakes[..candidates.size], animal) == parts_earning(stakes, animal))
   } by {
     only_gaps_are_dropped(stakes, candidates.size, all_gaps, animal)
@@ -207,16 +341,7 @@ fn list_candidates(load: Load, identified: [Int?]) -> List<List<Int>> {
       }
   }
 
-  claim result.size == load.carcasses.size
-  claim every carcass, animals in result {
-    every animal in animals { could_be(load, animal, carcass) }
-  }
-
-  claim every carcass, animals in result {
-    every animal in 0..load.animals.size {
-      if could_be(load, animal, carcass) { animals.has(animal) }
-    }
-  }
+  claim are_candidates(load, result)
 
   unmatched = List
     .filled_by(load.animals.size, animal => animal)

@@ -9,11 +9,11 @@ import ./credit {
 }
 import ./doubts { Doubt }
 import ./evidence { is_certain, is_heavy_enough }
-import ./grouping { Group, covers_all }
+import ./grouping { Group }
 import ./load { Load, sum_by_farm }
 import ./ownership {
-  Ownership, could_be, counts_heads, counts_missing, explains, has_stakes, may_be_missing,
-  parts_earning,
+  Ownership, could_be, counts_heads, counts_missing, explains, explains_all, finds_missing,
+  has_stakes, held_carcasses, is_held, is_waiting, waiting_animals, may_be_missing, parts_earning,
 }
 import ./pricing { PricedCarcass }
 import ./problem { Problem }
@@ -63,18 +63,25 @@ pub fn settle(load: Load, may_hold: Bool = false) -> Settlement {
     every statement in result.statements { adds_up(statement) }
   }
 
-  // Every carcass is credited once.
+  // Each farm's payments are taken off what it's due.
+  claim if succeeds { result.statements.map(one => one.paid) == load.paid }
+
+  // Every carcass is either credited once or held.
+  claim if succeeds { lists_held(load, result.held) }
   claim if succeeds {
-    every carcass in load.carcasses { is_credited_once(result.statements, carcass) }
+    every at in 0..load.carcasses.size { is_credited_or_held(load, result.statements, at) }
   }
 
-  // Payouts plus freight equal the buyer's total.
+  // Payouts, held amounts and freight add up to the buyer's total.
   claim if succeeds {
     result.buyer_total == load.buyer_total and result.freight == load.freight
   }
 
   claim if succeeds {
-    result.statements.sum(one => one.payout.units) + load.freight.units == load.buyer_total.units
+    result.statements.sum(one => one.payout.units)
+        + result.held.sum(one => one.amount.units)
+        + load.freight.units
+      == load.buyer_total.units
   }
 
   // A total that the buyer didn't give isn't passed off as theirs.
@@ -88,27 +95,50 @@ pub fn settle(load: Load, may_hold: Bool = false) -> Settlement {
   // A farm shares only in a carcass that one of its animals could be.
   claim if succeeds { only_possible_owners(load, result.statements) }
 
-  // A load is settled only if something explains it, and is never refused as unexplained if so.
+  // The rules below that are about every way the trip could have gone are about at least one.
   claim if succeeds {
-    any chosen: List<Int> { explains(load, chosen) }
+    any chosen: List<Int?> { explains(load, chosen) }
   }
 
-  claim every chosen: List<Int> {
-    if explains(load, chosen) { succeeds or fails Problem.unbalanced }
+  // Unless it may be held, a load is settled only if something explains all of it. It's never
+  // refused as unexplained if either is so.
+  claim if succeeds and not may_hold {
+    any chosen: List<Int?> { explains_all(load, chosen) }
   }
 
-  // However the trip really went, each carcass is on its owner's statement.
+  claim if may_hold { succeeds or fails Problem.unbalanced }
+  claim every chosen: List<Int?> {
+    if explains_all(load, chosen) { succeeds or fails Problem.unbalanced }
+  }
+
+  // However the trip really went, each carcass that isn't held is on its owner's statement.
   claim if succeeds {
-    every chosen: List<Int> {
+    every chosen: List<Int?> {
       if explains(load, chosen) { every_owner_shares(load, chosen, result.statements) }
     }
   }
 
-  // The money follows stakes in which each animal is one head, or less if it may be missing. No
-  // animal has a stake in a carcass that it's too light to have made.
+  // A farm is told which of its animals are waiting, and sees what's held if it may be the farm's.
+  claim if succeeds {
+    every statement in result.statements { reports_waiting(load, statement) }
+  }
+
+  claim if succeeds {
+    every chosen: List<Int?> {
+      if explains(load, chosen) {
+        every statement in result.statements { shows_held(load, chosen, result.held, statement) }
+      }
+    }
+  }
+
+  // The money follows stakes in which each animal is one head, or less if it's waiting or may be
+  // missing. No animal has a stake in a carcass that it's too light to have made, and one that's
+  // set aside has none but in its agreed carcass.
   claim if succeeds {
     any stakes: List<List<Stake>> {
-      is_divided_by(load, stakes, result.statements) and none_is_too_light(load, stakes)
+      is_divided_by(load, stakes, result.statements)
+        and none_is_too_light(load, stakes)
+        and keeps_set_aside(load, stakes)
     }
   }
 
@@ -120,14 +150,14 @@ pub fn settle(load: Load, may_hold: Bool = false) -> Settlement {
   // However the trip really went, each missing animal is reported to its farm, and each report's
   // count is right.
   claim if succeeds {
-    every chosen: List<Int> {
+    every chosen: List<Int?> {
       if explains(load, chosen) {
         every statement in result.statements { reports_missing(load, chosen, statement) }
       }
     }
   }
 
-  // An identified animal's proceeds are never pooled.
+  // An identified animal's proceeds are never pooled or held. That includes an agreed one's.
   claim if succeeds {
     every carcass in 0..load.carcasses.size {
       every animal in 0..load.animals.size {
@@ -142,25 +172,30 @@ pub fn settle(load: Load, may_hold: Bool = false) -> Settlement {
   divided = divide_carcasses(load, owners)
   held = owners.held.map(at => hold(load.carcasses[at]))
   statements = write_statements(load, divided, owners, held)
-  proof each_carcass_is_credited_once(load, divided, statements)
-  proof payouts_add_up(load, divided, statements)
   proof only_possible_owners_share(load, divided, statements)
+  proof each_carcass_is_credited_once(load, divided, statements)
+  prove lists_held(load, held)
+  proof payouts_add_up(load, divided, statements, held)
   proof identified_are_paid_whole(load, statements)
-  prove every chosen: List<Int> {
+  prove every chosen: List<Int?> {
     if explains(load, chosen) { every_owner_shares(load, chosen, statements) }
   } by {
     stakes_are_credited(load, owners.stakes, divided, statements, chosen)
   }
 
   prove every statement in statements {
-    every chosen: List<Int> {
-      if explains(load, chosen) { reports_missing(load, chosen, statement) }
+    every chosen: List<Int?> {
+      if explains(load, chosen) {
+        reports_missing(load, chosen, statement) and shows_held(load, chosen, held, statement)
+      }
     }
   } by {
+    held_are_shown(load, owners, held, statement, chosen)
     missing_are_reported(load, owners.groups, statement, chosen)
   }
 
   proof stakes_are_heavy_enough(load, owners.stakes)
+  proof set_aside_have_no_other_stake(load, owners.stakes)
   proof money_follows_stakes(load, owners, divided, statements)
   prove every farm, statement in statements { is_not_overpaid(load, statement) } by {
     farm_is_not_overpaid(load, owners.stakes, divided, farm, statement)
@@ -176,17 +211,18 @@ pub fn settle(load: Load, may_hold: Bool = false) -> Settlement {
   }
 }
 
+// Holding changes nothing in a load that settles without it.
+pub proof fn holding_changes_nothing(load: Load) {
+  claim if settle(load, may_hold: false) returns plain { settle(load, may_hold: true) == plain }
+}
+
 fn hold(priced: PricedCarcass) -> Held {
   Held { carcass: priced.carcass.id, amount: priced.gross - priced.penalties }
 }
 
 // Returns a row for each carcass, with a cell for each farm.
 fn divide_carcasses(load: Load, owners: Ownership) -> List<List<Credit?>> {
-  proved require owners.stakes.size == load.carcasses.size
-  proved require every carcass, stakes in owners.stakes {
-    every stake in stakes { could_be(load, stake.animal, carcass) }
-  }
-
+  proved require counts_heads(load, owners.stakes)
   claim is_division(load, result), credits_every_stake(load, owners.stakes, result)
   claim rows_follow_stakes(load, owners.stakes, result)
 
@@ -208,11 +244,13 @@ fn write_statements(
   held: [Held],
 ) -> List<Statement> {
   claim result.map(one => one.farm) == load.farms
+  claim result.map(one => one.paid) == load.paid
   claim are_columns(result, divided)
   claim every statement in result { adds_up(statement) }
   claim result.sum(one => one.freight.units) == load.freight.units
   claim every statement in result { is_charged_for_its_animals(load, statement) }
   claim every statement in result { reports_groups(load, owners.groups, statement) }
+  claim every statement in result { reports_held(load, owners, held, statement) }
 
   // Freight goes by live weight loaded, since a missing animal took up room too.
   weights = load.farms.map(farm => live_weight(load, farm).units)
@@ -256,6 +294,7 @@ fn statement_for(
   held: [Held],
 ) -> Statement {
   claim result.farm == farm and result.credits == old credits and result.freight == freight
+  claim result.paid == paid, reports_held(load, owners, held, result)
   claim adds_up(result), reports_groups(load, owners.groups, result)
   claim result.live_weight.units == weight_loaded(load, farm)
   claim result.head_loaded == load.animals.count(animal => animal.farm == farm)
@@ -281,8 +320,12 @@ fn statement_for(
   }
 }
 
-fn own_tags(load: Load, animals: [Int], farm: Str) -> List<Tag> {
-  animals.filter(at => load.animals[at].farm == farm).map(at => load.animals[at].tag)
+fn own_tags(load: Load, positions: [Int], farm: Str) -> List<Tag> {
+  claim result == tags_of_farm(load, positions, farm)
+
+  animals = positions.map(at => load.animals[at])
+  prove identical(animals, animals_at(load, positions))
+  animals.filter(animal => animal.farm == farm).map(animal => animal.tag)
 }
 
 // Whether the farm has an animal that's waiting, or that may be missing and isn't known to be.

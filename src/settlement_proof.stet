@@ -5,10 +5,10 @@ part of settlement
 
 // The table.
 
-spec fn is_row(load: Load, carcass: PricedCarcass, row: [Credit?]) -> Bool {
+spec fn is_row(load: Load, carcass: PricedCarcass, is_empty: Bool, row: [Credit?]) -> Bool {
   row.size == load.farms.size
-    and row.sum(gross_cents) == carcass.gross.units
-    and row.sum(penalty_cents) == carcass.penalties.units
+    and row.sum(gross_cents) == (if is_empty { 0 } else { carcass.gross.units })
+    and row.sum(penalty_cents) == (if is_empty { 0 } else { carcass.penalties.units })
     and every farm, cell in row {
       if cell is some(one) {
         one.whole == carcass and may_share(load, load.farms[farm], carcass)
@@ -18,7 +18,7 @@ spec fn is_row(load: Load, carcass: PricedCarcass, row: [Credit?]) -> Bool {
 
 spec fn is_division(load: Load, rows: [List<Credit?>]) -> Bool {
   rows.size == load.carcasses.size
-    and every at, row in rows { is_row(load, load.carcasses[at], row) }
+    and every at, row in rows { is_row(load, load.carcasses[at], is_held(load, at), row) }
 }
 
 spec fn credits_every_stake(load: Load, stakes: [List<Stake>], rows: [List<Credit?>]) -> Bool {
@@ -118,39 +118,74 @@ proof fn sum_of_carcass(
 // The rules.
 
 proof fn each_carcass_is_credited_once(load: Load, rows: [List<Credit?>], statements: [Statement]) {
+  require only_possible_owners(load, statements)
   require is_division(load, rows), are_columns(statements, rows), statements.size == load.farms.size
-  claim every at in 0..load.carcasses.size { is_credited_once(statements, load.carcasses[at]) } by {
+  claim every at in 0..load.carcasses.size { is_credited_or_held(load, statements, at) } by {
     sum_of_carcass(load, rows, statements, at, one => one.gross.units)
     sum_of_carcass(load, rows, statements, at, one => one.penalties.units)
   }
 }
 
-proof fn payouts_add_up(load: Load, rows: [List<Credit?>], statements: [Statement]) {
+spec fn net_cents(load: Load, at: Int) -> Int {
+  if load.carcasses.get(at) is some(priced) {
+    priced.gross.units - priced.penalties.units
+  } else {
+    0
+  }
+}
+
+spec fn credited_cents(load: Load) -> Int {
+  range_list(0, load.carcasses.size)
+    .sum(at => if is_held(load, at) { 0 } else { net_cents(load, at) })
+}
+
+proof fn credited_add_up(load: Load, rows: [List<Credit?>], statements: [Statement]) {
   require is_division(load, rows), are_columns(statements, rows), statements.size == load.farms.size
   require every statement in statements { adds_up(statement) }
-  claim statements.sum(one => one.payout.units) + statements.sum(one => one.freight.units)
-    == load.buyer_total.units
+  claim statements.sum(one => one.gross.units) - statements.sum(one => one.penalties.units)
+    == credited_cents(load)
 
   sum_by_carcass(rows, statements, one => one.gross.units)
   sum_by_carcass(rows, statements, one => one.penalties.units)
+  prove statements.sum(one => one.gross.units) == rows.sum(row => row.sum(gross_cents))
+  prove statements.sum(one => one.penalties.units) == rows.sum(row => row.sum(penalty_cents))
+  prove rows.sum(row => row.sum(gross_cents) - row.sum(penalty_cents))
+    == rows.sum(row => row.sum(gross_cents)) - rows.sum(row => row.sum(penalty_cents))
   sums_agree(
     rows,
-    load.carcasses,
-    row => row.sum(cell => amount_in(cell, one => one.gross.units)),
-    each => each.gross.units,
+    range_list(0, load.carcasses.size),
+    row => row.sum(gross_cents) - row.sum(penalty_cents),
+    at => if is_held(load, at) { 0 } else { net_cents(load, at) },
   )
+}
+
+proof fn held_add_up(load: Load, held: [Held]) {
+  require lists_held(load, held)
+  claim held.sum(one => one.amount.units) + credited_cents(load) == load.buyer_total.units
+
+  all = range_list(0, load.carcasses.size)
+  sums_agree(held, held_carcasses(load), one => one.amount.units, at => net_cents(load, at))
+  prove held.sum(one => one.amount.units)
+    == all.sum(at => if is_held(load, at) { net_cents(load, at) } else { 0 })
   sums_agree(
-    rows,
     load.carcasses,
-    row => row.sum(cell => amount_in(cell, one => one.penalties.units)),
-    each => each.penalties.units,
+    all,
+    each => each.gross.units - each.penalties.units,
+    at => net_cents(load, at),
   )
-  prove statements.sum(one => one.gross.units) == load.carcasses.sum(each => each.gross.units)
-  prove statements.sum(one => one.penalties.units)
-    == load.carcasses.sum(each => each.penalties.units)
-  prove load.buyer_total.units
-    == load.carcasses.sum(each => each.gross.units)
-      - load.carcasses.sum(each => each.penalties.units)
+}
+
+proof fn payouts_add_up(load: Load, rows: [List<Credit?>], statements: [Statement], held: [Held]) {
+  require is_division(load, rows), are_columns(statements, rows), statements.size == load.farms.size
+  require every statement in statements { adds_up(statement) }
+  require lists_held(load, held)
+  claim statements.sum(one => one.payout.units)
+      + statements.sum(one => one.freight.units)
+      + held.sum(one => one.amount.units)
+    == load.buyer_total.units
+
+  credited_add_up(load, rows, statements)
+  held_add_up(load, held)
   prove statements.sum(one => one.payout.units) + statements.sum(one => one.freight.units)
     == statements.sum(one => one.gross.units) - statements.sum(one => one.penalties.units)
 }
@@ -166,11 +201,11 @@ proof fn stakes_are_credited(
   stakes: [List<Stake>],
   rows: [List<Credit?>],
   statements: [Statement],
-  chosen: [Int],
+  chosen: [Int?],
 ) {
   require credits_every_stake(load, stakes, rows), are_columns(statements, rows)
   require statements.map(one => one.farm) == load.farms
-  require explains(load, chosen), has_stakes(chosen, stakes)
+  require explains(load, chosen), has_stakes(load, chosen, stakes)
   claim every_owner_shares(load, chosen, statements)
 }
 
@@ -180,7 +215,7 @@ proof fn identified_is_paid_whole(load: Load, statements: [Statement], animal: I
     0 <= at < load.carcasses.size,
     is_certain(load, animal, at)
   require statements.map(one => one.farm) == load.farms
-  require only_possible_owners(load, statements), is_credited_once(statements, load.carcasses[at])
+  require only_possible_owners(load, statements), is_credited_or_held(load, statements, at)
   claim is_all_paid_to(statements, load.animals[animal].farm, load.carcasses[at])
 
   carcass = load.carcasses[at]
@@ -188,6 +223,7 @@ proof fn identified_is_paid_whole(load: Load, statements: [Statement], animal: I
 
   // A carcass that's certainly one animal can't be any other.
   evidence.certain_is_unique(load, animal, at)
+  ownership.identified_is_not_held(load, animal, at)
   prove every farm in load.farms {
     if may_share(load, farm, carcass) { farm == owner }
   }
@@ -206,7 +242,7 @@ proof fn identified_is_paid_whole(load: Load, statements: [Statement], animal: I
 
 proof fn identified_are_paid_whole(load: Load, statements: [Statement]) {
   require statements.map(one => one.farm) == load.farms, only_possible_owners(load, statements)
-  require every carcass in load.carcasses { is_credited_once(statements, carcass) }
+  require every at in 0..load.carcasses.size { is_credited_or_held(load, statements, at) }
   claim every carcass in 0..load.carcasses.size {
     every animal in 0..load.animals.size {
       if is_certain(load, animal, carcass) {
@@ -253,7 +289,7 @@ spec fn reports_groups(load: Load, groups: [Group], statement: Statement) -> Boo
 }
 
 // No two animals have the same tag, so counting tags is counting animals.
-proof fn count_by_tag(load: Load, positions: [Int], chosen: [Int]) {
+proof fn count_by_tag(load: Load, positions: [Int], chosen: [Int?]) {
   require every at in positions { 0 <= at < load.animals.size }
   claim animals_at(load, positions).count(animal => is_absent(load, chosen, animal.tag))
     == positions.count(at => not chosen.has(at))
@@ -270,9 +306,8 @@ proof fn count_own_and_others(animals: [Animal], farm: Str, is_counted: fn(Tag) 
     == animals.count(animal => is_counted(animal.tag))
 }
 
-proof fn missing_are_reported(load: Load, groups: [Group], statement: Statement, chosen: [Int]) {
-  require covers_all(groups, load.animals.size), reports_groups(load, groups, statement)
-  require every group in groups { counts_missing(load, group, chosen) }
+proof fn missing_are_reported(load: Load, groups: [Group], statement: Statement, chosen: [Int?]) {
+  require finds_missing(load, groups, chosen), reports_groups(load, groups, statement)
   claim reports_missing(load, chosen, statement)
 
   prove every group in groups {
@@ -318,6 +353,44 @@ proof fn doubtful_animal_is_reported(load: Load, groups: [Group], statement: Sta
   }
 }
 
+// What's held.
+
+spec fn reports_held(load: Load, owners: Ownership, held: [Held], statement: Statement) -> Bool {
+  statement.waiting == tags_of_farm(load, owners.waiting, statement.farm)
+    and every at, animal in load.animals {
+      if animal.farm == statement.farm
+          and (owners.waiting.has(at)
+            or (may_be_missing(owners.groups, at) and not load.agreed.is_set_aside[at])) {
+        statement.held == held
+      }
+    }
+}
+
+proof fn held_are_shown(
+  load: Load,
+  owners: Ownership,
+  held: [Held],
+  statement: Statement,
+  chosen: [Int?],
+) {
+  require owners.waiting == waiting_animals(load), reports_held(load, owners, held, statement)
+  require explains(load, chosen), finds_missing(load, owners.groups, chosen)
+  claim shows_held(load, chosen, held, statement)
+
+  prove every at in 0..load.animals.size { chosen.has(at) or may_be_missing(owners.groups, at) }
+  prove every at in 0..load.animals.size {
+    if is_waiting(load, at) { owners.waiting.has(at) }
+  } by {
+    prove range_list(0, load.animals.size)[at] == at
+  }
+
+  prove every carcass, found in chosen {
+    if found is some(animal) and is_held(load, carcass) {
+      0 <= animal < load.animals.size and is_waiting(load, animal)
+    }
+  }
+}
+
 // The sizes of the shares.
 
 proof fn column_follows_stakes(
@@ -345,6 +418,7 @@ proof fn money_follows_stakes(
   require every statement in statements { reports_groups(load, owners.groups, statement) }
   require every animal in 0..load.animals.size {
     may_be_missing(owners.groups, animal)
+      or is_waiting(load, animal)
       or is_one_head(parts_earning(owners.stakes, animal), load.animals.size)
   }
 
@@ -368,6 +442,31 @@ proof fn money_follows_stakes(
 proof fn stakes_are_heavy_enough(load: Load, stakes: [List<Stake>]) {
   require counts_heads(load, stakes)
   claim none_is_too_light(load, stakes)
+
+  prove every at, priced in load.carcasses {
+    every stake in stakes[at] {
+      if is_certain(load, stake.animal, at) {
+        is_heavy_enough(load.animals[stake.animal], priced.carcass, load.dressing)
+      }
+    }
+  } by {
+    evidence.tags_decide(load, stake.animal, at)
+  }
+}
+
+proof fn set_aside_have_no_other_stake(load: Load, stakes: [List<Stake>]) {
+  require counts_heads(load, stakes)
+  claim keeps_set_aside(load, stakes)
+
+  prove every at, agreed in load.agreed.animal_of {
+    every stake in stakes[at] {
+      if is_certain(load, stake.animal, at) {
+        agreed == stake.animal or not load.agreed.is_set_aside[stake.animal]
+      }
+    }
+  } by {
+    evidence.tags_decide(load, stake.animal, at)
+  }
 }
 
 // Head paid for.

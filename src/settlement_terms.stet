@@ -15,12 +15,37 @@ spec fn is_credited_once(statements: [Statement], carcass: PricedCarcass) -> Boo
     and statements.sum(one => penalties_on(one, carcass)) == carcass.penalties.units
 }
 
-// Whether this is a carcass of the load, and one of the farm's animals could be it.
+spec fn is_credited_or_held(load: Load, statements: [Statement], at: Int) -> Bool {
+  0 <= at < load.carcasses.size
+    and if is_held(load, at) {
+      every statement in statements {
+        every one in statement.credits { one.whole != load.carcasses[at] }
+      }
+    } else {
+      is_credited_once(statements, load.carcasses[at])
+    }
+}
+
+// Whether these are the carcasses that have to be held, in order, at their value less penalties.
+spec fn lists_held(load: Load, held: [Held]) -> Bool {
+  held.size == held_carcasses(load).size and every i, at in held_carcasses(load) {
+    load.carcasses.get(at) is some(priced)
+      and held[i].carcass == priced.carcass.id
+      and held[i].amount.units == priced.gross.units - priced.penalties.units
+  }
+}
+
+// Whether this is a carcass of the load that isn't held, and one of the farm's animals that isn't
+// waiting could be it.
 spec fn may_share(load: Load, farm: Str, whole: PricedCarcass) -> Bool {
   any carcass in 0..load.carcasses.size {
-    load.carcasses[carcass] == whole and any animal in 0..load.animals.size {
-      load.animals[animal].farm == farm and could_be(load, animal, carcass)
-    }
+    load.carcasses[carcass] == whole
+      and not is_held(load, carcass)
+      and any animal in 0..load.animals.size {
+        load.animals[animal].farm == farm
+          and could_be(load, animal, carcass)
+          and not is_waiting(load, animal)
+      }
   }
 }
 
@@ -37,10 +62,12 @@ spec fn has_credit(statements: [Statement], whole: PricedCarcass, animal: Animal
 }
 
 // `chosen` has the animal that each carcass came from, in one way that the trip could have gone.
-spec fn every_owner_shares(load: Load, chosen: [Int], statements: [Statement]) -> Bool {
-  chosen.size == load.carcasses.size and every carcass, animal in chosen {
-    0 <= animal < load.animals.size
-      and has_credit(statements, load.carcasses[carcass], load.animals[animal])
+spec fn every_owner_shares(load: Load, chosen: [Int?], statements: [Statement]) -> Bool {
+  chosen.size == load.carcasses.size and every carcass, found in chosen {
+    is_held(load, carcass)
+      or (found is some(animal)
+        and 0 <= animal < load.animals.size
+        and has_credit(statements, load.carcasses[carcass], load.animals[animal]))
   }
 }
 
@@ -64,7 +91,9 @@ spec fn is_divided_by(load: Load, stakes: [List<Stake>], statements: [Statement]
     and every statement in statements { is_paid_by(load, stakes, statement) }
     and every statement in statements {
       every at, animal in load.animals {
-        if animal.farm == statement.farm and not is_reported(statement, animal) {
+        if animal.farm == statement.farm
+            and not is_reported(statement, animal)
+            and not is_waiting(load, at) {
           is_one_head(parts_earning(stakes, at), load.animals.size)
         }
       }
@@ -76,6 +105,14 @@ spec fn none_is_too_light(load: Load, stakes: [List<Stake>]) -> Bool {
     every stake in stakes[at] {
       load.animals.get(stake.animal) is some(animal)
         and is_heavy_enough(animal, priced.carcass, load.dressing)
+    }
+  }
+}
+
+spec fn keeps_set_aside(load: Load, stakes: [List<Stake>]) -> Bool {
+  stakes.size == load.carcasses.size and every at, agreed in load.agreed.animal_of {
+    every stake in stakes[at] {
+      load.agreed.is_set_aside.get(stake.animal) == false or agreed == stake.animal
     }
   }
 }
@@ -95,11 +132,13 @@ spec fn is_not_overpaid(load: Load, statement: Statement) -> Bool {
 }
 
 // Whether the animal with this tag became no carcass, if the trip went this way.
-spec fn is_absent(load: Load, chosen: [Int], tag: Tag) -> Bool {
-  every animal in chosen { load.animals.get(animal)?.tag != tag }
+spec fn is_absent(load: Load, chosen: [Int?], tag: Tag) -> Bool {
+  every found in chosen {
+    if found is some(animal) { load.animals.get(animal)?.tag != tag }
+  }
 }
 
-spec fn reports_missing(load: Load, chosen: [Int], statement: Statement) -> Bool {
+spec fn reports_missing(load: Load, chosen: [Int?], statement: Statement) -> Bool {
   every at, animal in load.animals {
     if animal.farm == statement.farm and not chosen.has(at) { is_reported(statement, animal) }
   }
@@ -111,11 +150,37 @@ spec fn reports_missing(load: Load, chosen: [Int], statement: Statement) -> Bool
     }
 }
 
+spec fn tags_of_farm(load: Load, animals: [Int], farm: Str) -> [Tag] {
+  animals_at(load, animals).filter(animal => animal.farm == farm).map(animal => animal.tag)
+}
+
+spec fn reports_waiting(load: Load, statement: Statement) -> Bool {
+  statement.waiting == tags_of_farm(load, waiting_animals(load), statement.farm)
+}
+
+// If the trip went this way, and one of the farm's animals is a held carcass, or has no carcass
+// though the records don't say so, the farm is shown all that's held.
+spec fn shows_held(load: Load, chosen: [Int?], held: [Held], statement: Statement) -> Bool {
+  every at, animal in load.animals {
+    if animal.farm == statement.farm and not chosen.has(at) and not load.agreed.is_set_aside[at] {
+      statement.held == held
+    }
+  }
+    and every carcass, found in chosen {
+      if found is some(animal)
+          and farm_of(load, animal) == statement.farm
+          and is_held(load, carcass) {
+        statement.held == held
+      }
+    }
+}
+
 spec fn adds_up(statement: Statement) -> Bool {
   statement.gross.units == statement.credits.sum(one => one.gross.units)
     and statement.penalties.units == statement.credits.sum(one => one.penalties.units)
     and statement.payout.units
       == statement.gross.units - statement.penalties.units - statement.freight.units
+    and statement.due.units == statement.payout.units - statement.paid.units
 }
 
 spec fn weight_loaded(load: Load, farm: Str) -> Int {
