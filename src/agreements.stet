@@ -86,6 +86,7 @@ pub fn resolve(records: Records, animals: [Animal], carcasses: [Carcass]) -> Agr
   }
 
   for done, tag in records.no_carcass {
+    // These only set more animals aside, and leave each agreement as it was.
     invariant is_as_written(found, records.agreed, records.no_carcass[..done], animals, carcasses)
     invariant is_possible(found, animals, carcasses, records.dressing)
 

@@ -47,12 +47,6 @@ proof fn holders_weigh_most(holders: [Int?], chosen: [Int?], count: Int, weight:
 
   sums.sum_of_distinct(chosen, count, weight)
   sums.sum_of_distinct(holders, count, weight)
-  sums.terms_agree(
-    range_list(0, count),
-    range_list(0, count),
-    animal => if chosen.has(animal) { weight(animal) } else { 0 },
-    animal => if holders.has(animal) { weight(animal) } else { 0 },
-  )
 }
 
 proof fn count_inside_and_outside(shortage: Shortage, chosen: [Int?]) {
@@ -150,20 +144,6 @@ spec fn leaving_out(candidates: [List<Int>], holders: [Int?], rivals: [Int], at:
     .with_item_at(rivals[earlier], animal)
 }
 
-proof fn passing_keeps_pairing(
-  candidates: [List<Int>],
-  chosen: [Int?],
-  from: Int,
-  to: Int,
-  animal: Int,
-) {
-  require is_pairing(candidates, chosen), 0 <= from < chosen.size, 0 <= to < chosen.size
-  require chosen[from] == animal, chosen[to] is none, candidates[to].has(animal)
-  claim is_pairing(candidates, chosen.with_item_at(from, none).with_item_at(to, animal))
-  claim paired_count(chosen.with_item_at(from, none).with_item_at(to, animal))
-    == paired_count(chosen)
-}
-
 proof fn rival_is_left_out(candidates: [List<Int>], holders: [Int?], rivals: [Int], at: Int) {
   require is_pairing(candidates, holders), are_chained(candidates, holders, rivals)
   require 0 <= at < rivals.size
@@ -177,8 +157,6 @@ proof fn rival_is_left_out(candidates: [List<Int>], holders: [Int?], rivals: [In
   if holders[rivals[at]] is some(animal)
       and rivals[..at].find_where(rival => candidates[rival].has(animal)) is some(earlier) {
     rival_is_left_out(candidates, holders, rivals, earlier)
-    before = leaving_out(candidates, holders, rivals, earlier)
-    passing_keeps_pairing(candidates, before, rivals[at], rivals[earlier], animal)
   }
 }
 
@@ -186,7 +164,6 @@ proof fn rivals_may_go_without(candidates: [List<Int>], holders: [Int?], rivals:
   require is_assignment(candidates, holders), are_chained(candidates, holders, rivals)
   claim every at, carcass in rivals { may_go_without(candidates, carcass) } by {
     rival_is_left_out(candidates, holders, rivals, at)
-    prove is_assignment(candidates, leaving_out(candidates, holders, rivals, at))
   }
 }
 

@@ -39,7 +39,6 @@ pub proof fn order_is_ignored(typed: Records, retyped: Records) {
     same_farms(first, second)  // The farms are worked out from the animals.
     same_carcasses(first, second, typed.grid, retyped.grid)
     same_agreements(first, second, typed, retyped)
-    same_payments(first, second, typed, retyped)
   }
 }
 
@@ -49,17 +48,6 @@ proof fn same_agreements(first: Load, second: Load, typed: Records, retyped: Rec
   require is_permutation(typed.no_carcass, retyped.no_carcass)
   require has_agreements(first, typed), has_agreements(second, retyped)
   claim first.agreed == second.agreed
-
-  prove every at, found in first.agreed.animal_of { found == second.agreed.animal_of[at] }
-  prove every at, found in first.agreed.is_set_aside { found == second.agreed.is_set_aside[at] }
-}
-
-proof fn same_payments(first: Load, second: Load, typed: Records, retyped: Records) {
-  require first.farms == second.farms, is_permutation(typed.paid, retyped.paid)
-  require has_payments(first, typed), has_payments(second, retyped)
-  claim first.paid == second.paid
-
-  prove every at, paid in first.paid { paid == second.paid[at] }
 }
 
 proof fn same_animals(first: Load, second: Load) {

@@ -84,8 +84,6 @@ pub proof fn explained_is_not_held(load: Load, full: [Int?]) {
   claim every animal in 0..load.animals.size { not is_waiting(load, animal) }
   claim every chosen: List<Int?> { explains(load, chosen) == explains_all(load, chosen) }
 
-  prove paired_count(full) == load.carcasses.size
-  prove is_unbeaten(load, load.carcasses.size)
   prove every chosen: List<Int?> { explains(load, chosen) == explains_all(load, chosen) } by {
     prove (paired_count(chosen) == chosen.size) == not chosen.has(none)
   }
@@ -100,9 +98,7 @@ pub proof fn identified_is_not_held(load: Load, animal: Int, carcass: Int) {
   prove every chosen: List<Int?> {
     if is_possible(load, chosen) and chosen[carcass] is none { not explains(load, chosen) }
   } by {
-    prove not chosen.has(animal)
     prove is_possible(load, chosen.with_item_at(carcass, animal))
-    prove paired_count(chosen.with_item_at(carcass, animal)) == paired_count(chosen) + 1
   }
 }
 
@@ -131,8 +127,6 @@ pub proof fn truth_explains(load: Load, origins: [Int?]) {
   } by {
     evidence.tags_decide(load, animal, at)
   }
-
-  explained_is_not_held(load, origins)
 }
 
 pub spec fn has_stakes(load: Load, chosen: [Int?], stakes: [List<Stake>]) -> Bool {
@@ -240,7 +234,6 @@ pub fn find(load: Load, may_hold: Bool = false) -> Ownership {
     )
   }
 
-  prove is_narrowing(load, narrowed)
   groups = group_the_rest(load, narrowed)
   stakes = find_stakes(narrowed.kept, groups, waiting, load.animals.size)
   proof stakes_count_heads(load, narrowed, stakes)

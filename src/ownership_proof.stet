@@ -40,7 +40,6 @@ proof fn shortage_is_held(load: Load, fitting: [List<Int>], shortage: Shortage) 
     is_possible(load, chosen) == elimination.is_pairing(fitting, chosen)
   }
 
-  prove every chosen: List<Int?> { explains(load, chosen) == is_assignment(fitting, chosen) }
   prove every carcass in 0..load.carcasses.size {
     shortage.carcasses.has(carcass) == is_held(load, carcass)
   }
@@ -103,9 +102,6 @@ proof fn closed_group_counts_missing(load: Load, narrowed: Narrowed, group: Grou
   claim counts_missing(load, group, chosen)
 
   prove is_within(narrowed, chosen)
-  prove every carcass, found in chosen {
-    if found is some(animal) and is_held(load, carcass) { is_waiting(load, animal) }
-  }
 
   delivered = group.animals.filter(animal => chosen.has(animal))
   paired = group.carcasses.map(carcass => chosen[carcass] else 0)

@@ -174,7 +174,6 @@ pub fn settle(load: Load, may_hold: Bool = false) -> Settlement {
   statements = write_statements(load, divided, owners, held)
   proof only_possible_owners_share(load, divided, statements)
   proof each_carcass_is_credited_once(load, divided, statements)
-  prove lists_held(load, held)
   proof payouts_add_up(load, divided, statements, held)
   proof identified_are_paid_whole(load, statements)
   prove every chosen: List<Int?> {

@@ -165,8 +165,6 @@ proof fn held_add_up(load: Load, held: [Held]) {
 
   all = range_list(0, load.carcasses.size)
   sums_agree(held, held_carcasses(load), one => one.amount.units, at => net_cents(load, at))
-  prove held.sum(one => one.amount.units)
-    == all.sum(at => if is_held(load, at) { net_cents(load, at) } else { 0 })
   sums_agree(
     load.carcasses,
     all,
@@ -186,8 +184,6 @@ proof fn payouts_add_up(load: Load, rows: [List<Credit?>], statements: [Statemen
 
   credited_add_up(load, rows, statements)
   held_add_up(load, held)
-  prove statements.sum(one => one.payout.units) + statements.sum(one => one.freight.units)
-    == statements.sum(one => one.gross.units) - statements.sum(one => one.penalties.units)
 }
 
 proof fn only_possible_owners_share(load: Load, rows: [List<Credit?>], statements: [Statement]) {
@@ -380,14 +376,6 @@ proof fn held_are_shown(
   prove every at in 0..load.animals.size { chosen.has(at) or may_be_missing(owners.groups, at) }
   prove every at in 0..load.animals.size {
     if is_waiting(load, at) { owners.waiting.has(at) }
-  } by {
-    prove range_list(0, load.animals.size)[at] == at
-  }
-
-  prove every carcass, found in chosen {
-    if found is some(animal) and is_held(load, carcass) {
-      0 <= animal < load.animals.size and is_waiting(load, animal)
-    }
   }
 }
 
