@@ -126,7 +126,7 @@ pub fn narrow(candidates: [List<Int>], animal_count: Size) -> Narrowed {
 
   shortage = list_shortage(candidates, holders, rivals)
   proof holders_are_largest(candidates, animal_count, holders, shortage)
-  proof rivals_may_go_without(candidates, holders, rivals)
+  proof rivals_may_go_without(candidates, animal_count, holders, rivals)
   prove every chosen: List<Int?> {
     if is_assignment(candidates, chosen) { stays_in_circles(circles, shortage, chosen) }
   } by {

@@ -87,6 +87,12 @@ proof fn no_pairing_is_larger(
   )
 }
 
+// An `every` or `any` over Lists only covers those that code could hold. These limits put each
+// pairing among them, which a project that imports the library has to be told.
+spec fn is_storable(candidates: [List<Int>], count: Int) -> Bool {
+  candidates.size <= Size.max_items() and count <= Int.max_value()
+}
+
 proof fn holders_are_largest(
   candidates: [List<Int>],
   count: Int,
@@ -94,6 +100,7 @@ proof fn holders_are_largest(
   shortage: Shortage,
 ) {
   require are_in_range(candidates, count), is_shortage(candidates, holders, shortage)
+  require is_storable(candidates, count)
   claim is_assignment(candidates, holders)
   claim every chosen: List<Int?> {
     if is_assignment(candidates, chosen) { fills_shortage(shortage, chosen) }
@@ -160,10 +167,19 @@ proof fn rival_is_left_out(candidates: [List<Int>], holders: [Int?], rivals: [In
   }
 }
 
-proof fn rivals_may_go_without(candidates: [List<Int>], holders: [Int?], rivals: [Int]) {
+proof fn rivals_may_go_without(
+  candidates: [List<Int>],
+  count: Int,
+  holders: [Int?],
+  rivals: [Int],
+) {
+  require are_in_range(candidates, count), is_storable(candidates, count)
   require is_assignment(candidates, holders), are_chained(candidates, holders, rivals)
   claim every at, carcass in rivals { may_go_without(candidates, carcass) } by {
     rival_is_left_out(candidates, holders, rivals, at)
+
+    // This is the assignment that leaves it out.
+    prove is_assignment(candidates, leaving_out(candidates, holders, rivals, at))
   }
 }
 

@@ -147,8 +147,38 @@ proof fn credited_add_up(load: Load, rows: [List<Credit?>], statements: [Stateme
 
   sum_by_carcass(rows, statements, one => one.gross.units)
   sum_by_carcass(rows, statements, one => one.penalties.units)
-  prove statements.sum(one => one.gross.units) == rows.sum(row => row.sum(gross_cents))
-  prove statements.sum(one => one.penalties.units) == rows.sum(row => row.sum(penalty_cents))
+
+  // These keep the search short.
+  prove statements.sum(one => one.gross.units) == rows.sum(row => row.sum(gross_cents)) by {
+    sums_agree(
+      statements,
+      statements,
+      one => one.gross.units,
+      one => one.credits.sum(each => each.gross.units),
+    )
+    sums_agree(
+      rows,
+      rows,
+      row => row.sum(cell => amount_in(cell, one => one.gross.units)),
+      row => row.sum(gross_cents),
+    )
+  }
+
+  prove statements.sum(one => one.penalties.units) == rows.sum(row => row.sum(penalty_cents)) by {
+    sums_agree(
+      statements,
+      statements,
+      one => one.penalties.units,
+      one => one.credits.sum(each => each.penalties.units),
+    )
+    sums_agree(
+      rows,
+      rows,
+      row => row.sum(cell => amount_in(cell, one => one.penalties.units)),
+      row => row.sum(penalty_cents),
+    )
+  }
+
   prove rows.sum(row => row.sum(gross_cents) - row.sum(penalty_cents))
     == rows.sum(row => row.sum(gross_cents)) - rows.sum(row => row.sum(penalty_cents))
   sums_agree(
