@@ -477,7 +477,7 @@ test "loads are held, agreed on and paid as the model says, and holding changes 
   }) > 50
 }
 
-test "the rest of a load is credited as it would be without what's held and waiting" {
+test "the rest of a load is credited as it would be without what's held, waiting and paid" {
   var rng = random.new(6)
   for _ in 0..1000 {
     // Taking a carcass away would change how the other scans are read.
@@ -486,6 +486,7 @@ test "the rest of a load is credited as it would be without what's held and wait
 
     settled = settle(Load(records), may_hold: true)
     records.carcasses.retain(carcass => not settled.held.any(one => one.carcass == carcass.id))
+    records.paid.clear()
     records.no_carcass.extend(settled.statements.flat_map(one => one.waiting))
     expect settle(Load(records)).statements.map(one => (one.credits, one.payout))
       == settled.statements.map(one => (one.credits, one.payout))
