@@ -2,16 +2,85 @@
 
 A library and a small command that divide the proceeds of a shared truck of cattle among its farms,
 even when tags were lost or misread. Each farm gets a statement with its carcasses, penalties,
-freight and missing animals.
+freight and missing animals. What can't be explained can be held, and paid once the farms agree.
 
 ## Running it
 
     stet build
     tmp/main demo/load.json           # prints demo/statements.txt
     tmp/main --json < demo/load.json  # the same settlement, for programs
+    tmp/main --hold demo/first.json   # pays what's clear, and holds the rest
 
 It exits with 1 if the records are refused, and says why. It exits with 2 for a wrong option or a
 file that can't be read, and with 3 if output was lost.
+
+## From first payment to last
+
+In [demo/first.json](demo/first.json), Ash, Birch and Cedar each load a steer of 600. Carcass 1 has
+Cedar's tag. Carcass 2 could be Ash's or Birch's, and carcass 3, at 380, is too far over the dressing
+range to fit either. So the load is refused, but with `--hold` the rest can be paid:
+
+```text
+$ tmp/main --hold demo/first.json
+== Ash: 1 head loaded, live weight 600 ==
+Carcass  Grade  Weight   Price  Share   Value  Penalties  Matched
+2        R      340.00  5.0000    50%  850.00       0.00  pooled, could be A1
+Missing: 1 of your A1 and other farms' B1
+Held: carcass 3, 1,900.00
+Carcasses  850.00
+Penalties    0.00
+Freight    -60.00
+Payout     790.00
+...
+== The whole load ==
+Payout to Ash         790.00
+Payout to Birch       790.00
+Payout to Cedar     1,690.00
+Held for carcass 3  1,900.00
+Freight               180.00
+Buyer's total       5,350.00
+```
+
+Those payouts are made. Later the farms agree that carcass 3 was Ash's A1, so
+[demo/last.json](demo/last.json) adds this to the same records:
+
+```json
+  "agreed": [{"tag": "A1", "carcass": "3"}],
+  "paid": [
+    {"farm": "Ash", "amount": 790},
+    {"farm": "Birch", "amount": 790},
+    {"farm": "Cedar", "amount": 1690}
+  ]
+```
+
+The whole load is settled afresh. Carcass 2 can now only be Birch's, and what's still due comes to the
+1,900.00 that was held:
+
+```text
+$ tmp/main demo/last.json
+== Ash: 1 head loaded, live weight 600 ==
+Carcass  Grade  Weight   Price  Share     Value  Penalties  Matched
+3        R      380.00  5.0000   100%  1,900.00       0.00  A1, by agreement
+Carcasses     1,900.00
+Penalties         0.00
+Freight         -60.00
+Payout        1,840.00
+Paid already   -790.00
+Still due     1,050.00
+...
+== The whole load ==
+Payout to Ash       1,840.00
+Payout to Birch     1,640.00
+Payout to Cedar     1,690.00
+Freight               180.00
+Buyer's total       5,350.00
+Still due to Ash    1,050.00
+Still due to Birch    850.00
+Still due to Cedar      0.00
+```
+
+A first payment isn't final. An agreement can move a pooled or scanned carcass to another farm, and a
+farm that was paid too much is then shown what it owes.
 
 ## Using the library
 
@@ -52,7 +121,8 @@ fn main() -> u8 {
 ```
 
 `proceeds.decode(input)` reads the same records from JSON, or fails with a `json.Error`. `settle` fails
-with a `Problem`, which you can match on. `statement_text` gives one farm's statement.
+with a `Problem`, which you can match on. `proceeds.settle(records, hold: true)` does what `--hold`
+does. `statement_text` gives one farm's statement.
 [proceeds.stet](proceeds.stet) lists every type.
 
 ## The records
@@ -68,13 +138,27 @@ unit, and have up to four decimal places. Other numbers have up to two. `?` mark
 | `dressing` | The `lowest` and `highest` percentage of its live weight that a carcass can plausibly weigh |
 | `freight` | The cost of the truck |
 | `buyer_total`? | What the buyer pays, after penalties. If it's given, the carcasses must come to exactly that |
+| `agreed`? | Each a `tag`, and the id of the `carcass` that the farms agree was that animal |
+| `no_carcass`? | The tags of animals that are known to have none |
+| `paid`? | Each a `farm` and an `amount` that it has had. They add up, and a negative one is money that it paid in |
+
+The last three may spell a tag, id or farm in any way that counts as the same. The records are refused
+if they name an unknown one, if `agreed` and `no_carcass` name one twice, or if an agreed carcass is
+too heavy for its animal, as for a scan.
 
 With no `buyer_total`, nothing checks the carcasses' sum, and the summary calls it `Total by the grid`.
 The JSON has that sum as `buyer_total` either way, followed by `total_stated`, true or false.
 
+After the load's `freight`, the JSON has `held`, a list of `carcass` and `amount`. Each statement ends
+with `waiting` (tags), `held` (ids), `paid` and `due`.
+
 ## How a load is settled
 
-1. **Tags.** A scan is ignored if the carcass is of the opposite sex, or is *too heavy*: more than 10
+1. **Agreements, then tags.** The animals and carcasses in `agreed` and `no_carcass` are *set aside*
+   with their scans, whatever their sex and weight. An agreed carcass is identified as its animal. An
+   animal with no carcass is missing, and no look-alike shares its loss.
+
+   A scan is ignored if the carcass is of the opposite sex, or is *too heavy*: more than 10
    points above the `highest` percentage of that animal's live weight, or heavier than the animal. A
    light carcass keeps its tag, since trimming makes those. Any other scan identifies an animal,
    unless another of that animal or carcass is as good. A scan that fits by sex and weight beats one
@@ -89,17 +173,24 @@ The JSON has that sum as `buyer_total` either way, followed by `total_stated`, t
    weight.
 3. **Elimination.** An animal is ruled out for a carcass if that would leave another carcass with no
    animal. If the animals can't account for every carcass, the load is refused.
+
+   With `--hold`, as many carcasses as possible are given a different animal each, and every carcass
+   that any such way leaves without one is *held*, at its value less penalties. An unmatched animal
+   that fits a held carcass is *waiting*: it shares in nothing, and isn't missing. A farm is shown all
+   the held carcasses if it has an animal that's waiting, or possibly missing and not in `no_carcass`.
 4. **Pooling.** A carcass that's still ambiguous is divided among the animals that it could be, along
    with its penalties. The shares are balanced so that each animal adds up to one head, counting its
    chance of being missing, and animals that fit alike get the same.
-5. **Freight** is divided by live weight loaded.
+5. **Freight** is divided by live weight loaded, and charged in full even if something is held.
+6. **The balance.** If `paid` lists anything, each farm is shown its payout less what it has had.
 
 [NOTES.md](NOTES.md) has the rules that must always hold, and the smaller ones.
 
 ## What's proved and what's tested
 
-Below, an *explanation* of a load gives each carcass a different animal that it could be, by steps 1
-and 2. The proofs are about calls that return, and they assume the claims of Stet's libraries.
+Below, an *explanation* of a load gives as many carcasses as possible a different animal that each
+could be, by steps 1 and 2. It's *full* if it leaves none out. The rules hold with or without `--hold`.
+The proofs are about calls that return, and they assume the claims of Stet's libraries.
 They take each tag, carcass id and farm's name to be written one way. Recognizing the same one in
 another spelling is only tested.
 
@@ -109,24 +200,32 @@ Of the checked and sorted records, or `Load`, that `settle` starts from:
 
 - Each carcass has exactly one row of the grid, and is worth its weight at that row's price, with
   half a cent going up. Its penalties are added up, and a stated total agrees to the cent.
-- Records that differ only in the order of their animals, carcasses or grid rows give the same
-  `Load`, and so the same settlement. That the order can't get records refused is only tested.
+- It has just the agreements that were written, and sets aside just the animals that were named. No
+  agreed carcass is too heavy for its animal. Each farm's payments are added up, and none is lost.
+- Records that differ only in the order of their animals, carcasses, grid rows or last three lists
+  give the same `Load`, and so the same settlement. That the order can't get records refused is only
+  tested.
 
 Of every settlement that `settle` returns:
 
-- Every carcass is credited once. The farms' parts add up to its value, and to its penalties.
-- Each farm has one statement, which adds up. Payouts plus freight equal the buyer's total, or if
-  none was stated, the carcasses' value after penalties. `total_stated` says which.
+- Every carcass is either credited once or held. The farms' parts of a credited one add up to its
+  value, and to its penalties. No farm has a part of a held one.
+- Each farm has one statement, which adds up, and is due its payout less its payments. Payouts, held
+  amounts and freight equal the buyer's total, or if none was stated, the carcasses' value after
+  penalties. `total_stated` says which.
+- If a load settles without `--hold`, it gets the same settlement with it.
 - A farm's freight is less than a cent from its share of the live weight loaded.
 - A farm shares in an unidentified carcass only if it has an unmatched animal that fits by sex and
-  weight.
-- An identified animal's value and penalties go whole to its farm, and no other farm has a part.
-- No animal is identified without its tag, or as two carcasses, and a tag that no other scan and
-  no reported sex disputes is believed, unless the carcass is too heavy.
+  weight, and isn't set aside or waiting.
+- An identified or agreed animal's value and penalties go whole to its farm. They aren't held, and no
+  other farm has a part.
+- No animal is identified without an agreement or its tag, or as two carcasses. A scan that's set aside
+  identifies nothing and disputes nothing. Any other tag that no scan and no reported sex disputes is
+  believed, unless the carcass is too heavy.
 - A set of scans is found to be settled just when it is, and its carcasses are identified in its one
   way.
-- If tags were only lost, and every sex and weight is plausible, what really happened is one of the
-  explanations.
+- If tags were only lost, every sex and weight is plausible, and what the farms agreed is true, what
+  really happened is one of the explanations.
 
 ### Checked on every call
 
@@ -134,13 +233,19 @@ Elimination uses a library that has no proof, and balancing uses floats, so each
 answer. It's proved that a settlement which gets past those checks keeps the rules below. That the
 checks pass is only tested: elimination would panic, and balancing would refuse the load.
 
-- A load is settled only if it has an explanation, and is refused as unexplained only if it has none.
-- Every possible owner shares: in any explanation, each carcass is on the statement of its animal's
-  farm, with that animal's tag. A very unlikely share can round to 0.00.
+- Without `--hold`, a load is settled only if it has a full explanation, and is refused as unexplained
+  only if it has none. With it, none is refused as unexplained.
+- Just the carcasses that some explanation leaves out are held, and just the animals that could be
+  those are listed as waiting.
+- Every possible owner shares: in any explanation, each carcass that isn't held is on the statement of
+  its animal's farm, with that animal's tag. A very unlikely share can round to 0.00.
+- A farm is shown all that's held if, in any explanation, one of its animals is a held carcass, or has
+  no carcass and isn't in `no_carcass`.
 - A farm's part of a carcass's value and penalties is less than a cent from its animals' stakes. The
   stakes in a carcass add up to one head. So do an animal's, or to less if it's reported as possibly
-  missing.
-- No animal has a stake in a carcass that's too heavy for it.
+  missing. One that's waiting has none.
+- No animal has a stake in a carcass that's too heavy for it. One that's set aside has none but in its
+  agreed carcass.
 - Nobody is paid for more head than they loaded, counting a carcass by the fraction of its value.
 - In any explanation, each animal with no carcass is reported to its farm, and each report has the
   right count.
@@ -154,18 +259,19 @@ Balancing is proved to end. It gives up after 1,000,000 rounds.
 
 - Against a model that tries every assignment, on thousands of small loads: which disputed tags are
   believed outside a settled set, which scans are listed, that a farm which elimination rules out has
-  no share, that an animal which can't be missing isn't reported, and how each credit says it was
-  matched.
+  no share, that an animal which can't be missing isn't reported, that one in `no_carcass` has a line
+  of its own, that no other farm is shown what's held, and how each credit says it was matched.
 - Against a plain model: the exact sizes of pooled shares, of the many that would add up, and their
   percentages.
 - On generated loads: that valid records are accepted, that the order of scans and penalties changes
   no amount, that balancing settles in a tenth of its rounds, that unrelated pools don't affect each
-  other, and that the text and the JSON have the settlement's amounts, and the right label for the
+  other, that the rest of a load is credited as it would be without what's held, that payments change
+  no payout, and that the text and the JSON have the settlement's amounts, and the right label for the
   total.
 - On generated names: that case, spacing, unseen characters and the way an accent is typed don't hide
-  a tag, or let a carcass or a farm be listed twice.
+  a tag, an agreement or a payment, or let a carcass or a farm be listed twice.
 - By examples: who gets an odd cent, that look-alikes get the same, reading and refusing records, the
-  layout of the text, exit codes, and using the library from another project, as shown above.
+  layout of the text, exit codes, reading older JSON, and the two payments and the import shown above.
 
 A load of 1,000 head with no tags takes under a second. If each carcass rules out just one more
 animal than the last, it takes about 5 seconds. The slowest load found is a single pool of barely

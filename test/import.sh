@@ -18,7 +18,7 @@ grep -q '^Total by the grid  3,450.00$' printed
 cp "$PROCEEDS/demo/load.json" src/load.json
 cat > src/main.stet <<'END'
 import json
-import farms/proceeds { Basis, Problem, Reason, Records, Settlement }
+import farms/proceeds { Agreement, Basis, Held, Payment, Problem, Reason, Records, Settlement, Tag }
 
 const demo: [u8] = embed "load.json"
 
@@ -42,6 +42,16 @@ fn is_wrong_total(records: Records) -> Bool {
   false
 }
 
+// With its live weight mistyped, C301 fits nothing, and carcass 4 is held until the farms agree.
+fn is_paid_twice(take records: Records) -> Bool {
+  records.animals[5].live_weight = 700
+  first = proceeds.settle(records, hold: true)
+  records.agreed = [Agreement { tag: Tag("C301"), carcass: "4" }]
+  records.paid = first.statements.map(one => Payment { farm: one.farm, amount: one.payout })
+  first.held == [Held { carcass: "4", amount: 2227.05 }]
+    and proceeds.settle(records).statements.sum(one => one.due) == 2227.05
+}
+
 fn is_malformed(input: Str) -> Bool {
   _ = proceeds.decode(input) catch e { return "{e}".contains("carcasses[2]") }
   false
@@ -53,6 +63,7 @@ fn main() -> u8 {
   if not check(settled) { return 2 }
   if not is_wrong_total(Records { ..records, buyer_total: 1 }) { return 3 }
   if not is_malformed(demo.utf8_lossy().replace("penalties", "penalty")) { return 4 }
+  if not is_paid_twice(records) { return 5 }
 
   Console.print(proceeds.settlement_text(settled).trim_end())
   0
