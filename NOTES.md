@@ -1,9 +1,20 @@
 # Notes
 
+## Open questions
+
+- The rule for correcting a scan doesn't ask whether its animal is free. Taken alone, it could make one
+  animal two carcasses, or give one to an animal in `no_carcass`, against rules 5, 10 and 12. Those
+  rules win: a scan isn't corrected if its animal is set aside, is identified as another carcass, or is
+  what another carcass's scan would be corrected to. In the last case neither is corrected. Should such
+  a scan have a reason of its own? Today it's listed as a tag that no animal was loaded with.
+- Should a correction outrank its animal's exact tag, if that was read elsewhere but tied? Today it
+  does, since a tie that isn't settled counts for nothing. All of those scans are listed.
+
 ## Rules that must always hold
 
-A carcass is *identified* if the farms agreed on its animal, or a scan of it is believed. An animal
-is *set aside* if it's in `agreed` or `no_carcass`. These hold with or without `--hold`.
+A carcass is *identified* if the farms agreed on its animal, or a scan of it is believed or
+corrected. An animal is *set aside* if it's in `agreed` or `no_carcass`. These hold with or without
+`--hold`.
 
 1. Every carcass is either credited once or held. The farms' parts of a credited one add up to its
    value and its penalties, and no farm has a part of a held one.
@@ -25,6 +36,8 @@ is *set aside* if it's in `agreed` or `no_carcass`. These hold with or without `
 12. An agreed carcass goes whole to the agreed animal's farm, and a set-aside animal shares in no
     other.
 13. What was paid already changes no payout. What's still due is the payout less that.
+14. A scan is corrected only to a tag that's one character off, of an animal that fits the carcass.
+15. Every corrected scan is listed for the farms to check.
 
 ## Other rules that a user would notice
 
@@ -37,9 +50,14 @@ is *set aside* if it's in `agreed` or `no_carcass`. These hold with or without `
   certainly missing earns nothing and still pays freight.
 - Tags are compared, and printed, in capitals and without spaces or characters that can't be seen.
   Accents count, however they were typed, and so do hyphens. Grades are compared exactly.
-- A tag that's nearly right counts for nothing: the carcass is treated as if it had none.
+- A tag that's nearly right counts for nothing unless it's corrected: the carcass is treated as if it
+  had none. A letter with all its accents is one character, and "ß" is the two of "SS". A blank scan
+  is a scan, so one beside it isn't the carcass's only one.
+- A scan that's one character from two animals that fit isn't corrected, even if one of them is set
+  aside or identified as another carcass. A correction never settles a tie, or leads to another.
 - A settled set of scans is believed as firmly as a single tag. If that leaves another carcass with
-  no animal, the load is refused, or that carcass is held. The same goes for an agreement.
+  no animal, the load is refused, or that carcass is held. The same goes for an agreement, and for a
+  corrected scan.
 - A steer reported as a bull, or a heifer as a cow, keeps its tag. Without a tag it doesn't fit.
 - Each scan that was ignored, or believed despite an odd fit, is listed after the statements. If a
   carcass is both too heavy and of the opposite sex, the sex is the reason given. On an agreed
