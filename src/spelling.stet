@@ -1,4 +1,4 @@
-// People and scanners write the same name in different ways.
+// People and scanners write the same name in different ways, and sometimes misread one.
 import unicode
 
 // What's left of a name without its case, the way that its accents were typed, or characters that
@@ -34,4 +34,26 @@ pub fn find_repeat(names: [Text]) -> (Text, Text)? {
   }
 
   none
+}
+
+// The characters that a person sees. A letter with its accents is one, even if Unicode has no
+// single code for it.
+pub fn characters(text: Str) -> List<Text> { unicode.graphemes(text).map(one => Text(one)) }
+
+// The two have the same length, and differ in just one place.
+pub spec fn differ_in_one(word: [Text], other: [Text]) -> Bool {
+  word.size == other.size and any slip in 0..word.size {
+    every at in 0..word.size { (word[at] != other[at]) == (at == slip) }
+  }
+}
+
+pub fn is_one_off(word: [Text], other: [Text]) -> Bool {
+  claim result == differ_in_one(word, other)
+
+  if word.size != other.size { return false }
+  for at, character in word {
+    if character != other[at] { return word[at + 1..] == other[at + 1..] }
+  }
+
+  false
 }

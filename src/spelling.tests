@@ -1,0 +1,28 @@
+import ./records { Tag }
+
+fn is_slip(scanned: Str, loaded: Str) -> Bool {
+  is_one_off(characters(Tag(scanned).code), characters(Tag(loaded).code))
+}
+
+test "one character may be misread, wherever it is and however the tag was typed" {
+  expect is_slip(each("XK4417", "UK4477", "UK441-", "uk 44i7"), "UK4417")
+}
+
+test "the same tag, or a dropped, extra, swapped or second character, isn't one off" {
+  expect not is_slip(each("uk 4417", "UK441", "K4417", "UK44177", "UK4471", "UK4400", ""), "UK4417")
+}
+
+test "a letter is one character with all its accents" {
+  // Unicode has no single code for the last two.
+  letter = each("Ö", "o\u{308}", "Я", "q\u{308}", "ẹ\u{301}")
+  expect is_slip("A{letter}1", "A01") and is_slip("A01", "A{letter}1")
+  expect not is_slip("A{letter}1", "A001")
+}
+
+test "an accent that's lost is one character misread" {
+  expect is_slip("AO1", "AÖ1") and is_slip("AQ1", "AQ\u{308}1")
+}
+
+test "characters are counted as they're printed, in capitals" {
+  expect is_slip("ß1", "S51") and not is_slip("ß1", "B1")
+}
