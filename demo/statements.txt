@@ -1,25 +1,22 @@
 == Ashgrove: 3 head loaded, live weight 1740 ==
 Carcass  Grade  Weight   Price  Share     Value  Penalties  Matched
 1        R      352.50  5.1200   100%  1,804.80       0.00  A101, by tag
-2        R      341.00  5.1200    50%    872.96       0.00  pooled, could be A102
-3        U      348.00  5.3000    50%    922.20      17.50  pooled, could be A102
-Penalty on carcass 3: bruising, 35.00 in all
+2        R      341.00  5.1200   100%  1,745.92       0.00  A102, by elimination
 Missing: A103
-Carcasses  3,599.96
-Penalties    -17.50
+Carcasses  3,550.72
+Penalties      0.00
 Freight     -192.89
-Payout     3,389.57
+Payout     3,357.83
 
 == Brook End: 2 head loaded, live weight 1290 ==
 Carcass  Grade  Weight   Price  Share     Value  Penalties  Matched
-2        R      341.00  5.1200    50%    872.96       0.00  pooled, could be B201
-3        U      348.00  5.3000    50%    922.20      17.50  pooled, could be B201
+3        U      348.00  5.3000   100%  1,844.40      35.00  B201, by corrected tag
 6        O      334.00  3.9000   100%  1,302.60       0.00  B202, by tag
 Penalty on carcass 3: bruising, 35.00 in all
-Carcasses  3,097.76
-Penalties    -17.50
+Carcasses  3,147.00
+Penalties    -35.00
 Freight     -143.00
-Payout     2,937.26
+Payout     2,969.00
 
 == Cold Hill: 2 head loaded, live weight 1300 ==
 Carcass  Grade  Weight   Price  Share     Value  Penalties  Matched
@@ -31,9 +28,9 @@ Freight     -144.11
 Payout     3,598.46
 
 == The whole load ==
-Payout to Ashgrove    3,389.57
-Payout to Brook End   2,937.26
+Payout to Ashgrove    3,357.83
+Payout to Brook End   2,969.00
 Payout to Cold Hill   3,598.46
 Freight                 480.00
 Buyer's total        10,405.29
-Check carcass 3: scan "B2O1" was ignored, since no animal was loaded with that tag
+Check carcass 3: scan "B2O1" was accepted, though one character was misread

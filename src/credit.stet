@@ -9,6 +9,7 @@ import ./sums { sums_agree }
 pub type Basis =
   | agreed       // the farms agreed that it was its animal
   | tag          // its animal's tag was read on it
+  | corrected    // it was, with one character misread
   | elimination  // no other farm's animal can be that one
   | pooled       // other farms' animals can too
 

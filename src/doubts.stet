@@ -12,6 +12,7 @@ pub table Reason | explanation: Str {
   contested      | "ignored, since another scan of that animal or this carcass is at least as good"
   overruled      | "ignored, since the farms agreed otherwise"
   odd_fit        | "accepted, though the weight or class doesn't fit that animal"
+  corrected      | "accepted, though one character was misread"
 }
 
 // `identified` has, for each carcass, the animal that it's known to be.
@@ -28,6 +29,8 @@ pub fn list(load: Load, identified: [Int?]) -> List<Doubt> {
 }
 
 fn reason_to_doubt(load: Load, carcass: Int, scanned: Tag, identified: Int?) -> Reason? {
+  if evidence.was_corrected(load, carcass, identified) { return :corrected }
+
   animal = load.animals.find_where(one => one.tag == scanned) else return :not_loaded
   match evidence.reading_in(load, animal, carcass) {
     :absent => panic("the tag is one of this carcass's scans")

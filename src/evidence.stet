@@ -1,5 +1,6 @@
 // What sex, weight, tags and agreements say about which animal a carcass was. Animals and carcasses
 // are named by their positions in the Load.
+import ./corrections
 import ./load { Load }
 import ./records { Animal, Carcass, Dressing }
 import ./ties { is_settled }
@@ -98,7 +99,7 @@ pub spec fn is_certain(load: Load, animal: Int, carcass: Int) -> Bool {
 }
 
 // Returns, for each carcass, the animal that it's agreed or shown by its tag to be, if there is
-// one.
+// one. That tag may be a corrected one.
 pub fn identify(load: Load) -> List<Int?> {
   claim result.size == load.carcasses.size
   claim every found in result {
@@ -114,6 +115,19 @@ pub fn identify(load: Load) -> List<Int?> {
     every second in 0..first { found is none or found != result[second] }
   }
 
+  believed = find_believed(load)
+  corrected = corrections.find(load, believed)
+  List.filled_by(load.carcasses.size, carcass => believed[carcass] else corrected[carcass])
+}
+
+// Whether the carcass's scan was corrected, given the animal that `identify` found for it.
+pub fn was_corrected(load: Load, carcass: Int, identified: Int?) -> Bool {
+  identified is some(animal)
+    and load.agreed.animal_of[carcass] is none
+    and not load.carcasses[carcass].carcass.scans.has(load.animals[animal].tag)
+}
+
+fn find_believed(load: Load) -> List<Int?> {
   settled = ties.settle_sets(load)
   List.filled_by(
     load.carcasses.size,

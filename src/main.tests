@@ -23,7 +23,7 @@ test "--json prints the settlement for programs" with scenarios {
   with_tool(() => {
     run = run_command("--json load.json")
     expect json.decode<Settlement>(run.stdout).statements.map(statement => statement.payout)
-      == [3389.57, 2937.26, 3598.46]
+      == [3357.83, 2969.00, 3598.46]
   })
 }
 

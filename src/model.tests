@@ -188,7 +188,7 @@ fn remaining(records: Records) -> Records {
   )
 }
 
-fn is_identified(records: Records, animal: Animal, carcass: Carcass) -> Bool {
+fn is_believed(records: Records, animal: Animal, carcass: Carcass) -> Bool {
   if is_agreed(records, animal, carcass) { return true }
   if not carcass.scans.has(animal.tag) { return false }
 
@@ -196,6 +196,38 @@ fn is_identified(records: Records, animal: Animal, carcass: Carcass) -> Bool {
   rest.animals.has(animal)
     and rest.carcasses.has(carcass)
     and (beats_its_rivals(rest, animal, carcass) or is_settled_by_set(rest, animal, carcass))
+}
+
+// The generated tags are all ASCII, so a byte is a character.
+fn is_one_off(scan: Tag, tag: Tag) -> Bool {
+  scan.code.size == tag.code.size
+    and List.filled_by(tag.code.size, at => scan.code[at] != tag.code[at]).count(is_slip => is_slip)
+      == 1
+}
+
+// The animal that the carcass's scan would be corrected to, if no other carcass mattered.
+fn suggested_for(records: Records, carcass: Carcass) -> Animal? {
+  [scan] = Set.of(carcass.scans).keys() else return none
+  if records.animals.any(one => one.tag == scan or is_believed(records, one, carcass)) {
+    return none
+  }
+
+  [only] = records.animals.filter(one => is_plausible(one, carcass) and is_one_off(scan, one.tag))
+    else return none
+  only
+}
+
+fn is_corrected(records: Records, animal: Animal, carcass: Carcass) -> Bool {
+  suggested_for(records, carcass) == animal
+    and remaining(records).animals.has(animal)
+    and records.carcasses.all(other => {
+      other == carcass
+        or not (is_believed(records, animal, other) or suggested_for(records, other) == animal)
+    })
+}
+
+fn is_identified(records: Records, animal: Animal, carcass: Carcass) -> Bool {
+  is_believed(records, animal, carcass) or is_corrected(records, animal, carcass)
 }
 
 // Every way to pick a different animal from each list, passing over at most `skips` of the lists.
@@ -286,7 +318,8 @@ fn expect_only_possible_owners(records: Records, settled: Settlement, all: [List
       [credit] = credits else continue
       expect credit.animals == own.map(animal => animal.tag)
       expect (credit.basis is :agreed) == is_agreed(records, own[0], carcass)
-      expect (credit.basis is :agreed | :tag) == is_identified(records, own[0], carcass)
+      expect (credit.basis is :agreed | :tag) == is_believed(records, own[0], carcass)
+      expect (credit.basis is :corrected) == is_corrected(records, own[0], carcass)
       expect (credit.basis is :pooled) == (own != possible)
     }
   }
@@ -348,6 +381,10 @@ fn expect_doubtful_scans_are_listed(records: Records, settled: Settlement) {
       and rest.carcasses.any(carcass => carcass.id == doubt.carcass)
     expect (doubt.reason is :overruled)
       == (records.animals.any(animal => animal.tag == doubt.scanned) and not is_in_rest)
+    expect (doubt.reason is :corrected) == records.carcasses.any(carcass => {
+      carcass.id == doubt.carcass
+        and records.animals.any(one => is_corrected(records, one, carcass))
+    })
   }
 }
 

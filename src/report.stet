@@ -77,6 +77,7 @@ fn describe_match(credit: Credit) -> Text {
   match credit.basis {
     :agreed => "{animals}, by agreement"
     :tag => "{animals}, by tag"
+    :corrected => "{animals}, by corrected tag"
     :elimination => "{animals}, by elimination"
     :pooled => "pooled, could be {animals}"
   }

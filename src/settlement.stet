@@ -233,6 +233,7 @@ fn divide_carcasses(load: Load, owners: Ownership) -> List<List<Credit?>> {
 
 fn known_by(load: Load, owners: Ownership, carcass: Int) -> Basis? {
   if load.agreed.animal_of[carcass] is not none { return :agreed }
+  if evidence.was_corrected(load, carcass, owners.identified[carcass]) { return :corrected }
   if owners.identified[carcass] is not none { :tag } else { none }
 }
 

@@ -24,14 +24,22 @@ const demo: [u8] = embed "load.json"
 
 fn check(settled: Settlement) -> Bool {
   ashgrove = settled.statements[0]
-  pooled = ashgrove.credits[2]
+  corrected = settled.statements[1].credits[0]
   settled.total_stated
-    and pooled.basis == Basis.pooled
-    and pooled.whole.carcass.penalties[0].amount == 35
+    and corrected.basis == Basis.corrected
+    and corrected.whole.carcass.penalties[0].amount == 35
     and ashgrove.missing[0].own[0].code == "A103"
-    and settled.doubts[0].reason == Reason.not_loaded
+    and settled.doubts[0].reason == Reason.corrected
     and proceeds.settlement_text(settled).starts_with(proceeds.statement_text(ashgrove))
     and json.decode<Settlement>(json.encode(settled)) == settled
+}
+
+// With a second character misread, carcass 3's scan is ignored.
+fn is_pooled(take records: Records) -> Bool {
+  records.carcasses[2].scans = [Tag("82O1")]
+  settled = proceeds.settle(records)
+  settled.statements[0].credits[2].basis == Basis.pooled
+    and settled.doubts[0].reason == Reason.not_loaded
 }
 
 fn is_wrong_total(records: Records) -> Bool {
@@ -64,6 +72,7 @@ fn main() -> u8 {
   if not is_wrong_total(Records { ..records, buyer_total: 1 }) { return 3 }
   if not is_malformed(demo.utf8_lossy().replace("penalties", "penalty")) { return 4 }
   if not is_paid_twice(records) { return 5 }
+  if not is_pooled(records) { return 6 }
 
   Console.print(proceeds.settlement_text(settled).trim_end())
   0
