@@ -1,0 +1,423 @@
+// Whole loads with a misread tag, and exactly what's printed for them.
+import json
+import ../proceeds { Records, Settlement, Tag }
+import ./samples { animal, carcass, load_of, penalized }
+
+fn printed(records: Records, hold: Bool = false) -> Text {
+  proceeds.settlement_text(proceeds.settle(records, hold))
+}
+
+test "a misread tag is corrected, and the rest of the load is pooled without its animal" {
+  records = load_of(
+    [
+      animal("UK4417", "Ash", :steer, 600),
+      animal("UK5290", "Birch", :steer, 600),
+      animal("UK6835", "Cedar", :steer, 600),
+    ],
+    [
+      penalized(carcass("1", :steer, 360, "UK4477"), 30),
+      carcass("2", :steer, 340),
+      carcass("3", :steer, 320),
+    ],
+    freight: 180,
+  )
+  expect printed(records) == """
+    == Ash: 1 head loaded, live weight 600 ==
+    Carcass  Grade  Weight   Price  Share     Value  Penalties  Matched
+    1        R      360.00  5.0000   100%  1,800.00      30.00  UK4417, by corrected tag
+    Penalty on carcass 1: bruising, 30.00 in all
+    Carcasses  1,800.00
+    Penalties    -30.00
+    Freight      -60.00
+    Payout     1,710.00
+
+    == Birch: 1 head loaded, live weight 600 ==
+    Carcass  Grade  Weight   Price  Share   Value  Penalties  Matched
+    2        R      340.00  5.0000    50%  850.00       0.00  pooled, could be UK5290
+    3        R      320.00  5.0000    50%  800.00       0.00  pooled, could be UK5290
+    Carcasses  1,650.00
+    Penalties      0.00
+    Freight      -60.00
+    Payout     1,590.00
+
+    == Cedar: 1 head loaded, live weight 600 ==
+    Carcass  Grade  Weight   Price  Share   Value  Penalties  Matched
+    2        R      340.00  5.0000    50%  850.00       0.00  pooled, could be UK6835
+    3        R      320.00  5.0000    50%  800.00       0.00  pooled, could be UK6835
+    Carcasses  1,650.00
+    Penalties      0.00
+    Freight      -60.00
+    Payout     1,590.00
+
+    == The whole load ==
+    Payout to Ash      1,710.00
+    Payout to Birch    1,590.00
+    Payout to Cedar    1,590.00
+    Freight              180.00
+    Total by the grid  5,070.00
+    Check carcass 1: scan "UK4477" was accepted, though one character was misread
+
+    """
+}
+
+test "a repeated scan counts once, an accented letter is one character, and both ends of the range fit" {
+  var records = load_of(
+    [
+      animal("UK4417", "Ash", :steer, 600),
+      animal("UK5290", "Birch", :steer, 600),
+      animal("UK6835", "Cedar", :steer, 600),
+    ],
+    [carcass("1", :steer, 372), carcass("2", :steer, 300, "UK529Ö"), carcass("3", :steer, 320)],
+    freight: 180,
+  )
+  records.carcasses[0].scans = [Tag("uk 44i7"), Tag("UK44I7")]
+  expect printed(records) == """
+    == Ash: 1 head loaded, live weight 600 ==
+    Carcass  Grade  Weight   Price  Share     Value  Penalties  Matched
+    1        R      372.00  5.0000   100%  1,860.00       0.00  UK4417, by corrected tag
+    Carcasses  1,860.00
+    Penalties      0.00
+    Freight      -60.00
+    Payout     1,800.00
+
+    == Birch: 1 head loaded, live weight 600 ==
+    Carcass  Grade  Weight   Price  Share     Value  Penalties  Matched
+    2        R      300.00  5.0000   100%  1,500.00       0.00  UK5290, by corrected tag
+    Carcasses  1,500.00
+    Penalties      0.00
+    Freight      -60.00
+    Payout     1,440.00
+
+    == Cedar: 1 head loaded, live weight 600 ==
+    Carcass  Grade  Weight   Price  Share     Value  Penalties  Matched
+    3        R      320.00  5.0000   100%  1,600.00       0.00  UK6835, by elimination
+    Carcasses  1,600.00
+    Penalties      0.00
+    Freight      -60.00
+    Payout     1,540.00
+
+    == The whole load ==
+    Payout to Ash      1,800.00
+    Payout to Birch    1,440.00
+    Payout to Cedar    1,540.00
+    Freight              180.00
+    Total by the grid  4,960.00
+    Check carcass 1: scan "UK44I7" was accepted, though one character was misread
+    Check carcass 2: scan "UK529Ö" was accepted, though one character was misread
+
+    """
+}
+
+test "a scan that's one off from two animals that fit is ignored" {
+  records = load_of(
+    [animal("UK4417", "Ash", :steer, 600), animal("UK4418", "Birch", :steer, 600)],
+    [carcass("1", :steer, 360, "UK4419"), carcass("2", :steer, 340)],
+    freight: 120,
+  )
+  expect printed(records) == """
+    == Ash: 1 head loaded, live weight 600 ==
+    Carcass  Grade  Weight   Price  Share   Value  Penalties  Matched
+    1        R      360.00  5.0000    50%  900.00       0.00  pooled, could be UK4417
+    2        R      340.00  5.0000    50%  850.00       0.00  pooled, could be UK4417
+    Carcasses  1,750.00
+    Penalties      0.00
+    Freight      -60.00
+    Payout     1,690.00
+
+    == Birch: 1 head loaded, live weight 600 ==
+    Carcass  Grade  Weight   Price  Share   Value  Penalties  Matched
+    1        R      360.00  5.0000    50%  900.00       0.00  pooled, could be UK4418
+    2        R      340.00  5.0000    50%  850.00       0.00  pooled, could be UK4418
+    Carcasses  1,750.00
+    Penalties      0.00
+    Freight      -60.00
+    Payout     1,690.00
+
+    == The whole load ==
+    Payout to Ash      1,690.00
+    Payout to Birch    1,690.00
+    Freight              120.00
+    Total by the grid  3,500.00
+    Check carcass 1: scan "UK4419" was ignored, since no animal was loaded with that tag
+
+    """
+}
+
+test "an animal of another sex doesn't stand in the way of a correction" {
+  records = load_of(
+    [
+      animal("UK4417", "Ash", :steer, 600),
+      animal("UK4418", "Birch", :heifer, 600),
+      animal("UK6835", "Cedar", :steer, 600),
+    ],
+    [carcass("1", :steer, 360, "UK4419"), carcass("2", :heifer, 340), carcass("3", :steer, 320)],
+    freight: 180,
+  )
+  expect printed(records) == """
+    == Ash: 1 head loaded, live weight 600 ==
+    Carcass  Grade  Weight   Price  Share     Value  Penalties  Matched
+    1        R      360.00  5.0000   100%  1,800.00       0.00  UK4417, by corrected tag
+    Carcasses  1,800.00
+    Penalties      0.00
+    Freight      -60.00
+    Payout     1,740.00
+
+    == Birch: 1 head loaded, live weight 600 ==
+    Carcass  Grade  Weight   Price  Share     Value  Penalties  Matched
+    2        R      340.00  5.0000   100%  1,700.00       0.00  UK4418, by elimination
+    Carcasses  1,700.00
+    Penalties      0.00
+    Freight      -60.00
+    Payout     1,640.00
+
+    == Cedar: 1 head loaded, live weight 600 ==
+    Carcass  Grade  Weight   Price  Share     Value  Penalties  Matched
+    3        R      320.00  5.0000   100%  1,600.00       0.00  UK6835, by elimination
+    Carcasses  1,600.00
+    Penalties      0.00
+    Freight      -60.00
+    Payout     1,540.00
+
+    == The whole load ==
+    Payout to Ash      1,740.00
+    Payout to Birch    1,640.00
+    Payout to Cedar    1,540.00
+    Freight              180.00
+    Total by the grid  5,100.00
+    Check carcass 1: scan "UK4419" was accepted, though one character was misread
+
+    """
+}
+
+test "a dropped character, a swap and a scan beside another aren't corrected" {
+  records = load_of(
+    [
+      animal("UK4417", "Ash", :steer, 600),
+      animal("UK5290", "Birch", :steer, 600),
+      animal("UK6835", "Cedar", :steer, 600),
+    ],
+    [
+      carcass("1", :steer, 360, "UK417"),
+      carcass("2", :steer, 330, "UK2590"),
+      carcass("3", :steer, 300, "UK6885 XX0000"),
+    ],
+    freight: 180,
+  )
+  expect printed(records) == """
+    == Ash: 1 head loaded, live weight 600 ==
+    Carcass  Grade  Weight   Price   Share   Value  Penalties  Matched
+    1        R      360.00  5.0000  33.33%  600.00       0.00  pooled, could be UK4417
+    2        R      330.00  5.0000  33.33%  550.00       0.00  pooled, could be UK4417
+    3        R      300.00  5.0000  33.33%  500.00       0.00  pooled, could be UK4417
+    Carcasses  1,650.00
+    Penalties      0.00
+    Freight      -60.00
+    Payout     1,590.00
+
+    == Birch: 1 head loaded, live weight 600 ==
+    Carcass  Grade  Weight   Price   Share   Value  Penalties  Matched
+    1        R      360.00  5.0000  33.33%  600.00       0.00  pooled, could be UK5290
+    2        R      330.00  5.0000  33.33%  550.00       0.00  pooled, could be UK5290
+    3        R      300.00  5.0000  33.33%  500.00       0.00  pooled, could be UK5290
+    Carcasses  1,650.00
+    Penalties      0.00
+    Freight      -60.00
+    Payout     1,590.00
+
+    == Cedar: 1 head loaded, live weight 600 ==
+    Carcass  Grade  Weight   Price   Share   Value  Penalties  Matched
+    1        R      360.00  5.0000  33.33%  600.00       0.00  pooled, could be UK6835
+    2        R      330.00  5.0000  33.33%  550.00       0.00  pooled, could be UK6835
+    3        R      300.00  5.0000  33.33%  500.00       0.00  pooled, could be UK6835
+    Carcasses  1,650.00
+    Penalties      0.00
+    Freight      -60.00
+    Payout     1,590.00
+
+    == The whole load ==
+    Payout to Ash      1,590.00
+    Payout to Birch    1,590.00
+    Payout to Cedar    1,590.00
+    Freight              180.00
+    Total by the grid  4,950.00
+    Check carcass 1: scan "UK417" was ignored, since no animal was loaded with that tag
+    Check carcass 2: scan "UK2590" was ignored, since no animal was loaded with that tag
+    Check carcass 3: scan "UK6885" was ignored, since no animal was loaded with that tag
+    Check carcass 3: scan "XX0000" was ignored, since no animal was loaded with that tag
+
+    """
+}
+
+test "a scan isn't corrected to an animal that the carcass is too light for" {
+  records = load_of(
+    [animal("UK4417", "Ash", :steer, 600), animal("UK5290", "Birch", :steer, 600)],
+    [carcass("1", :steer, 299.99, "UK4477"), carcass("2", :steer, 340, "UK5290")],
+    freight: 120,
+  )
+  expect printed(records, hold: true) == """
+    == Ash: 1 head loaded, live weight 600 ==
+    Missing: UK4417
+    Held: carcass 1, 1,499.95
+    Carcasses                      0.00
+    Penalties                      0.00
+    Freight                      -60.00
+    Payout (the farm owes this)  -60.00
+
+    == Birch: 1 head loaded, live weight 600 ==
+    Carcass  Grade  Weight   Price  Share     Value  Penalties  Matched
+    2        R      340.00  5.0000   100%  1,700.00       0.00  UK5290, by tag
+    Carcasses  1,700.00
+    Penalties      0.00
+    Freight      -60.00
+    Payout     1,640.00
+
+    == The whole load ==
+    Payout to Ash         -60.00
+    Payout to Birch     1,640.00
+    Held for carcass 1  1,499.95
+    Freight               120.00
+    Total by the grid   3,199.95
+    Check carcass 1: scan "UK4477" was ignored, since no animal was loaded with that tag
+
+    """
+}
+
+test "a correction stands even if it leaves another carcass with no animal" {
+  records = load_of(
+    [animal("UK4417", "Ash", :steer, 600), animal("UK5290", "Birch", :steer, 500)],
+    [carcass("1", :steer, 305, "UK4477"), carcass("2", :steer, 360)],
+    freight: 120,
+  )
+  expect proceeds.settle(records) fails :unexplained(["2"], [])
+  expect printed(records, hold: true) == """
+    == Ash: 1 head loaded, live weight 600 ==
+    Carcass  Grade  Weight   Price  Share     Value  Penalties  Matched
+    1        R      305.00  5.0000   100%  1,525.00       0.00  UK4417, by corrected tag
+    Carcasses  1,525.00
+    Penalties      0.00
+    Freight      -65.45
+    Payout     1,459.55
+
+    == Birch: 1 head loaded, live weight 500 ==
+    Missing: UK5290
+    Held: carcass 2, 1,800.00
+    Carcasses                      0.00
+    Penalties                      0.00
+    Freight                      -54.55
+    Payout (the farm owes this)  -54.55
+
+    == The whole load ==
+    Payout to Ash       1,459.55
+    Payout to Birch       -54.55
+    Held for carcass 2  1,800.00
+    Freight               120.00
+    Total by the grid   3,325.00
+    Check carcass 1: scan "UK4477" was accepted, though one character was misread
+
+    """
+}
+
+test "the JSON gives `corrected` as the basis and the reason, and the scan as it was read" {
+  records = load_of(
+    [animal("UK4417", "Ash", :steer, 600), animal("UK5290", "Birch", :steer, 600)],
+    [carcass("1", :steer, 360, "UK4477"), carcass("2", :steer, 340)],
+    freight: 120,
+  )
+  settled = proceeds.settle(records)
+  expect json.decode<Settlement>(json.encode(settled)) == settled
+  expect json.pretty(json.encode(settled)) == """
+    \{
+      "buyer_total": 3500.00,
+      "total_stated": false,
+      "freight": 120.00,
+      "held": [],
+      "statements": [
+        \{
+          "farm": "Ash",
+          "head_loaded": 1,
+          "live_weight": 600.00,
+          "credits": [
+            \{
+              "whole": \{
+                "carcass": \{
+                  "id": "1",
+                  "scans": [
+                    "UK4477"
+                  ],
+                  "sex": "steer",
+                  "weight": 360.00,
+                  "grade": "R",
+                  "penalties": []
+                },
+                "price": 5.0000,
+                "gross": 1800.00,
+                "penalties": 0.00
+              },
+              "basis": "corrected",
+              "animals": [
+                "UK4417"
+              ],
+              "percent": 100.00,
+              "gross": 1800.00,
+              "penalties": 0.00
+            }
+          ],
+          "missing": [],
+          "gross": 1800.00,
+          "penalties": 0.00,
+          "freight": 60.00,
+          "payout": 1740.00,
+          "waiting": [],
+          "held": [],
+          "paid": 0.00,
+          "due": 1740.00
+        },
+        \{
+          "farm": "Birch",
+          "head_loaded": 1,
+          "live_weight": 600.00,
+          "credits": [
+            \{
+              "whole": \{
+                "carcass": \{
+                  "id": "2",
+                  "scans": [],
+                  "sex": "steer",
+                  "weight": 340.00,
+                  "grade": "R",
+                  "penalties": []
+                },
+                "price": 5.0000,
+                "gross": 1700.00,
+                "penalties": 0.00
+              },
+              "basis": "elimination",
+              "animals": [
+                "UK5290"
+              ],
+              "percent": 100.00,
+              "gross": 1700.00,
+              "penalties": 0.00
+            }
+          ],
+          "missing": [],
+          "gross": 1700.00,
+          "penalties": 0.00,
+          "freight": 60.00,
+          "payout": 1640.00,
+          "waiting": [],
+          "held": [],
+          "paid": 0.00,
+          "due": 1640.00
+        }
+      ],
+      "doubts": [
+        \{
+          "carcass": "1",
+          "scanned": "UK4477",
+          "reason": "corrected"
+        }
+      ]
+    }
+    """
+}
