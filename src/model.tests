@@ -133,6 +133,26 @@ fn make_troubled_load(edit rng: random.Rng) -> Records {
   records
 }
 
+// Many carcasses have just one scan, with a slip in it. "X3" is one off from T3 alone, "TX" is one
+// off from every tag, and "3T" from none.
+fn make_smudged_load(edit rng: random.Rng) -> Records {
+  var records = if rng.below(2) == 0 {
+    make_troubled_load(edit rng)
+  } else {
+    make_trip(edit rng, is_careless: true).records
+  }
+
+  for edit carcass in records.carcasses {
+    if rng.below(2) == 0 { continue }
+    number = if rng.below(3) == 0 { "{rng.below(records.animals.size)}" } else { carcass.id }
+    slip = Tag(["X{number}", "X{number}", "X{number}", "TX", "{number}T"][rng.below(5)])
+    if rng.below(5) > 0 { carcass.scans.clear() }
+    carcass.scans.grow_by(1 + rng.below(2), slip)
+  }
+
+  records
+}
+
 fn is_too_heavy(animal: Animal, carcass: Carcass) -> Bool {
   carcass.weight * 10 > animal.live_weight * 7
 }
@@ -514,6 +534,38 @@ test "loads are held, agreed on and paid as the model says, and holding changes 
   }) > 50
 }
 
+test "scans are corrected just when the model says, with or without holding" {
+  var rng = random.new(7), corrected = 0, blocked = 0
+  for _ in 0..1500 {
+    records = make_smudged_load(edit rng)
+    settled = expect_as_modeled(records, may_hold: true) else panic("holding refused a load")
+    expect expect_as_modeled(records) == if settled.held.is_empty() { some(settled) } else { none }
+    for carcass in records.carcasses {
+      animal = suggested_for(records, carcass) else continue
+      if is_corrected(records, animal, carcass) { corrected += 1 } else { blocked += 1 }
+    }
+  }
+
+  // The generator has to keep reaching both.
+  expect corrected > 500 and blocked > 150
+}
+
+test "a corrected scan pays each farm just what its animal's own tag would" {
+  var rng = random.new(8)
+  for _ in 0..1000 {
+    var records = make_trip(edit rng, is_careless: false).records
+    exact = settle(Load(records))
+    for edit carcass in records.carcasses {
+      carcass.scans = carcass.scans.map(tag => Tag(tag.code.replace("T", "X")))
+    }
+
+    misread = settle(Load(records))
+    expect misread.statements.map(one => one.payout) == exact.statements.map(one => one.payout)
+    expect misread.doubts.count(doubt => doubt.reason is :corrected)
+      == records.carcasses.sum(carcass => carcass.scans.size)
+  }
+}
+
 test "the rest of a load is credited as it would be without what's held, waiting and paid" {
   var rng = random.new(6)
   for _ in 0..1000 {
@@ -586,6 +638,16 @@ test "nor does the order of what's agreed and paid, or of a load that's held" (
   var rng = random.new(seed)
   records = make_troubled_load(edit rng)
   expect outcome(shuffled(edit rng, records), may_hold) == outcome(records, may_hold)
+}
+
+test "nor does the order of a load with misread tags" (seed: u64, may_hold: Bool) {
+  var rng = random.new(seed)
+  records = make_smudged_load(edit rng)
+  var retyped = shuffled(edit rng, records)
+  for edit carcass in retyped.carcasses { carcass.scans.reverse() }
+
+  expect outcome(retyped, may_hold).with_sorted_lists()
+    == outcome(records, may_hold).with_sorted_lists()
 }
 
 // A settlement repeats each carcass's scans and penalties as they were typed, so this sorts them.
