@@ -1,37 +1,140 @@
 // Corrects a scan that has one character misread, once agreements and scans have had their say.
-import ./evidence { fits }
+import ./evidence { fits, is_believed }
 import ./load { Load }
-import ./spelling { characters, is_one_off }
+import ./spelling { characters, differ_in_one, is_one_off }
+
+// The animal fits the carcass, whose only scan is one character off from its tag.
+pub spec fn is_near(load: Load, animal: Int, carcass: Int) -> Bool {
+  opaque
+  load.animals.get(animal) is some(loaded)
+    and load.carcasses.get(carcass) is some(priced)
+    and fits(loaded, priced.carcass, load.dressing)
+    and priced.carcass.scans.first() is some(scan)
+    and differ_in_one(characters(scan.code), characters(loaded.tag.code))
+    and every other in priced.carcass.scans { other == scan }
+}
+
+// No other animal is near, and none was loaded with the tag that was read.
+spec fn points_to(load: Load, animal: Int, carcass: Int) -> Bool {
+  opaque
+  is_near(load, animal, carcass)
+    and every other in 0..load.animals.size { other == animal or not is_near(load, other, carcass) }
+    and every loaded in load.animals { not load.carcasses[carcass].carcass.scans.has(loaded.tag) }
+}
+
+spec fn is_suggested(load: Load, animal: Int, carcass: Int) -> Bool {
+  opaque
+  points_to(load, animal, carcass)
+    and every other in 0..load.animals.size { not is_believed(load, other, carcass) }
+}
+
+// The rule for correcting a scan: it points to an animal that nothing else has a claim on.
+pub spec fn is_corrected(load: Load, animal: Int, carcass: Int) -> Bool {
+  is_suggested(load, animal, carcass) and is_unclaimed(load, animal, carcass)
+}
+
+spec fn is_unclaimed(load: Load, animal: Int, carcass: Int) -> Bool {
+  opaque
+  0 <= animal < load.animals.size
+    and not load.agreed.is_set_aside[animal]
+    and every other in 0..load.carcasses.size {
+      not is_believed(load, animal, other)
+        and (other == carcass or not is_suggested(load, animal, other))
+    }
+}
+
+spec fn lists_suggested(load: Load, suggested: [Int?]) -> Bool {
+  suggested.size == load.carcasses.size and every carcass, found in suggested {
+    (if found is some(animal) { 0 <= animal < load.animals.size })
+      and every animal in 0..load.animals.size {
+        (found == animal) == is_suggested(load, animal, carcass)
+      }
+  }
+}
 
 // `believed` has, for each carcass, the animal that it's agreed or scanned to be. Returns, for each
 // carcass, the animal that its scan is corrected to.
 pub fn find(load: Load, believed: [Int?]) -> List<Int?> {
-  tags = load.animals.map(animal => characters(animal.tag.code))
-  suggested: List<Int?> = List.filled_by(load.carcasses.size, carcass => {
-    if believed[carcass] is none { suggest(load, tags, carcass) } else { none }
-  })
+  proved require evidence.lists_believed(load, believed)
+  claim result.size == load.carcasses.size
+  claim every carcass, found in result {
+    (if found is some(animal) { 0 <= animal < load.animals.size })
+      and every animal in 0..load.animals.size {
+        (found == animal) == is_corrected(load, animal, carcass)
+      }
+  }
 
-  // An animal can only be one carcass, and nothing says which of two slips was its own.
+  suggested = suggest_all(load, believed)
   List.filled_by(load.carcasses.size, carcass => {
     animal = try suggested[carcass]
-    if load.agreed.is_set_aside[animal] or believed.has(animal) { return none }
-    if suggested.count(other => other == animal) > 1 { return none }
-    animal
+    if is_free(load, believed, suggested, animal, carcass) { animal } else { none }
+  })
+}
+
+// An animal can only be one carcass, and nothing says which of two slips was its own.
+fn is_free(load: Load, believed: [Int?], suggested: [Int?], animal: Int, carcass: Int) -> Bool {
+  proved require evidence.lists_believed(load, believed), lists_suggested(load, suggested)
+  proved require 0 <= animal < load.animals.size
+  claim result == is_unclaimed(load, animal, carcass)
+
+  prove every other in 0..load.carcasses.size {
+    is_believed(load, animal, other) == (believed[other] == animal)
+      and is_suggested(load, animal, other) == (suggested[other] == animal)
+  }
+
+  not load.agreed.is_set_aside[animal]
+    and not believed.has(animal)
+    and every other, rival in suggested { other == carcass or rival != animal }
+}
+
+fn suggest_all(load: Load, believed: [Int?]) -> List<Int?> {
+  proved require evidence.lists_believed(load, believed)
+  claim lists_suggested(load, result)
+
+  tags = load.animals.map(animal => characters(animal.tag.code))
+  List.filled_by(load.carcasses.size, carcass => {
+    if believed[carcass] is some(animal) {
+      prove is_believed(load, animal, carcass)
+      return none
+    }
+
+    suggest(load, tags, carcass)
   })
 }
 
 // Returns the animal that the carcass's scan points to. `tags` has each animal's, in characters.
 fn suggest(load: Load, tags: [List<Text>], at: Int) -> Int? {
+  proved require 0 <= at < load.carcasses.size, tags.size == load.animals.size
+  proved require every number, animal in load.animals {
+    tags[number] == characters(animal.tag.code)
+  }
+
+  claim if result is some(animal) { 0 <= animal < load.animals.size }
+  claim every animal in 0..load.animals.size { (result == animal) == points_to(load, animal, at) }
+
   carcass = load.carcasses[at].carcass
   scan = try carcass.scans.first()
   if carcass.scans.any(other => other != scan) { return none }
   if load.animals.any(animal => animal.tag == scan) { return none }
 
   scanned = characters(scan.code)
+  prove every number, animal in load.animals {
+    is_near(load, number, at)
+      == (fits(animal, carcass, load.dressing) and differ_in_one(scanned, tags[number]))
+  }
+
   var found: Int? = none
   for number, animal in load.animals {
+    invariant if found is some(near) { 0 <= near < number }
+    invariant every earlier in 0..number { (found == earlier) == is_near(load, earlier, at) }
+
     if fits(animal, carcass, load.dressing) and is_one_off(scanned, tags[number]) {
-      if found is not none { return none }
+      prove is_near(load, number, at)
+      if found is some(earlier) {
+        prove is_near(load, earlier, at)
+        return none
+      }
+
       found = number
     }
   }

@@ -1,6 +1,6 @@
 // What sex, weight, tags and agreements say about which animal a carcass was. Animals and carcasses
 // are named by their positions in the Load.
-import ./corrections
+import ./corrections { is_corrected, is_near }
 import ./load { Load }
 import ./records { Animal, Carcass, Dressing }
 import ./ties { is_settled }
@@ -88,9 +88,9 @@ fn is_best(load: Load, animal: Int, carcass: Int) -> Bool {
     }
 }
 
-// A carcass is identified if the farms agreed on it, if a tag is its best reading, or if the scans
-// of its set settle it.
-pub spec fn is_certain(load: Load, animal: Int, carcass: Int) -> Bool {
+// A carcass is believed to be an animal if the farms agreed on it, if its tag is the best reading,
+// or if the scans of its set settle it.
+pub spec fn is_believed(load: Load, animal: Int, carcass: Int) -> Bool {
   0 <= animal < load.animals.size
     and 0 <= carcass < load.carcasses.size
     and (load.agreed.animal_of[carcass] == animal
@@ -98,17 +98,33 @@ pub spec fn is_certain(load: Load, animal: Int, carcass: Int) -> Bool {
       or is_settled(load, animal, carcass))
 }
 
+// A corrected scan identifies a carcass just as firmly.
+pub spec fn is_certain(load: Load, animal: Int, carcass: Int) -> Bool {
+  is_believed(load, animal, carcass) or is_corrected(load, animal, carcass)
+}
+
+pub spec fn lists_believed(load: Load, believed: [Int?]) -> Bool {
+  believed.size == load.carcasses.size and every carcass, found in believed {
+    (if found is some(animal) { 0 <= animal < load.animals.size })
+      and every animal in 0..load.animals.size {
+        (found == animal) == is_believed(load, animal, carcass)
+      }
+  }
+}
+
+pub spec fn lists_certain(load: Load, identified: [Int?]) -> Bool {
+  identified.size == load.carcasses.size and every carcass, found in identified {
+    (if found is some(animal) { 0 <= animal < load.animals.size })
+      and every animal in 0..load.animals.size {
+        (found == animal) == is_certain(load, animal, carcass)
+      }
+  }
+}
+
 // Returns, for each carcass, the animal that it's agreed or shown by its tag to be, if there is
 // one. That tag may be a corrected one.
 pub fn identify(load: Load) -> List<Int?> {
-  claim result.size == load.carcasses.size
-  claim every found in result {
-    if found is some(animal) { 0 <= animal < load.animals.size }
-  }
-
-  claim every carcass, found in result {
-    every animal in 0..load.animals.size { (found == animal) == is_certain(load, animal, carcass) }
-  }
+  claim lists_certain(load, result)
 
   // No animal is identified as two carcasses.
   claim every first, found in result {
@@ -117,7 +133,16 @@ pub fn identify(load: Load) -> List<Int?> {
 
   believed = find_believed(load)
   corrected = corrections.find(load, believed)
-  List.filled_by(load.carcasses.size, carcass => believed[carcass] else corrected[carcass])
+  identified: List<Int?> =
+    List.filled_by(load.carcasses.size, at => believed[at] else corrected[at])
+  prove lists_certain(load, identified)
+  prove every first, found in identified {
+    every second in 0..first { found is none or found != identified[second] }
+  } by {
+    if found is some(animal) { certain_is_unique(load, animal, first) }
+  }
+
+  identified
 }
 
 // Whether the carcass's scan was corrected, given the animal that `identify` found for it.
@@ -128,6 +153,8 @@ pub fn was_corrected(load: Load, carcass: Int, identified: Int?) -> Bool {
 }
 
 fn find_believed(load: Load) -> List<Int?> {
+  claim lists_believed(load, result)
+
   settled = ties.settle_sets(load)
   List.filled_by(
     load.carcasses.size,
@@ -156,6 +183,14 @@ spec fn counts_as_scanned(load: Load, animal: Int, carcass: Int) -> Bool {
     and load.agreed.animal_of[carcass] is none
 }
 
+// The scan is near the animal's tag and is no other's, and neither is set aside.
+spec fn is_slip_of(load: Load, animal: Int, carcass: Int) -> Bool {
+  is_near(load, animal, carcass)
+    and not load.agreed.is_set_aside[animal]
+    and load.agreed.animal_of[carcass] is none
+    and every other in 0..load.animals.size { not is_scanned(load, other, carcass) }
+}
+
 spec fn is_undisputed(load: Load, animal: Int, carcass: Int) -> Bool {
   sex = load.animals[animal].sex
   (load.carcasses[carcass].carcass.sex else sex) == sex
@@ -180,12 +215,15 @@ pub proof fn certain_is_unique(load: Load, animal: Int, carcass: Int) {
   }
 }
 
-// Nothing is identified without an agreement or its tag. An agreement is always believed, and so is
-// a tag that nothing disputes.
+// Nothing is identified without an agreement, its tag, or a scan that's one character off from the
+// tag of an animal that fits. An agreement is always believed, and so is a tag that nothing
+// disputes.
 pub proof fn tags_decide(load: Load, animal: Int, carcass: Int) {
   require 0 <= animal < load.animals.size, 0 <= carcass < load.carcasses.size
   claim if is_certain(load, animal, carcass) {
-    load.agreed.animal_of[carcass] == animal or counts_as_scanned(load, animal, carcass)
+    load.agreed.animal_of[carcass] == animal
+      or counts_as_scanned(load, animal, carcass)
+      or is_slip_of(load, animal, carcass)
   }
 
   claim if is_certain(load, animal, carcass) {
@@ -195,4 +233,6 @@ pub proof fn tags_decide(load: Load, animal: Int, carcass: Int) {
   claim if load.agreed.animal_of[carcass] == animal or is_undisputed(load, animal, carcass) {
     is_certain(load, animal, carcass)
   }
+
+  if load.agreed.animal_of[carcass] is some(agreed) { prove is_believed(load, agreed, carcass) }
 }

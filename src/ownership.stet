@@ -326,14 +326,7 @@ fn find_stakes(
 }
 
 fn list_candidates(load: Load, identified: [Int?]) -> List<List<Int>> {
-  proved require identified.size == load.carcasses.size
-  proved require every carcass, found in identified {
-    (if found is some(animal) { 0 <= animal < load.animals.size })
-      and every animal in 0..load.animals.size {
-        (found == animal) == is_certain(load, animal, carcass)
-      }
-  }
-
+  proved require evidence.lists_certain(load, identified)
   claim are_candidates(load, result)
 
   unmatched = List
