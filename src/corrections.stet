@@ -33,6 +33,11 @@ pub spec fn is_corrected(load: Load, animal: Int, carcass: Int) -> Bool {
   is_suggested(load, animal, carcass) and is_unclaimed(load, animal, carcass)
 }
 
+pub spec fn has_correction(load: Load, carcass: Int) -> Bool {
+  opaque
+  any animal in 0..load.animals.size { is_corrected(load, animal, carcass) }
+}
+
 spec fn is_unclaimed(load: Load, animal: Int, carcass: Int) -> Bool {
   opaque
   0 <= animal < load.animals.size

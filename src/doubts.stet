@@ -1,4 +1,5 @@
 // Lists the scans that a person should look at before paying out.
+import ./corrections { has_correction }
 import ./evidence
 import ./load { Load }
 import ./records { Tag }
@@ -15,12 +16,56 @@ pub table Reason | explanation: Str {
   corrected      | "accepted, though one character was misread"
 }
 
+spec fn is_listed(doubts: [Doubt], carcass: Text, scanned: Tag) -> Bool {
+  any doubt in doubts {
+    doubt.carcass == carcass and doubt.scanned == scanned and doubt.reason is :corrected
+  }
+}
+
+// Whether each corrected scan of the first `count` carcasses is listed as that.
+spec fn has_corrections(load: Load, doubts: [Doubt], count: Int) -> Bool {
+  every at, priced in load.carcasses {
+    if at < count and has_correction(load, at) {
+      every scanned in priced.carcass.scans { is_listed(doubts, priced.carcass.id, scanned) }
+    }
+  }
+}
+
+// Whether each scan that's listed as corrected really was.
+spec fn are_truthful(load: Load, doubts: [Doubt]) -> Bool {
+  every doubt in doubts {
+    if doubt.reason is :corrected {
+      any at, priced in load.carcasses {
+        priced.carcass.id == doubt.carcass
+          and priced.carcass.scans.has(doubt.scanned)
+          and has_correction(load, at)
+      }
+    }
+  }
+}
+
+pub spec fn lists_corrections(load: Load, doubts: [Doubt]) -> Bool {
+  opaque
+  has_corrections(load, doubts, load.carcasses.size) and are_truthful(load, doubts)
+}
+
 // `identified` has, for each carcass, the animal that it's known to be.
 pub fn list(load: Load, identified: [Int?]) -> List<Doubt> {
+  proved require evidence.lists_certain(load, identified)
+  claim lists_corrections(load, result)
+
   var doubts = List<Doubt>()
   for at, priced in load.carcasses {
-    for scanned in Set.of(priced.carcass.scans) {
-      reason = reason_to_doubt(load, at, scanned, identified[at]) else continue
+    invariant has_corrections(load, doubts, at), are_truthful(load, doubts)
+
+    scans = Set.of(priced.carcass.scans).keys()
+    for done, scanned in scans {
+      invariant has_corrections(load, doubts, at), are_truthful(load, doubts)
+      invariant if has_correction(load, at) {
+        every scan in scans[..done] { is_listed(doubts, priced.carcass.id, scan) }
+      }
+
+      reason = reason_to_doubt(load, at, scanned, identified) else continue
       doubts.push(Doubt { carcass: priced.carcass.id, scanned, reason })
     }
   }
@@ -28,16 +73,19 @@ pub fn list(load: Load, identified: [Int?]) -> List<Doubt> {
   doubts
 }
 
-fn reason_to_doubt(load: Load, carcass: Int, scanned: Tag, identified: Int?) -> Reason? {
+fn reason_to_doubt(load: Load, carcass: Int, scanned: Tag, identified: [Int?]) -> Reason? {
+  proved require evidence.lists_certain(load, identified), 0 <= carcass < load.carcasses.size
+  claim (result is some(:corrected)) == has_correction(load, carcass)
+
   if evidence.was_corrected(load, carcass, identified) { return :corrected }
 
   animal = load.animals.find_where(one => one.tag == scanned) else return :not_loaded
   match evidence.reading_in(load, animal, carcass) {
     :absent => panic("the tag is one of this carcass's scans")
-    :overruled => if identified == animal { none } else { :overruled }
+    :overruled => if identified[carcass] == animal { none } else { :overruled }
     :misread => :opposite_sex
     :too_heavy => :too_heavy
-    :odd | :clear if identified != animal => :contested
+    :odd | :clear if identified[carcass] != animal => :contested
     :odd => :odd_fit
     :clear => none
   }

@@ -1,6 +1,6 @@
 // What sex, weight, tags and agreements say about which animal a carcass was. Animals and carcasses
 // are named by their positions in the Load.
-import ./corrections { is_corrected, is_near }
+import ./corrections { has_correction, is_corrected, is_near }
 import ./load { Load }
 import ./records { Animal, Carcass, Dressing }
 import ./ties { is_settled }
@@ -145,9 +145,21 @@ pub fn identify(load: Load) -> List<Int?> {
   identified
 }
 
-// Whether the carcass's scan was corrected, given the animal that `identify` found for it.
-pub fn was_corrected(load: Load, carcass: Int, identified: Int?) -> Bool {
-  identified is some(animal)
+// Whether the carcass's scan was corrected, given what `identify` returned.
+pub fn was_corrected(load: Load, carcass: Int, identified: [Int?]) -> Bool {
+  proved require lists_certain(load, identified), 0 <= carcass < load.carcasses.size
+  claim result == has_correction(load, carcass)
+
+  prove every animal in 0..load.animals.size {
+    is_corrected(load, animal, carcass)
+      == (is_certain(load, animal, carcass)
+        and load.agreed.animal_of[carcass] is none
+        and not is_scanned(load, animal, carcass))
+  } by {
+    if load.agreed.animal_of[carcass] is some(agreed) { prove is_believed(load, agreed, carcass) }
+  }
+
+  identified[carcass] is some(animal)
     and load.agreed.animal_of[carcass] is none
     and not load.carcasses[carcass].carcass.scans.has(load.animals[animal].tag)
 }

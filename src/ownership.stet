@@ -178,6 +178,7 @@ pub spec fn may_be_missing(groups: [Group], animal: Int) -> Bool {
 
 // Unless it `may_hold` them, carcasses that there are too few animals for refuse the load.
 pub fn find(load: Load, may_hold: Bool = false) -> Ownership {
+  claim if succeeds { evidence.lists_certain(load, result.identified) }
   claim if succeeds { counts_heads(load, result.stakes) }
   claim if succeeds {
     every animal in 0..load.animals.size {

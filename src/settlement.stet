@@ -168,6 +168,9 @@ pub fn settle(load: Load, may_hold: Bool = false) -> Settlement {
     }
   }
 
+  // Every corrected scan is listed for the farms to check, and no other is listed as corrected.
+  claim if succeeds { doubts.lists_corrections(load, result.doubts) }
+
   owners = ownership.find(load, may_hold)
   divided = divide_carcasses(load, owners)
   held = owners.held.map(at => hold(load.carcasses[at]))
@@ -221,7 +224,7 @@ fn hold(priced: PricedCarcass) -> Held {
 
 // Returns a row for each carcass, with a cell for each farm.
 fn divide_carcasses(load: Load, owners: Ownership) -> List<List<Credit?>> {
-  proved require counts_heads(load, owners.stakes)
+  proved require counts_heads(load, owners.stakes), evidence.lists_certain(load, owners.identified)
   claim is_division(load, result), credits_every_stake(load, owners.stakes, result)
   claim rows_follow_stakes(load, owners.stakes, result)
 
@@ -232,8 +235,10 @@ fn divide_carcasses(load: Load, owners: Ownership) -> List<List<Credit?>> {
 }
 
 fn known_by(load: Load, owners: Ownership, carcass: Int) -> Basis? {
+  proved require evidence.lists_certain(load, owners.identified), 0 <= carcass < load.carcasses.size
+
   if load.agreed.animal_of[carcass] is not none { return :agreed }
-  if evidence.was_corrected(load, carcass, owners.identified[carcass]) { return :corrected }
+  if evidence.was_corrected(load, carcass, owners.identified) { return :corrected }
   if owners.identified[carcass] is not none { :tag } else { none }
 }
 
