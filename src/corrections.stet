@@ -82,11 +82,6 @@ fn is_free(load: Load, believed: [Int?], suggested: [Int?], animal: Int, carcass
   proved require 0 <= animal < load.animals.size
   claim result == is_unclaimed(load, animal, carcass)
 
-  prove every other in 0..load.carcasses.size {
-    is_believed(load, animal, other) == (believed[other] == animal)
-      and is_suggested(load, animal, other) == (suggested[other] == animal)
-  }
-
   not load.agreed.is_set_aside[animal]
     and not believed.has(animal)
     and every other, rival in suggested { other == carcass or rival != animal }
@@ -134,7 +129,6 @@ fn suggest(load: Load, tags: [List<Text>], at: Int) -> Int? {
     invariant every earlier in 0..number { (found == earlier) == is_near(load, earlier, at) }
 
     if fits(animal, carcass, load.dressing) and is_one_off(scanned, tags[number]) {
-      prove is_near(load, number, at)
       if found is some(earlier) {
         prove is_near(load, earlier, at)
         return none

@@ -135,7 +135,6 @@ pub fn identify(load: Load) -> List<Int?> {
   corrected = corrections.find(load, believed)
   identified: List<Int?> =
     List.filled_by(load.carcasses.size, at => believed[at] else corrected[at])
-  prove lists_certain(load, identified)
   prove every first, found in identified {
     every second in 0..first { found is none or found != identified[second] }
   } by {
