@@ -71,7 +71,7 @@ fn main() -> u8 {
   if not check(settled) { return 2 }
   if not is_wrong_total(Records { ..records, buyer_total: 1 }) { return 3 }
   if not is_malformed(demo.utf8_lossy().replace("penalties", "penalty")) { return 4 }
-  if not is_paid_twice(records) { return 5 }
+  if not is_paid_twice(copy records) { return 5 }
   if not is_pooled(records) { return 6 }
 
   Console.print(proceeds.settlement_text(settled).trim_end())
