@@ -150,7 +150,8 @@ With no `buyer_total`, nothing checks the carcasses' sum, and the summary calls 
 The JSON has that sum as `buyer_total` either way, followed by `total_stated`, true or false.
 
 After the load's `freight`, the JSON has `held`, a list of `carcass` and `amount`. Each statement ends
-with `waiting` (tags), `held` (ids), `paid` and `due`.
+with `waiting` (tags), `held` (ids), `paid` and `due`. A corrected scan is given as it was read, and
+its credit's `basis` and its doubt's `reason` are both `corrected`.
 
 ## How a load is settled
 
@@ -169,6 +170,13 @@ with `waiting` (tags), `held` (ids), `paid` and `due`.
    those scans leave exactly one way to give each carcass a different animal. **Every other tie counts
    for nothing,** and its carcasses are treated as untagged. That includes a set with more animals
    than carcasses, or fewer, and all of a set of which only a part can be read two ways.
+
+   Last, a scan on a carcass that's still unidentified is *corrected* if it's the carcass's only scan,
+   no animal was loaded with that tag, and just one of the loaded animals that fit by sex and weight
+   has a tag of the same length that differs in one character. So `B2O1` in the demo is `B201`, but
+   `B21` and `B021` wouldn't be. The carcass is identified as firmly as by its tag, and the scan is
+   listed for the farms to check. **It isn't corrected if that animal is spoken for:** set aside,
+   identified as another carcass, or what another carcass's scan would be corrected to.
 2. **Sex and weight.** Each other carcass could be any unmatched animal of its sex and a plausible
    weight.
 3. **Elimination.** An animal is ruled out for a carcass if that would leave another carcass with no
@@ -192,7 +200,7 @@ Below, an *explanation* of a load gives as many carcasses as possible a differen
 could be, by steps 1 and 2. It's *full* if it leaves none out. The rules hold with or without `--hold`.
 The proofs are about calls that return, and they assume the claims of Stet's libraries.
 They take each tag, carcass id and farm's name to be written one way. Recognizing the same one in
-another spelling is only tested.
+another spelling is only tested, and so is splitting a tag into its characters.
 
 ### Proved
 
@@ -217,11 +225,15 @@ Of every settlement that `settle` returns:
 - A farm's freight is less than a cent from its share of the live weight loaded.
 - A farm shares in an unidentified carcass only if it has an unmatched animal that fits by sex and
   weight, and isn't set aside or waiting.
-- An identified or agreed animal's value and penalties go whole to its farm. They aren't held, and no
-  other farm has a part.
-- No animal is identified without an agreement or its tag, or as two carcasses. A scan that's set aside
-  identifies nothing and disputes nothing. Any other tag that no scan and no reported sex disputes is
-  believed, unless the carcass is too heavy.
+- An identified animal's value and penalties go whole to its farm, whether by agreement, by tag or by
+  corrected tag. They aren't held, and no other farm has a part.
+- No animal is identified without an agreement, its tag or a corrected scan, or as two carcasses. A
+  scan that's set aside identifies nothing and disputes no other tag. Any other tag that no scan and no
+  reported sex disputes is believed, unless the carcass is too heavy.
+- A scan is corrected just when step 1 says. So it's only ever corrected to a tag that's one character
+  off, of an animal that fits the carcass and isn't set aside.
+- Every corrected scan is in the settlement's `doubts`, as corrected, and no other scan is given that
+  reason.
 - A set of scans is found to be settled just when it is, and its carcasses are identified in its one
   way.
 - If tags were only lost, every sex and weight is plausible, and what the farms agreed is true, what
@@ -258,21 +270,23 @@ Balancing is proved to end. It gives up after 1,000,000 rounds.
 ### Only tested
 
 - Against a model that tries every assignment, on thousands of small loads: which disputed tags are
-  believed outside a settled set, which scans are listed, that a farm which elimination rules out has
-  no share, that an animal which can't be missing isn't reported, that one in `no_carcass` has a line
-  of its own, that no other farm is shown what's held, and how each credit says it was matched.
+  believed outside a settled set, which other scans are listed, that a farm which elimination rules out
+  has no share, that an animal which can't be missing isn't reported, that one in `no_carcass` has a
+  line of its own, that no other farm is shown what's held, and how each credit says it was matched.
 - Against a plain model: the exact sizes of pooled shares, of the many that would add up, and their
   percentages.
 - On generated loads: that valid records are accepted, that the order of scans and penalties changes
   no amount, that balancing settles in a tenth of its rounds, that unrelated pools don't affect each
   other, that the rest of a load is credited as it would be without what's held, that payments change
-  no payout, and that the text and the JSON have the settlement's amounts, and the right label for the
-  total.
+  no payout, that a corrected scan pays what the right tag would, and that the text and the JSON have
+  the settlement's amounts, and the right label for the total.
 - On generated names: that case, spacing, unseen characters and the way an accent is typed don't hide
   a tag, an agreement or a payment, or let a carcass or a farm be listed twice.
-- By examples: who gets an odd cent, that look-alikes get the same, reading and refusing records, the
-  layout of the text, exit codes, reading older JSON, and the two payments and the import shown above.
+- By examples: who gets an odd cent, that look-alikes get the same, that an accented letter is one
+  character, reading and refusing records, the layout of the text and its lines for scans to check,
+  exit codes, reading older JSON, and the two payments and the import shown above.
 
-A load of 1,000 head with no tags takes under a second. If each carcass rules out just one more
-animal than the last, it takes about 5 seconds. The slowest load found is a single pool of barely
-linked herds, which takes 1.5 seconds for 200 head, and over two minutes for 1,000.
+A load of 1,000 head with no tags, or with every tag misread, takes under a second. If each carcass
+rules out just one more animal than the last, it takes about 5 seconds. The slowest load found is a
+single pool of barely linked herds, which takes 1.5 seconds for 200 head, and over two minutes for
+1,000.
