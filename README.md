@@ -196,23 +196,31 @@ its credit's `basis` and its doubt's `reason` are both `corrected`.
 
 ## What's proved and what's tested
 
-Below, an *explanation* of a load gives as many carcasses as possible a different animal that each
-could be, by steps 1 and 2. It's *full* if it leaves none out. The rules hold with or without `--hold`.
-The proofs are about calls that return, and they assume the claims of Stet's libraries.
-They take each tag, carcass id and farm's name to be written one way. Recognizing the same one in
-another spelling is only tested, and so is splitting a tag into its characters.
+An *explanation* of a load is one way that the trip could have gone: as many carcasses as possible are
+each given a different animal, as steps 1 and 2 allow. It's *full* if every carcass has an animal.
+
+The rules below hold with or without `--hold`. They all have these limits:
+
+- **A scan that's believed or corrected is taken to be right.** If it names the wrong animal, that
+  animal's farm is paid, and not the true owner. Every correction is listed for the farms to check,
+  but a tag that's misread as another loaded animal's may not be.
+- They're about the amounts and lists that `settle` returns. Reading the records, printing the
+  statements, and that valid records get a settlement at all, are only tested.
+- They take each tag, carcass id and farm's name to be written one way. Recognizing the same one in
+  another spelling is only tested, and so is splitting a tag into its characters.
+- They assume that Stet's libraries do what they claim.
 
 ### Proved
 
-Of the checked and sorted records, or `Load`, that `settle` starts from:
+Of records that are accepted:
 
 - Each carcass has exactly one row of the grid, and is worth its weight at that row's price, with
   half a cent going up. Its penalties are added up, and a stated total agrees to the cent.
-- It has just the agreements that were written, and sets aside just the animals that were named. No
-  agreed carcass is too heavy for its animal. Each farm's payments are added up, and none is lost.
-- Records that differ only in the order of their animals, carcasses, grid rows or last three lists
-  give the same `Load`, and so the same settlement. That the order can't get records refused is only
-  tested.
+- Just the agreements that were written are used, and just the animals that were named are set aside.
+  No agreed carcass is too heavy for its animal. Refusing an unknown tag or carcass is only tested.
+- Each farm's payments are added up, and none is lost.
+- The order of `animals`, `carcasses`, `grid`, `agreed`, `no_carcass` and `paid` changes nothing in the
+  settlement. That the order can't get records refused is only tested.
 
 Of every settlement that `settle` returns:
 
@@ -227,17 +235,17 @@ Of every settlement that `settle` returns:
   weight, and isn't set aside or waiting.
 - An identified animal's value and penalties go whole to its farm, whether by agreement, by tag or by
   corrected tag. They aren't held, and no other farm has a part.
-- No animal is identified without an agreement, its tag or a corrected scan, or as two carcasses. A
-  scan that's set aside identifies nothing and disputes no other tag. Any other tag that no scan and no
-  reported sex disputes is believed, unless the carcass is too heavy.
-- A scan is corrected just when step 1 says. So it's only ever corrected to a tag that's one character
-  off, of an animal that fits the carcass and isn't set aside.
-- Every corrected scan is in the settlement's `doubts`, as corrected, and no other scan is given that
-  reason.
-- A set of scans is found to be settled just when it is, and its carcasses are identified in its one
-  way.
-- If tags were only lost, every sex and weight is plausible, and what the farms agreed is true, what
-  really happened is one of the explanations.
+- No animal is identified without an agreement, its tag or a corrected scan, or as two carcasses.
+- A tag is believed if no other scan disputes it, any reported sex is its animal's, and the carcass
+  isn't too heavy. A scan that's set aside identifies nothing, and disputes nothing.
+- Tied scans are believed if their set is settled, as step 1 describes. What comes of any other
+  dispute, or of a sex that differs, is only tested.
+- On a carcass that's still unidentified, a scan is corrected exactly when step 1 says. So it's only
+  corrected to a tag that's one character off, of an animal that fits and isn't set aside.
+- Every corrected scan is among the scans to check (`doubts` in the JSON), marked as corrected. No
+  other scan is marked so.
+- What really happened is one of the explanations, provided that no tag was misread, every carcass
+  fits its true animal by sex and weight, and what the farms agreed is true. Tags may have been lost.
 
 ### Checked on every call
 
@@ -253,17 +261,18 @@ checks pass is only tested: elimination would panic, and balancing would refuse 
   its animal's farm, with that animal's tag. A very unlikely share can round to 0.00.
 - A farm is shown all that's held if, in any explanation, one of its animals is a held carcass, or has
   no carcass and isn't in `no_carcass`.
-- A farm's part of a carcass's value and penalties is less than a cent from its animals' stakes. The
-  stakes in a carcass add up to one head. So do an animal's, or to less if it's reported as possibly
-  missing. One that's waiting has none.
-- No animal has a stake in a carcass that's too heavy for it. One that's set aside has none but in its
-  agreed carcass.
+- Each carcass that isn't held is divided into shares for the animals that it could be. A farm gets
+  its animals' shares of the value and of the penalties, to within a cent.
+- An animal's shares add up to one head. They may come to less if it's reported as possibly missing,
+  and one that's waiting has none. The exact size of a pooled share is only tested.
+- No animal has a share in a carcass that's too heavy for it. One that's set aside shares in nothing
+  but its agreed carcass.
 - Nobody is paid for more head than they loaded, counting a carcass by the fraction of its value.
 - In any explanation, each animal with no carcass is reported to its farm, and each report has the
   right count.
 
-Head are counted to within rounding, which is about a billionth of each head for every animal in the
-load. For head paid it's twice that, and a cent on each carcass.
+These counts of head allow for rounding: a cent on each carcass, and at most about two millionths of
+each head in a load of 1,000.
 
 Balancing is proved to end. It gives up after 1,000,000 rounds.
 
