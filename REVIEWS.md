@@ -63,3 +63,75 @@ These follow the rules as written, but could cost a farm money.
 6. **A line that's entered twice can count twice.** Two equal entries in `paid` are both taken off
    what's due, and only their sum is shown. A carcass listed as `1` and as `01` is paid twice, if there's
    no `buyer_total` and a look-alike is missing. That animal then isn't reported.
+
+## 2027-01-09, a second look, where the first didn't
+
+The code hasn't changed since the review above, so its bug and its six cases still stand.
+
+### What was tried
+
+- 70,000 loads of 7 to 30 head against a new model, for what the first one left out: the size of each
+  pooled share, grids with sexes and weight bands (at their edges), penalties above a carcass's value,
+  and freight. A third had something held. Every amount agreed to within a cent, and the totals exactly.
+- A search for a load that balancing can't finish: 250,000 steps toward the slowest of 40 to 100 head,
+  63,000 barely linked herds of 120 to 400, and untagged loads of up to 1,000 with ranges as narrow as
+  55 to 55.2. None was refused or panicked, and none took over 0.7 s.
+- 5,000 tagged head, 1,000 agreements and payments, 1,001 held carcasses, and 300 scans on each of 300
+  carcasses took under 0.2 s each. One pool of 1,000 farms took 2 s.
+- Every character of Unicode 14 in a tag: in either case, with its accents apart, and typed back as it's
+  printed. Every letter that has a case, in a farm's name.
+- Files with a byte-order mark, CRLF, UTF-16, Latin-1, nulls or deep nesting. Odd arguments, a slow
+  pipe, and closed input and output. All through the command: the import wasn't tried again.
+
+Below, animals, carcasses and prices are as in the review above, unless it says otherwise.
+
+### One bug, a small one
+
+**A Turkish name in capitals counts as another farm.**
+
+```json
+{"animals": [{"tag": "A1", "farm": "Yıldız", "sex": "steer", "live_weight": 600},
+             {"tag": "A2", "farm": "YILDIZ", "sex": "steer", "live_weight": 600}],
+ "carcasses": [{"id": "1", "scans": ["A1"], "weight": 340, "grade": "R"},
+               {"id": "2", "scans": ["A2"], "weight": 340, "grade": "R"}],
+ "grid": [{"grade": "R", "price": 5}, {"grade": "X", "price": 0}],
+ "dressing": {"lowest": 50, "highest": 62}, "freight": 0,
+ "paid": [{"farm": "Yıldız", "amount": 3400}]}
+```
+
+- **Right answer:** the records are refused for a farm's name written in two ways, as `Müller` and
+  `MÜLLER` are. NOTES.md says that names are the same if they differ only in case.
+- **What it did:** it wrote two statements, with no warning. The farm has been paid in full, but YILDIZ
+  is still due 1,700.00, and Yıldız owes 1,700.00.
+- **Also seen:** `Şahin Çiftliği` and `ŞAHİN ÇİFTLİĞİ` are two farms. The carcass ids `Sıra 1` and
+  `SIRA 1` are both paid. If only `Yıldız` loaded, a payment to `YILDIZ` is refused, as to a farm "which
+  loaded no animal".
+
+### For the owner to decide
+
+These follow the rules as written, but could cost a farm money. The first three give no warning.
+
+7. **A tag that's misread as a neighbor's is simply believed** (a gap that README.md names). Ash loads
+   UK4417, and Birch UK4418. Ash's carcass is read as `UK4418`, and Birch's is untagged and condemned.
+   Birch gets 1,700.00 by tag, Ash gets nothing, and no scan is listed. Should a scan be listed when it's
+   one character from an unmatched animal that also fits?
+8. **An untagged carcass just outside its animal's range goes whole to another farm.** Ash loads a steer
+   of 600, and Birch one of 560 that goes missing. Ash's carcass is trimmed to 295, which is 49.2%.
+   Birch gets its 1,475.00 "by elimination", and Ash is told that its animal is missing. README.md
+   expects light carcasses from trimming, but allows for them only if they have a tag. The top of the
+   range is as sharp: at 372.01, Ash's carcass goes whole to a steer of 620. Should near misses be listed?
+9. **So does an untagged steer that's reported as a bull,** if another farm loaded a bull of that weight
+   which went missing. That farm gets the 1,700.00 by elimination, and the steer is "missing".
+10. **A stranger's carcass can be held, but the load can never be finished.** Ash's and Birch's carcasses
+    have their tags, and the buyer also reports and pays for a third, tagged `ZZ999`. `--hold` holds its
+    1,700.00, and neither farm's statement shows it. An agreement can't name `ZZ999`, and leaving the
+    carcass out is refused until `buyer_total` is changed too. If the farms' carcasses are untagged and
+    look like it, all of them are held. Should the farms be able to agree that a carcass is none of theirs?
+11. **A carcass with two farms' tags is shared with a third.** Ash, Birch and Cedar each load a steer.
+    Carcass 1 reads `A1` and `B1`, and the other two are untagged and condemned. Cedar gets 566.66 of
+    carcass 1, where Ash and Birch might expect 850.00 each. Both scans are listed.
+12. **A buyer's mark for "no tag" can be corrected to a real one.** Ash loads tag 0001, and Birch 4417. A
+    carcass read as `0000` goes whole to Ash. So does one read as `?`, if Ash's tag is 1. The scan is
+    listed.
+13. **A curly apostrophe makes a second farm.** `O'Neill` and `O’Neill` get a statement each, as in the bug
+    above, and so do `Brook End` and `BrookEnd`. Phones type the curly one unasked.
