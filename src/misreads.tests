@@ -1,7 +1,7 @@
 // Whole loads with a misread tag, and exactly what's printed for them.
 import json
 import ../proceeds { Records, Settlement, Tag }
-import ./samples { animal, carcass, load_of, penalized }
+import ./samples { agreement, animal, carcass, condemned, load_of, penalized }
 
 fn printed(records: Records, hold: Bool = false) -> Text {
   proceeds.settlement_text(proceeds.settle(records, hold))
@@ -313,6 +313,131 @@ test "a correction stands even if it leaves another carcass with no animal" {
     Freight               120.00
     Total by the grid   3,325.00
     Check carcass 1: scan "UK4477" was accepted, though one character was misread
+
+    """
+}
+
+test "a slip doesn't outrank its animal's exact tag, though that was read twice" {
+  records = load_of(
+    [
+      animal("UK4417", "Ash", :steer, 600),
+      animal("UK9902", "Birch", :steer, 600),
+      animal("UK5550", "Cedar", :steer, 600),
+    ],
+    [
+      carcass("1", none, 330, "UK4417"),
+      carcass("2", none, 330, "UK4417"),
+      condemned(carcass("3", none, 330, "UK4477")),
+    ],
+    freight: 0,
+  )
+  expect printed(records) == """
+    == Ash: 1 head loaded, live weight 600 ==
+    Carcass  Grade  Weight   Price   Share   Value  Penalties  Matched
+    1        R      330.00  5.0000  33.33%  550.00       0.00  pooled, could be UK4417
+    2        R      330.00  5.0000  33.33%  550.00       0.00  pooled, could be UK4417
+    3        X      330.00  0.0000  33.33%    0.00       0.00  pooled, could be UK4417
+    Carcasses  1,100.00
+    Penalties      0.00
+    Freight        0.00
+    Payout     1,100.00
+
+    == Birch: 1 head loaded, live weight 600 ==
+    Carcass  Grade  Weight   Price   Share   Value  Penalties  Matched
+    1        R      330.00  5.0000  33.33%  550.00       0.00  pooled, could be UK9902
+    2        R      330.00  5.0000  33.33%  550.00       0.00  pooled, could be UK9902
+    3        X      330.00  0.0000  33.33%    0.00       0.00  pooled, could be UK9902
+    Carcasses  1,100.00
+    Penalties      0.00
+    Freight        0.00
+    Payout     1,100.00
+
+    == Cedar: 1 head loaded, live weight 600 ==
+    Carcass  Grade  Weight   Price   Share   Value  Penalties  Matched
+    1        R      330.00  5.0000  33.33%  550.00       0.00  pooled, could be UK5550
+    2        R      330.00  5.0000  33.33%  550.00       0.00  pooled, could be UK5550
+    3        X      330.00  0.0000  33.33%    0.00       0.00  pooled, could be UK5550
+    Carcasses  1,100.00
+    Penalties      0.00
+    Freight        0.00
+    Payout     1,100.00
+
+    == The whole load ==
+    Payout to Ash      1,100.00
+    Payout to Birch    1,100.00
+    Payout to Cedar    1,100.00
+    Freight                0.00
+    Total by the grid  3,300.00
+    Check carcass 1: scan "UK4417" was ignored, since another scan of that animal or this carcass is at least as good
+    Check carcass 2: scan "UK4417" was ignored, since another scan of that animal or this carcass is at least as good
+    Check carcass 3: scan "UK4477" was ignored, since no animal was loaded with that tag
+
+    """
+}
+
+test "the exact tag stops no correction if its carcass is identified, or doesn't fit" {
+  var records = load_of(
+    [
+      animal("UK4417", "Ash", :steer, 600),
+      animal("UK9902", "Birch", :steer, 500),
+      animal("UK5550", "Cedar", :steer, 500),
+      animal("UK7036", "Dale", :steer, 600),
+    ],
+    [
+      carcass("1", none, 270, "UK4417"),
+      carcass("2", none, 280, "UK4417"),
+      carcass("3", none, 350, "UK4477"),
+      carcass("4", none, 330, "UK4417"),
+    ],
+    freight: 0,
+  )
+  records.agreed = [agreement("UK7036", "4")]
+  expect printed(records) == """
+    == Ash: 1 head loaded, live weight 600 ==
+    Carcass  Grade  Weight   Price  Share     Value  Penalties  Matched
+    3        R      350.00  5.0000   100%  1,750.00       0.00  UK4417, by corrected tag
+    Carcasses  1,750.00
+    Penalties      0.00
+    Freight        0.00
+    Payout     1,750.00
+
+    == Birch: 1 head loaded, live weight 500 ==
+    Carcass  Grade  Weight   Price  Share   Value  Penalties  Matched
+    1        R      270.00  5.0000    50%  675.00       0.00  pooled, could be UK9902
+    2        R      280.00  5.0000    50%  700.00       0.00  pooled, could be UK9902
+    Carcasses  1,375.00
+    Penalties      0.00
+    Freight        0.00
+    Payout     1,375.00
+
+    == Cedar: 1 head loaded, live weight 500 ==
+    Carcass  Grade  Weight   Price  Share   Value  Penalties  Matched
+    1        R      270.00  5.0000    50%  675.00       0.00  pooled, could be UK5550
+    2        R      280.00  5.0000    50%  700.00       0.00  pooled, could be UK5550
+    Carcasses  1,375.00
+    Penalties      0.00
+    Freight        0.00
+    Payout     1,375.00
+
+    == Dale: 1 head loaded, live weight 600 ==
+    Carcass  Grade  Weight   Price  Share     Value  Penalties  Matched
+    4        R      330.00  5.0000   100%  1,650.00       0.00  UK7036, by agreement
+    Carcasses  1,650.00
+    Penalties      0.00
+    Freight        0.00
+    Payout     1,650.00
+
+    == The whole load ==
+    Payout to Ash      1,750.00
+    Payout to Birch    1,375.00
+    Payout to Cedar    1,375.00
+    Payout to Dale     1,650.00
+    Freight                0.00
+    Total by the grid  6,150.00
+    Check carcass 1: scan "UK4417" was ignored, since another scan of that animal or this carcass is at least as good
+    Check carcass 2: scan "UK4417" was ignored, since another scan of that animal or this carcass is at least as good
+    Check carcass 3: scan "UK4477" was accepted, though one character was misread
+    Check carcass 4: scan "UK4417" was ignored, since the farms agreed otherwise
 
     """
 }
