@@ -153,6 +153,17 @@ fn make_smudged_load(edit rng: random.Rng) -> Records {
   records
 }
 
+// One carcass's scan is a slip of some animal's tag, among scans that are often tied.
+fn make_crowded_load_with_slip(edit rng: random.Rng) -> Records {
+  var records = make_crowded_load(edit rng)
+  if not records.carcasses.is_empty() {
+    edit carcass = records.carcasses[rng.below(records.carcasses.size)]
+    carcass.scans = [Tag("X{rng.below(records.animals.size)}")]
+  }
+
+  records
+}
+
 fn is_too_heavy(animal: Animal, carcass: Carcass) -> Bool {
   carcass.weight * 10 > animal.live_weight * 7
 }
@@ -548,6 +559,30 @@ test "scans are corrected just when the model says, with or without holding" {
 
   // The generator has to keep reaching both.
   expect corrected > 500 and blocked > 150
+}
+
+test "no animal is corrected away from an unidentified carcass that fits it and bears its tag" {
+  var rng = random.new(9), at_stake = 0
+  for _ in 0..2000 {
+    records = make_crowded_load_with_slip(edit rng)
+    settled = expect_as_modeled(records, may_hold: true) else panic("holding refused a load")
+    corrected = settled.statements
+      .flat_map(one => one.credits.filter(credit => credit.basis is :corrected))
+      .flat_map(credit => credit.animals)
+    for carcass in records.carcasses {
+      if credits_for(settled, carcass).any(one => one.basis is :agreed | :tag | :corrected) {
+        continue
+      }
+
+      for animal in records.animals.filter(one => is_linked(one, carcass)) {
+        expect not corrected.has(animal.tag)
+        if records.carcasses.any(other => suggested_for(records, other) == animal) { at_stake += 1 }
+      }
+    }
+  }
+
+  // The generator has to keep reaching slips that point to such an animal.
+  expect at_stake > 100
 }
 
 test "a corrected scan pays each farm just what its animal's own tag would" {

@@ -102,6 +102,17 @@ pub proof fn identified_is_not_held(load: Load, animal: Int, carcass: Int) {
   }
 }
 
+// An unidentified carcass could be any animal that fits it and whose exact tag it bears, unless
+// that animal is set aside. So no correction takes the animal away from it.
+pub proof fn exact_tag_keeps_its_chance(load: Load, animal: Int, carcass: Int) {
+  require 0 <= animal < load.animals.size, 0 <= carcass < load.carcasses.size
+  require not load.agreed.is_set_aside[animal]
+  require load.carcasses[carcass].carcass.scans.has(load.animals[animal].tag)
+  require fits(load.animals[animal], load.carcasses[carcass].carcass, load.dressing)
+  require every other in 0..load.animals.size { not is_certain(load, other, carcass) }
+  claim could_be(load, animal, carcass)
+}
+
 // If tags are only lost, every sex and weight is plausible, and the farms agreed only on what's
 // true, what really happened is one of those ways. So `explains` can't shut the true owners out.
 pub proof fn truth_explains(load: Load, origins: [Int?]) {
