@@ -2,13 +2,10 @@
 
 ## Open questions
 
-- The rule for correcting a scan doesn't ask whether its animal is free. Taken alone, it could make one
-  animal two carcasses, or give one to an animal in `no_carcass`, against rules 5, 10 and 12. Those
-  rules win: a scan isn't corrected if its animal is set aside, is identified as another carcass, or is
-  what another carcass's scan would be corrected to. In the last case neither is corrected. Should such
-  a scan have a reason of its own? Today it's listed as a tag that no animal was loaded with.
-- Should a correction outrank its animal's exact tag, if that was read elsewhere but tied? Today it
-  does, since a tie that isn't settled counts for nothing. All of those scans are listed.
+- Should rule 16 cover elimination too? Say that Ash's exact tag is on carcasses 1 and 2, and that the
+  untagged carcass 3 fits only Ash's animal and Birch's. If a slip on carcass 4 is corrected to Birch's,
+  then carcass 3 can only be Ash's, so elimination leaves Ash no part of 1 or 2. Today that correction
+  is made, since Birch's animal isn't spoken for, and a correction is as firm as a tag.
 
 ## Rules that must always hold
 
@@ -38,6 +35,8 @@ corrected. An animal is *set aside* if it's in `agreed` or `no_carcass`. These h
 13. What was paid already changes no payout. What's still due is the payout less that.
 14. A scan is corrected only to a tag that's one character off, of an animal that fits the carcass.
 15. Every corrected scan is listed for the farms to check.
+16. A correction never shuts my animal out of an unidentified carcass that fits it and bears its exact
+    tag: no scan is corrected to that animal.
 
 ## Other rules that a user would notice
 
@@ -53,8 +52,9 @@ corrected. An animal is *set aside* if it's in `agreed` or `no_carcass`. These h
 - A tag that's nearly right counts for nothing unless it's corrected: the carcass is treated as if it
   had none. A letter with all its accents is one character, and "ß" is the two of "SS". A blank scan
   is a scan, so one beside it isn't the carcass's only one.
-- A scan that's one character from two animals that fit isn't corrected, even if one of them is set
-  aside or identified as another carcass. A correction never settles a tie, or leads to another.
+- A scan that's one character from two animals that fit isn't corrected, even if one of them is
+  spoken for. A correction never settles a tie, or leads to another.
+- A slip that isn't corrected is listed as a tag that no animal was loaded with, whatever stopped it.
 - A settled set of scans is believed as firmly as a single tag. If that leaves another carcass with
   no animal, the load is refused, or that carcass is held. The same goes for an agreement, and for a
   corrected scan.

@@ -167,8 +167,8 @@ its credit's `basis` and its doubt's `reason` are both `corrected`.
 
    Tied scans are then read together. Those that fit by sex and weight link carcasses and animals
    into sets. A set is *settled*, and matched by tag, if it has as many animals as carcasses, and
-   those scans leave exactly one way to give each carcass a different animal. **Every other tie counts
-   for nothing,** and its carcasses are treated as untagged. That includes a set with more animals
+   those scans leave exactly one way to give each carcass a different animal. **Every other tie
+   identifies nothing,** and its carcasses are treated as untagged. That includes a set with more animals
    than carcasses, or fewer, and all of a set of which only a part can be read two ways.
 
    Last, a scan on a carcass that's still unidentified is *corrected* if it's the carcass's only scan,
@@ -176,7 +176,9 @@ its credit's `basis` and its doubt's `reason` are both `corrected`.
    has a tag of the same length that differs in one character. So `B2O1` in the demo is `B201`, but
    `B21` and `B021` wouldn't be. The carcass is identified as firmly as by its tag, and the scan is
    listed for the farms to check. **It isn't corrected if that animal is spoken for:** set aside,
-   identified as another carcass, or what another carcass's scan would be corrected to.
+   identified as another carcass, or what another carcass's scan would be corrected to. An animal is
+   also spoken for if its exact tag was read on a carcass that it fits by sex and weight, and that
+   agreements and believed scans leave unidentified.
 2. **Sex and weight.** Each other carcass could be any unmatched animal of its sex and a plausible
    weight.
 3. **Elimination.** An animal is ruled out for a carcass if that would leave another carcass with no
@@ -242,6 +244,9 @@ Of every settlement that `settle` returns:
   dispute, or of a sex that differs, is only tested.
 - On a carcass that's still unidentified, a scan is corrected exactly when step 1 says. So it's only
   corrected to a tag that's one character off, of an animal that fits and isn't set aside.
+- If an unidentified carcass bears the exact tag of an animal that fits it and isn't set aside, that
+  animal is identified as no other carcass, by a correction or by a tag. So it's still a candidate in
+  step 2. Elimination may then rule it out, even because another animal's scan was corrected.
 - Every corrected scan is among the scans to check (`doubts` in the JSON), marked as corrected. No
   other scan is marked so.
 - What really happened is one of the explanations, provided that no tag was misread, every carcass

@@ -1,7 +1,8 @@
 // Corrects a scan that has one character misread, once agreements and scans have had their say.
-import ./evidence { fits, is_believed }
+import ./evidence { fits, is_believed, reading_in }
 import ./load { Load }
 import ./spelling { characters, differ_in_one, is_one_off }
+import ./ties { is_linked }
 
 // The animal fits the carcass, whose only scan is one character off from its tag.
 pub spec fn is_near(load: Load, animal: Int, carcass: Int) -> Bool {
@@ -44,8 +45,15 @@ spec fn is_unclaimed(load: Load, animal: Int, carcass: Int) -> Bool {
     and not load.agreed.is_set_aside[animal]
     and every other in 0..load.carcasses.size {
       not is_believed(load, animal, other)
+        and not is_open_to(load, animal, other)
         and (other == carcass or not is_suggested(load, animal, other))
     }
+}
+
+// The carcass fits the animal and bears its exact tag, and isn't believed to be any animal.
+spec fn is_open_to(load: Load, animal: Int, carcass: Int) -> Bool {
+  is_linked(load, animal, carcass)
+    and every other in 0..load.animals.size { not is_believed(load, other, carcass) }
 }
 
 spec fn lists_suggested(load: Load, suggested: [Int?]) -> Bool {
@@ -76,14 +84,24 @@ pub fn find(load: Load, believed: [Int?]) -> List<Int?> {
   })
 }
 
-// An animal can only be one carcass, and nothing says which of two slips was its own.
+// An animal can only be one carcass. A slip is weaker evidence than its exact tag, and nothing says
+// which of two slips was its own.
 fn is_free(load: Load, believed: [Int?], suggested: [Int?], animal: Int, carcass: Int) -> Bool {
   proved require evidence.lists_believed(load, believed), lists_suggested(load, suggested)
   proved require 0 <= animal < load.animals.size
   claim result == is_unclaimed(load, animal, carcass)
 
+  prove every other, found in believed {
+    is_open_to(load, animal, other) == (found is none and reading_in(load, animal, other) == :clear)
+  } by {
+    if found is some(known) { prove is_believed(load, known, other) }
+  }
+
   not load.agreed.is_set_aside[animal]
     and not believed.has(animal)
+    and every other, found in believed {
+      found is not none or reading_in(load, animal, other) != :clear
+    }
     and every other, rival in suggested { other == carcass or rival != animal }
 }
 

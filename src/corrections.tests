@@ -87,7 +87,19 @@ test "a scan on an agreed carcass isn't corrected, and doesn't stop another" {
     == "A10 ?: not_loaded not_loaded"
 }
 
-test "a tie that counts for nothing doesn't stop a correction, and isn't settled by it" {
-  carcasses = [carcass("1", :steer, 330, "A1O"), carcass("2", :steer, 330, "A10 B20")]
+test "a scan isn't corrected to an animal whose exact tag is in a tie that isn't settled" {
+  carcasses = [carcass("1", :steer, 330, "A1O"), carcass("2", :steer, each(300, 360), "A10 B20")]
+  expect outcome(load_with(carcasses)) == "? ?: not_loaded contested contested"
+}
+
+test "a tie that the animal doesn't fit doesn't stop a correction, and isn't settled by it" {
+  (sex, weight) = each<(Sex, Weight)>((:bull, 330), (:steer, 299.99), (:steer, 360.01))
+  carcasses = [carcass("1", :steer, 330, "A1O"), carcass("2", sex, weight, "A10 B20")]
   expect outcome(load_with(carcasses)) == "A10 ?: corrected contested contested"
+}
+
+test "a scan that's one off from two animals isn't corrected, even if one's exact tag is tied" {
+  tied = ["2", "3"].map(id => carcass(id, :steer, 400, "B21"))
+  expect outcome(load_with([carcass("1", :steer, 355, "B2X")] + tied))
+    == "? ? ?: not_loaded contested contested"
 }

@@ -255,6 +255,11 @@ fn is_corrected(records: Records, animal: Animal, carcass: Carcass) -> Bool {
       other == carcass
         or not (is_believed(records, animal, other) or suggested_for(records, other) == animal)
     })
+    and not records.carcasses.any(other => {
+      other.scans.has(animal.tag)
+        and is_plausible(animal, other)
+        and not records.animals.any(one => is_believed(records, one, other))
+    })
 }
 
 fn is_identified(records: Records, animal: Animal, carcass: Carcass) -> Bool {
