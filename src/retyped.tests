@@ -1,0 +1,82 @@
+// Whole loads in which a tag, an id or a name is written in more than one way.
+import ../proceeds { Records }
+import ./samples { animal, carcass, condemned, load_of }
+
+fn printed(records: Records) -> Text { proceeds.settlement_text(proceeds.settle(records)) }
+
+// Each farm loads a steer, and each carcass could be any of them.
+fn untagged(farms: [Text], ids: [Text]) -> Records {
+  load_of(
+    List.filled_by(farms.size, at => animal("A{at + 1}", farms[at], :steer, 600)),
+    ids.map(id => carcass(id, none, 340)),
+    freight: 0,
+  )
+}
+
+test "a control character doesn't hide a tag, or stand in for a digit that was dropped" {
+  records = load_of(
+    [
+      animal("UK4417", "Ash", :steer, 600),
+      animal("UK9902\u{1d}", "Birch", :steer, 600),
+      animal("UK5550", "Cedar", :steer, 600),
+      animal("UK7036", "Dale", :steer, 600),
+    ],
+    [
+      carcass("1", none, 340, "\u{2}UK4417\u{3}"),
+      carcass("2", none, 320, "UK\u{7f}9902"),
+      carcass("3", none, 360, "UK555\u{3}"),
+      condemned(carcass("4", none, 340)),
+    ],
+    freight: 0,
+  )
+  expect printed(records) == """
+    == Ash: 1 head loaded, live weight 600 ==
+    Carcass  Grade  Weight   Price  Share     Value  Penalties  Matched
+    1        R      340.00  5.0000   100%  1,700.00       0.00  UK4417, by tag
+    Carcasses  1,700.00
+    Penalties      0.00
+    Freight        0.00
+    Payout     1,700.00
+
+    == Birch: 1 head loaded, live weight 600 ==
+    Carcass  Grade  Weight   Price  Share     Value  Penalties  Matched
+    2        R      320.00  5.0000   100%  1,600.00       0.00  UK9902, by tag
+    Carcasses  1,600.00
+    Penalties      0.00
+    Freight        0.00
+    Payout     1,600.00
+
+    == Cedar: 1 head loaded, live weight 600 ==
+    Carcass  Grade  Weight   Price  Share   Value  Penalties  Matched
+    3        R      360.00  5.0000    50%  900.00       0.00  pooled, could be UK5550
+    4        X      340.00  0.0000    50%    0.00       0.00  pooled, could be UK5550
+    Carcasses  900.00
+    Penalties    0.00
+    Freight      0.00
+    Payout     900.00
+
+    == Dale: 1 head loaded, live weight 600 ==
+    Carcass  Grade  Weight   Price  Share   Value  Penalties  Matched
+    3        R      360.00  5.0000    50%  900.00       0.00  pooled, could be UK7036
+    4        X      340.00  0.0000    50%    0.00       0.00  pooled, could be UK7036
+    Carcasses  900.00
+    Penalties    0.00
+    Freight      0.00
+    Payout     900.00
+
+    == The whole load ==
+    Payout to Ash      1,700.00
+    Payout to Birch    1,600.00
+    Payout to Cedar      900.00
+    Payout to Dale       900.00
+    Freight                0.00
+    Total by the grid  5,100.00
+    Check carcass 3: scan "UK555" was ignored, since no animal was loaded with that tag
+
+    """
+}
+
+test "a control character doesn't make a second carcass or farm" {
+  expect printed(untagged(["Ash", "Birch"], ["1", "1\u{0}"])) fails :repeated_carcass("1")
+  expect printed(untagged(["Ash", "Ash\u{0}"], ["1", "2"])) fails :farm_spelled_twice(_, _)
+}
