@@ -1,7 +1,17 @@
-import ./records { Tag }
+import ./records { Name, Tag }
 
 fn is_slip(scanned: Str, loaded: Str) -> Bool {
   is_one_off(characters(Tag(scanned).code), characters(Tag(loaded).code))
+}
+
+test "every control character is unseen, but for tabs and line breaks, which are spaces" {
+  code = u8(each(0..0xa0))
+  if 0x20 <= code < 0x7f { return }
+
+  control = Char(code)
+  expect key("1{control}2") == key(if code is 0x09..=0x0d | 0x85 { "1 2" } else { "12" })
+  expect Tag("{control}A{control}1{control}").code == "A1"
+  expect Name.of("{control}") is none
 }
 
 test "one character may be misread, wherever it is and however the tag was typed" {

@@ -14,8 +14,10 @@ const letters: List<List<Text>> = [
   ["-"],
 ]
 
-const spaces: List<Text> = [" ", "  ", "\t", "\r\n", "\u{a0}", "\u{202f}", "\u{3000}"]
-const unseen: List<Text> = ["\u{ad}", "\u{200b}", "\u{200e}", "\u{2060}", "\u{feff}"]
+const spaces: List<Text> = [" ", "  ", "\t", "\r\n", "\u{85}", "\u{a0}", "\u{202f}", "\u{3000}"]
+const ignorable: List<Text> = ["\u{ad}", "\u{200b}", "\u{200e}", "\u{2060}", "\u{feff}"]
+const controls: List<Text> = ["\u{0}", "\u{2}", "\u{1d}", "\u{7f}", "\u{9f}"]
+const unseen: List<Text> = ignorable + controls
 
 // Returns the rows of a word's letters. It's short, so that two words are often the same.
 pub fn word(edit rng: random.Rng) -> List<Int> {
