@@ -24,6 +24,7 @@ pub type Payment = records.Payment
 pub type Sex = records.Sex
 pub type Tag = records.Tag
 pub type Name = records.Name
+pub type Label = records.Label
 
 // Amounts.
 pub type Money = records.Money

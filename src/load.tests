@@ -36,6 +36,7 @@ test "loading records that can't be told apart are refused" {
   (added, expected) = each(
     (animal("a", "Oak", :cow, 500), Problem.repeated_tag(Tag("A"))),
     (animal(" ", "Oak", :cow, 500), Problem.blank_tag("Oak")),
+    (animal("\u{2}\u{3}", "Oak", :cow, 500), Problem.blank_tag("Oak")),
     (animal("D", "ash ", :cow, 500), Problem.farm_spelled_twice("Ash", "ash ")),
   )
   var records = two_farms()

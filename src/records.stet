@@ -14,7 +14,12 @@ pub type Percent = Quantity where 0 < it <= 100, "must be above 0 and at most 10
 pub type Rate = Decimal(4)
 pub type Price = Rate where it >= 0, "can't be negative"
 
+// A farm's name or a carcass's id, which may be written in several ways.
 pub type Name = Text where not spelling.key(it).is_empty(), "can't be blank"
+
+// A grade or a penalty's reason. It's taken exactly as written, so a control character counts.
+pub type Label = Text
+  where it.chars.any(c => not (c.is_space() or unicode.is_default_ignorable(c))), "can't be blank"
 
 pub table Sex | is_male: Bool {
   steer       | true
@@ -39,7 +44,7 @@ pub Tag is Shown, FromText {
 // One animal, as it went onto the truck.
 pub data Animal { tag: Tag, farm: Name, sex: Sex, live_weight: Weight }
 
-pub data Penalty { reason: Name, amount: Charge }
+pub data Penalty { reason: Label, amount: Charge }
 
 // One line of the buyer's report.
 pub data Carcass {
@@ -47,13 +52,13 @@ pub data Carcass {
   scans: List<Tag> = [],  // every tag that was read on it, rightly or not
   sex: Sex? = none,
   weight: Weight,
-  grade: Name,
+  grade: Label,
   penalties: List<Penalty> = [],
 }
 
 // The price for a grade. A row may be limited to one sex, and to a band of carcass weights.
 pub data GridRow {
-  grade: Name,
+  grade: Label,
   sex: Sex? = none,
   from_weight: Weight? = none,
   below_weight: Weight? = none,

@@ -34,6 +34,11 @@ test "a name is blank just when it has nothing to see" (seed: u64) {
   expect Name.of(typing.typed(edit rng, [typing.word(edit rng)])) is not none
 }
 
+test "a grade or a reason is blank if it has nothing to see, unless it has a control character" {
+  expect Label.of(each("", " \t", "\u{a0}\u{200b}")) is none
+  expect Label.of(each("R", "\u{0}")) is not none
+}
+
 test "records are read from JSON" {
   records = json.decode_strict<Records>(small_load)
   expect records.carcasses[0].scans == [records.animals[0].tag]
@@ -45,6 +50,9 @@ test "a value that makes no sense is refused, with its place" {
   (good, bad, place) = each(
     ("600", "0", "animals[0].live_weight"),
     (`"Ash"`, `" "`, "animals[0].farm"),
+    (`"Ash"`, `"\u0000"`, "animals[0].farm"),
+    (`"1"`, `"\u0002\u0003"`, "carcasses[0].id"),
+    (`"R"}`, `" "}`, "carcasses[0].grade"),
     ("steer", "ram", "animals[0].sex"),
     ("5.125", "-1", "grid[0].price"),
     ("65", "101", "dressing.highest"),

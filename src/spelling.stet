@@ -6,10 +6,16 @@ import unicode
 pub fn key(name: Str) -> Text {
   var seen = ""
   for letter in name.chars {
-    if not unicode.is_default_ignorable(letter) { seen.push_char(letter) }
+    if not is_unseen(letter) { seen.push_char(letter) }
   }
 
   unicode.name_key(unicode.words(seen).join(" "))
+}
+
+// Tabs and line breaks are control characters too, but they count as spaces.
+fn is_unseen(letter: Char) -> Bool {
+  unicode.is_default_ignorable(letter)
+    or (unicode.category(letter) is :control and not letter.is_space())
 }
 
 pub spec fn is_same(name: Text, other: Text) -> Bool { key(name) == key(other) }
