@@ -442,6 +442,55 @@ test "the exact tag stops no correction if its carcass is identified, or doesn't
     """
 }
 
+test "a scan of one character isn't corrected, and one of two is" {
+  records = load_of(
+    [
+      animal("9", "Ash", :steer, 600),
+      animal("10", "Birch", :steer, 600),
+      animal("25", "Cedar", :steer, 600),
+    ],
+    [carcass("1", none, 355, "?"), carcass("2", none, 305), carcass("3", none, 340, "2?")],
+    freight: 0,
+  )
+  expect printed(records) == """
+    == Ash: 1 head loaded, live weight 600 ==
+    Carcass  Grade  Weight   Price  Share   Value  Penalties  Matched
+    1        R      355.00  5.0000    50%  887.50       0.00  pooled, could be 9
+    2        R      305.00  5.0000    50%  762.50       0.00  pooled, could be 9
+    Carcasses  1,650.00
+    Penalties      0.00
+    Freight        0.00
+    Payout     1,650.00
+
+    == Birch: 1 head loaded, live weight 600 ==
+    Carcass  Grade  Weight   Price  Share   Value  Penalties  Matched
+    1        R      355.00  5.0000    50%  887.50       0.00  pooled, could be 10
+    2        R      305.00  5.0000    50%  762.50       0.00  pooled, could be 10
+    Carcasses  1,650.00
+    Penalties      0.00
+    Freight        0.00
+    Payout     1,650.00
+
+    == Cedar: 1 head loaded, live weight 600 ==
+    Carcass  Grade  Weight   Price  Share     Value  Penalties  Matched
+    3        R      340.00  5.0000   100%  1,700.00       0.00  25, by corrected tag
+    Carcasses  1,700.00
+    Penalties      0.00
+    Freight        0.00
+    Payout     1,700.00
+
+    == The whole load ==
+    Payout to Ash      1,650.00
+    Payout to Birch    1,650.00
+    Payout to Cedar    1,700.00
+    Freight                0.00
+    Total by the grid  5,000.00
+    Check carcass 1: scan "?" was ignored, since no animal was loaded with that tag
+    Check carcass 3: scan "2?" was accepted, though one character was misread
+
+    """
+}
+
 test "the JSON gives `corrected` as the basis and the reason, and the scan as it was read" {
   records = load_of(
     [animal("UK4417", "Ash", :steer, 600), animal("UK5290", "Birch", :steer, 600)],
