@@ -34,6 +34,17 @@ pub spec fn is_corrected(load: Load, animal: Int, carcass: Int) -> Bool {
   is_suggested(load, animal, carcass) and is_unclaimed(load, animal, carcass)
 }
 
+// Some of a corrected scan was read rightly.
+pub proof fn corrected_scan_shares_a_character(load: Load, animal: Int, carcass: Int) {
+  require 0 <= animal < load.animals.size, 0 <= carcass < load.carcasses.size
+  require is_corrected(load, animal, carcass)
+  claim every scan in load.carcasses[carcass].carcass.scans {
+    any at, character in characters(scan.code) {
+      characters(load.animals[animal].tag.code).get(at) == character
+    }
+  }
+}
+
 pub spec fn has_correction(load: Load, carcass: Int) -> Bool {
   opaque
   any animal in 0..load.animals.size { is_corrected(load, animal, carcass) }
