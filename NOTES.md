@@ -33,7 +33,8 @@ corrected. An animal is *set aside* if it's in `agreed` or `no_carcass`. These h
 12. An agreed carcass goes whole to the agreed animal's farm, and a set-aside animal shares in no
     other.
 13. What was paid already changes no payout. What's still due is the payout less that.
-14. A scan is corrected only to a tag that's one character off, of an animal that fits the carcass.
+14. A scan is corrected only to a tag that's one character off, of an animal that fits the carcass. A
+    scan of just one character is never corrected.
 15. Every corrected scan is listed for the farms to check.
 16. A correction never shuts my animal out of an unidentified carcass that fits it and bears its exact
     tag: no scan is corrected to that animal.

@@ -172,13 +172,15 @@ its credit's `basis` and its doubt's `reason` are both `corrected`.
    than carcasses, or fewer, and all of a set of which only a part can be read two ways.
 
    Last, a scan on a carcass that's still unidentified is *corrected* if it's the carcass's only scan,
-   no animal was loaded with that tag, and just one of the loaded animals that fit by sex and weight
-   has a tag of the same length that differs in one character. So `B2O1` in the demo is `B201`, but
-   `B21` and `B021` wouldn't be. The carcass is identified as firmly as by its tag, and the scan is
-   listed for the farms to check. **It isn't corrected if that animal is spoken for:** set aside,
-   identified as another carcass, or what another carcass's scan would be corrected to. An animal is
-   also spoken for if its exact tag was read on a carcass that it fits by sex and weight, and that
-   agreements and believed scans leave unidentified.
+   it has more than one character, no animal was loaded with that tag, and just one of the loaded
+   animals that fit by sex and weight has a tag of the same length that differs in one character. So
+   `B2O1` in the demo is `B201`, but `B21` and `B021` wouldn't be. The carcass is identified as firmly
+   as by its tag, and the scan is listed for the farms to check.
+
+   **It isn't corrected if that animal is spoken for:** set aside, identified as another carcass, or
+   what another carcass's scan would be corrected to. An animal is also spoken for if its exact tag
+   was read on a carcass that it fits by sex and weight, and that agreements and believed scans leave
+   unidentified.
 2. **Sex and weight.** Each other carcass could be any unmatched animal of its sex and a plausible
    weight.
 3. **Elimination.** An animal is ruled out for a carcass if that would leave another carcass with no
@@ -243,7 +245,8 @@ Of every settlement that `settle` returns:
 - Tied scans are believed if their set is settled, as step 1 describes. What comes of any other
   dispute, or of a sex that differs, is only tested.
 - On a carcass that's still unidentified, a scan is corrected exactly when step 1 says. So it's only
-  corrected to a tag that's one character off, of an animal that fits and isn't set aside.
+  corrected to a tag that's one character off and has another in common with it, of an animal that
+  fits and isn't set aside.
 - If an unidentified carcass bears the exact tag of an animal that fits it and isn't set aside, that
   animal is identified as no other carcass, by a correction or by a tag. So it's still a candidate in
   step 2. Elimination may then rule it out, even because another animal's scan was corrected.

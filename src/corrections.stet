@@ -4,13 +4,14 @@ import ./load { Load }
 import ./spelling { characters, differ_in_one, is_one_off }
 import ./ties { is_linked }
 
-// The animal fits the carcass, whose only scan is one character off from its tag.
+// The animal fits the carcass, whose only scan has several characters, and is one off from its tag.
 pub spec fn is_near(load: Load, animal: Int, carcass: Int) -> Bool {
   opaque
   load.animals.get(animal) is some(loaded)
     and load.carcasses.get(carcass) is some(priced)
     and fits(loaded, priced.carcass, load.dressing)
     and priced.carcass.scans.first() is some(scan)
+    and characters(scan.code).size > 1
     and differ_in_one(characters(scan.code), characters(loaded.tag.code))
     and every other in priced.carcass.scans { other == scan }
 }
@@ -147,6 +148,8 @@ fn suggest(load: Load, tags: [List<Text>], at: Int) -> Int? {
   if load.animals.any(animal => animal.tag == scan) { return none }
 
   scanned = characters(scan.code)
+  if scanned.size < 2 { return none }
+
   prove every number, animal in load.animals {
     is_near(load, number, at)
       == (fits(animal, carcass, load.dressing) and differ_in_one(scanned, tags[number]))

@@ -30,6 +30,13 @@ test "a scan beside another isn't corrected" {
   expect outcome(load_with([carcass("1", :steer, 330, "A1O B20")])) == "B20: not_loaded"
 }
 
+test "a scan of one character is never corrected, but is believed if it's a tag" {
+  animals = [animal("9", "Ash", :steer, 600)]
+  slip = carcass("1", :steer, 330, each("?", "8", "q\u{308}", "\u{2}8\u{3}"))
+  expect outcome(records_of(animals, [slip])) == "?: not_loaded"
+  expect outcome(records_of(animals, [carcass("1", :steer, 330, "9")])) == "9: "
+}
+
 test "a tag that was loaded isn't corrected, even if it's ignored" {
   var records = load_with([carcass("1", :steer, 330, "B21")])
   records.no_carcass = [records.animals[2].tag]

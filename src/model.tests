@@ -239,6 +239,7 @@ fn is_one_off(scan: Tag, tag: Tag) -> Bool {
 // The animal that the carcass's scan would be corrected to, if no other carcass mattered.
 fn suggested_for(records: Records, carcass: Carcass) -> Animal? {
   [scan] = Set.of(carcass.scans).keys() else return none
+  if scan.code.size == 1 { return none }
   if records.animals.any(one => one.tag == scan or is_believed(records, one, carcass)) {
     return none
   }
