@@ -1,6 +1,6 @@
 // Whole loads in which a tag, an id or a name is written in more than one way.
 import ../proceeds { Records }
-import ./samples { animal, carcass, condemned, load_of }
+import ./samples { animal, carcass, condemned, load_of, payment }
 
 fn printed(records: Records) -> Text { proceeds.settlement_text(proceeds.settle(records)) }
 
@@ -79,4 +79,14 @@ test "a control character doesn't hide a tag, or stand in for a digit that was d
 test "a control character doesn't make a second carcass or farm" {
   expect printed(untagged(["Ash", "Birch"], ["1", "1\u{0}"])) fails :repeated_carcass("1")
   expect printed(untagged(["Ash", "Ash\u{0}"], ["1", "2"])) fails :farm_spelled_twice(_, _)
+}
+
+test "a curly apostrophe doesn't make a second farm, or hide a payment" {
+  expect printed(untagged(["O'Neill", "O’Neill"], ["1", "2"])) fails :farm_spelled_twice(
+    "O'Neill",
+    "O’Neill",
+  )
+
+  records = Records { ..untagged(["O'Neill"], ["1"]), paid: [payment("O’Neill", 1700)] }
+  expect proceeds.settle(records).statements.map(one => (one.farm, one.due)) == [("O'Neill", 0)]
 }
