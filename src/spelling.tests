@@ -1,7 +1,17 @@
 import ./records { Name, Tag }
+import ./typing { letters }
 
 fn is_slip(scanned: Str, loaded: Str) -> Bool {
   is_one_off(characters(Tag(scanned).code), characters(Tag(loaded).code))
+}
+
+test "a letter is the same in all its forms, and is no other letter" {
+  for forms in letters {
+    for form in forms {
+      expect Tag(form).code == forms[0]
+      expect letters.filter(other => key(other[0]) == key(form)) == [forms]
+    }
+  }
 }
 
 test "every control character is unseen, but for tabs and line breaks, which are spaces" {

@@ -2,7 +2,7 @@
 import random
 
 // Each row is one letter, first as a capital and then in its other forms.
-const letters: List<List<Text>> = [
+pub const letters: List<List<Text>> = [
   ["A", "a"],
   ["Å", "å", "A\u{30a}", "a\u{30a}", "\u{212b}"],
   ["Ø", "ø"],
@@ -12,6 +12,7 @@ const letters: List<List<Text>> = [
   ["0"],
   ["O", "o"],
   ["-"],
+  ["'", "’"],
 ]
 
 const spaces: List<Text> = [" ", "  ", "\t", "\r\n", "\u{85}", "\u{a0}", "\u{202f}", "\u{3000}"]
