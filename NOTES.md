@@ -52,6 +52,7 @@ corrected. An animal is *set aside* if it's in `agreed` or `no_carcass`. These h
   Accents count, however they were typed, and so do hyphens. Grades are compared exactly.
 - In a tag, id or farm's name, every control character is unseen, so one that has nothing else is blank.
   Tabs and line breaks are spaces. In a grade or a penalty's reason, a control character isn't blank.
+- `'` and `’` are the same character in a tag, id or farm's name. A tag prints it as `'`.
 - A tag that's nearly right counts for nothing unless it's corrected: the carcass is treated as if it
   had none. A letter with all its accents is one character, and "ß" is the two of "SS". A blank scan
   is a scan, so one beside it isn't the carcass's only one.

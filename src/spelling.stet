@@ -1,15 +1,15 @@
 // People and scanners write the same name in different ways, and sometimes misread one.
 import unicode
 
-// What's left of a name without its case, the way that its accents were typed, or characters that
-// can't be seen. Its words have one space between them.
+// What's left of a name without its case, the way that its accents and apostrophes were typed, or
+// characters that can't be seen. Its words have one space between them.
 pub fn key(name: Str) -> Text {
   var seen = ""
   for letter in name.chars {
     if not is_unseen(letter) { seen.push_char(letter) }
   }
 
-  unicode.name_key(unicode.words(seen).join(" "))
+  unicode.name_key(unicode.words(seen).join(" ")).replace("’", "'")
 }
 
 // Tabs and line breaks are control characters too, but they count as spaces.
