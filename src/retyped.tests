@@ -1,6 +1,6 @@
 // Whole loads in which a tag, an id or a name is written in more than one way.
 import ../proceeds { Records }
-import ./samples { animal, carcass, condemned, load_of, payment }
+import ./samples { agreement, animal, carcass, condemned, load_of, payment }
 
 fn printed(records: Records) -> Text { proceeds.settlement_text(proceeds.settle(records)) }
 
@@ -89,4 +89,70 @@ test "a curly apostrophe doesn't make a second farm, or hide a payment" {
 
   records = Records { ..untagged(["O'Neill"], ["1"]), paid: [payment("O’Neill", 1700)] }
   expect proceeds.settle(records).statements.map(one => (one.farm, one.due)) == [("O'Neill", 0)]
+}
+
+test "Turkish capitals don't make a second farm or carcass" {
+  farms = each<List<Text>>(["Yıldız", "YILDIZ"], ["Şahin", "ŞAHİN"])
+  expect printed(untagged(farms, ["1", "2"])) fails :farm_spelled_twice(_, _)
+  expect printed(untagged(["Ash", "Birch"], ["Sıra 1", "SIRA 1"])) fails :repeated_carcass(_)
+}
+
+test "agreements and payments count in those spellings, and names are printed as they were loaded" {
+  var records = load_of(
+    [
+      animal("A1", "O'Neill", :steer, 600),
+      animal("B1", "Yıldız", :steer, 600),
+      animal("C1", "Şahin", :steer, 600),
+    ],
+    [
+      carcass("Sıra 1", none, 340, "A1"),
+      carcass("Sıra 2", none, 320),
+      carcass("Sıra 3", none, 360),
+    ],
+    freight: 0,
+  )
+  records.agreed = [agreement("B1", "SIRA 2")]
+  records.paid = [payment("O’Neill\u{0}", 1000), payment("YILDIZ", 1600), payment("ŞAHİN", 500)]
+  expect printed(records) == """
+    == O'Neill: 1 head loaded, live weight 600 ==
+    Carcass  Grade  Weight   Price  Share     Value  Penalties  Matched
+    Sıra 1   R      340.00  5.0000   100%  1,700.00       0.00  A1, by tag
+    Carcasses      1,700.00
+    Penalties          0.00
+    Freight            0.00
+    Payout         1,700.00
+    Paid already  -1,000.00
+    Still due        700.00
+
+    == Yıldız: 1 head loaded, live weight 600 ==
+    Carcass  Grade  Weight   Price  Share     Value  Penalties  Matched
+    Sıra 2   R      320.00  5.0000   100%  1,600.00       0.00  B1, by agreement
+    Carcasses      1,600.00
+    Penalties          0.00
+    Freight            0.00
+    Payout         1,600.00
+    Paid already  -1,600.00
+    Still due          0.00
+
+    == Şahin: 1 head loaded, live weight 600 ==
+    Carcass  Grade  Weight   Price  Share     Value  Penalties  Matched
+    Sıra 3   R      360.00  5.0000   100%  1,800.00       0.00  C1, by elimination
+    Carcasses     1,800.00
+    Penalties         0.00
+    Freight           0.00
+    Payout        1,800.00
+    Paid already   -500.00
+    Still due     1,300.00
+
+    == The whole load ==
+    Payout to O'Neill     1,700.00
+    Payout to Yıldız      1,600.00
+    Payout to Şahin       1,800.00
+    Freight                   0.00
+    Total by the grid     5,100.00
+    Still due to O'Neill    700.00
+    Still due to Yıldız       0.00
+    Still due to Şahin    1,300.00
+
+    """
 }
