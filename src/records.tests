@@ -28,6 +28,12 @@ test "a tag that's copied from a statement is the same tag" (written: Text) {
   expect Tag(Tag(written).code) == Tag(written)
 }
 
+test "a space changes no tag, even between a letter and its accent" {
+  for form in typing.letters.flat_map(forms => forms) {
+    expect Tag(form.char_list().map(part => "{part}").join(" ")) == Tag(form)
+  }
+}
+
 test "a name is blank just when it has nothing to see" (seed: u64) {
   var rng = random.new(seed)
   expect Name.of(typing.typed(edit rng, [])) is none

@@ -14,6 +14,12 @@ test "a letter is the same in all its forms, and is no other letter" {
   }
 }
 
+test "a letter is the same whichever letter it follows" {
+  for form in letters.flat_map(forms => forms) {
+    for forms in letters { expect key(form + forms[0]) == key(form) + key(forms[0]) }
+  }
+}
+
 test "every control character is unseen, but for tabs and line breaks, which are spaces" {
   code = u8(each(0..0xa0))
   if 0x20 <= code < 0x7f { return }

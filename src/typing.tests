@@ -7,6 +7,11 @@ pub const letters: List<List<Text>> = [
   ["Å", "å", "A\u{30a}", "a\u{30a}", "\u{212b}"],
   ["Ø", "ø"],
   ["Ệ", "ệ", "E\u{323}\u{302}", "e\u{302}\u{323}", "ê\u{323}"],
+  ["I", "i", "İ", "ı", "I\u{307}", "i\u{307}", "ı\u{307}", "İ\u{307}", "i\u{200b}\u{307}"],
+  ["Í", "í", "ı\u{301}", "İ\u{301}", "i\u{307}\u{301}", "í\u{307}"],
+  ["Ị", "ị", "ı\u{323}", "İ\u{323}", "i\u{323}\u{307}"],
+  ["Z", "z"],
+  ["Ż", "ż", "Z\u{307}"],
   ["Σ", "σ", "ς"],
   ["Я", "я"],
   ["0"],
