@@ -38,6 +38,8 @@ corrected. An animal is *set aside* if it's in `agreed` or `no_carcass`. These h
 15. Every corrected scan is listed for the farms to check.
 16. A correction never shuts my animal out of an unidentified carcass that fits it and bears its exact
     tag: no scan is corrected to that animal.
+17. Writing a tag, id or name in another way that counts as the same never hides a tag, an agreement
+    or a payment, or gets a carcass or a farm listed twice.
 
 ## Other rules that a user would notice
 
@@ -53,6 +55,8 @@ corrected. An animal is *set aside* if it's in `agreed` or `no_carcass`. These h
 - In a tag, id or farm's name, every control character is unseen, so one that has nothing else is blank.
   Tabs and line breaks are spaces. In a grade or a penalty's reason, a control character isn't blank.
 - `'` and `’` are the same character in a tag, id or farm's name. A tag prints it as `'`.
+- So are `I`, `İ`, `ı` and `i`, however the dot was typed. A tag prints them as `I`. Any other accent on
+  one still counts, and so does a dot on another letter.
 - A tag that's nearly right counts for nothing unless it's corrected: the carcass is treated as if it
   had none. A letter with all its accents is one character, and "ß" is the two of "SS". A blank scan
   is a scan, so one beside it isn't the carcass's only one.
@@ -85,6 +89,6 @@ corrected. An animal is *set aside* if it's in `agreed` or `no_carcass`. These h
 - A condemned carcass needs a weight, and a grade that the grid prices at 0.
 - Records are refused for no animals, a blank or repeated tag, a repeated carcass id, an unknown
   field, a farm's name written in two ways, or sums too large to hold. Ids and names are the same if
-  they differ only in case, spacing, unseen characters or how an accent was typed. Where their words
-  break counts, so "1 12" isn't "11 2", and so do leading zeros.
+  they differ only in case, spacing, unseen characters, how an accent was typed, or which apostrophe
+  or i they have. Where their words break counts, so "1 12" isn't "11 2", and so do leading zeros.
 - It has to be fast enough for a truck. One pool of many hundreds of head may take minutes.

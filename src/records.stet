@@ -33,7 +33,8 @@ pub table Sex | is_male: Bool {
 pub type Tag { pub readonly code: Text }
 
 pub fn Tag.new(written: Str) -> Tag {
-  Tag { code: unicode.nfc(unicode.upper(spelling.key(written).replace(" ", ""))) }
+  // The spaces go first, since one may part a letter from its accent.
+  Tag { code: unicode.nfc(unicode.upper(spelling.key(unicode.words(written).join("")))) }
 }
 
 pub Tag is Shown, FromText {

@@ -1,21 +1,35 @@
 // People and scanners write the same name in different ways, and sometimes misread one.
 import unicode
 
-// What's left of a name without its case, the way that its accents and apostrophes were typed, or
-// characters that can't be seen. Its words have one space between them.
+const dot_above: Char = '\u{307}'
+
+// What's left of a name without its case, the way that its accents and apostrophes were typed, the
+// dots of its i's, or characters that can't be seen. Its words have one space between them.
 pub fn key(name: Str) -> Text {
   var seen = ""
   for letter in name.chars {
     if not is_unseen(letter) { seen.push_char(letter) }
   }
 
-  unicode.name_key(unicode.words(seen).join(" ")).replace("’", "'")
+  with_plain_i(unicode.name_key(unicode.words(seen).join(" "))).replace("’", "'")
 }
 
 // Tabs and line breaks are control characters too, but they count as spaces.
 fn is_unseen(letter: Char) -> Bool {
   unicode.is_default_ignorable(letter)
     or (unicode.category(letter) is :control and not letter.is_space())
+}
+
+// Turkish pairs ı with I and i with İ, so case alone can't tell the four apart. In this text, which
+// is in lower case, each becomes an i. It keeps any other accents, which may come before its dot.
+fn with_plain_i(folded: Str) -> Text {
+  var plain = "", is_on_i = false
+  for part in unicode.nfd(folded.replace("ı", "i")).chars {
+    if unicode.category(part) is not :nonspacing_mark { is_on_i = part == 'i' }
+    if not (is_on_i and part == dot_above) { plain.push_char(part) }
+  }
+
+  plain
 }
 
 pub spec fn is_same(name: Text, other: Text) -> Bool { key(name) == key(other) }
