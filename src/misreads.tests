@@ -442,6 +442,27 @@ test "the exact tag stops no correction if its carcass is identified, or doesn't
     """
 }
 
+test "elimination can still rule an animal out, once another animal's scan is corrected" {
+  records = load_of(
+    [
+      animal("UK4417", "Ash", :steer, 600),
+      animal("UK9902", "Birch", :steer, 620),
+      animal("UK5550", "Cedar", :steer, 550),
+      animal("UK7036", "Dale", :steer, 550),
+    ],
+    [
+      carcass("1", none, 330, "UK4417"),
+      carcass("2", none, 330, "UK4417"),
+      carcass("3", none, 360),
+      carcass("4", none, 330, "UK9992"),
+    ],
+    freight: 0,
+  )
+  [ash, birch, ..] = proceeds.settle(records).statements else panic("there are four farms")
+  expect ash.credits.map(one => (one.whole.carcass.id, one.basis)) == [("3", :elimination)]
+  expect birch.credits.map(one => (one.whole.carcass.id, one.basis)) == [("4", :corrected)]
+}
+
 test "a scan of one character isn't corrected, and one of two is" {
   records = load_of(
     [
