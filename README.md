@@ -196,6 +196,14 @@ its credit's `basis` and its doubt's `reason` are both `corrected`.
 5. **Freight** is divided by live weight loaded, and charged in full even if something is held.
 6. **The balance.** If `paid` lists anything, each farm is shown its payout less what it has had.
 
+Recognizing tags and names has two limits:
+
+- **A correction is a guess.** Swapped digits can mislead it: `UK4471`, read for `UK4417`, is corrected
+  to a neighbor's `UK4470`. So can a mark for "no tag", such as `0000` if an animal's tag is `0001`.
+- **Other spellings count as different.** Case, extra spaces, unseen or control characters and the way
+  an accent was typed don't matter. Nor does `’` for `'`, or which of `I`, `İ`, `ı` and `i` was used.
+  But `BrookEnd` isn't `Brook End`, and would get a statement of its own.
+
 [NOTES.md](NOTES.md) has the rules that must always hold, and the smaller ones.
 
 ## What's proved and what's tested
@@ -297,8 +305,9 @@ Balancing is proved to end. It gives up after 1,000,000 rounds.
   other, that the rest of a load is credited as it would be without what's held, that payments change
   no payout, that a corrected scan pays what the right tag would, and that the text and the JSON have
   the settlement's amounts, and the right label for the total.
-- On generated names: that case, spacing, unseen characters and the way an accent is typed don't hide
-  a tag, an agreement or a payment, or let a carcass or a farm be listed twice.
+- On generated names: that case, spacing, unseen and control characters, the way an accent is typed,
+  and the kind of apostrophe or i don't hide a tag, an agreement or a payment, or let a carcass or a
+  farm be listed twice.
 - By examples: who gets an odd cent, that look-alikes get the same, that an accented letter is one
   character, reading and refusing records, the layout of the text and its lines for scans to check,
   exit codes, reading older JSON, and the two payments and the import shown above.
