@@ -77,6 +77,10 @@ pub fn Load.new(records: Records) -> Load {
 
   animals = records.animals.sorted_by(animal => animal.tag.code[..])
   check_animals(animals)
+
+  // Sorted tags all differ if their neighbors do. This keeps the search short.
+  prove animals.strictly_sorted((a, b) => a.tag.code < b.tag.code)
+
   farms = list_farms(animals)
   if spelling.find_repeat(farms) is some((first, second)) {
     fail Problem.farm_spelled_twice(first, second)
