@@ -1,6 +1,6 @@
 // Checks what the farms have agreed against the load, and finds the animals and carcasses that it
 // sets aside.
-import ./evidence { is_heavy_enough, is_too_heavy }
+import ./fit { is_heavy_enough, is_too_heavy }
 import ./problem { Problem }
 import ./records { Agreement, Animal, Dressing, Carcass, Records, Tag }
 import ./spelling

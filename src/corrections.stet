@@ -1,7 +1,9 @@
 // Corrects a scan that has one character misread, once agreements and scans have had their say.
-import ./evidence { fits, is_believed, reading_in }
+import ./belief { is_believed, lists_believed }
+import ./fit { fits }
 import ./load { Load }
 import ./spelling { characters, differ_in_one, is_one_off }
+import ./tags { reading_in }
 import ./ties { is_linked }
 
 // The animal fits the carcass, whose only scan has several characters, and is one off from its tag.
@@ -80,7 +82,7 @@ spec fn lists_suggested(load: Load, suggested: [Int?]) -> Bool {
 // `believed` has, for each carcass, the animal that it's agreed or scanned to be. Returns, for each
 // carcass, the animal that its scan is corrected to.
 pub fn find(load: Load, believed: [Int?]) -> List<Int?> {
-  proved require evidence.lists_believed(load, believed)
+  proved require lists_believed(load, believed)
   claim result.size == load.carcasses.size
   claim every carcass, found in result {
     (if found is some(animal) { 0 <= animal < load.animals.size })
@@ -99,7 +101,7 @@ pub fn find(load: Load, believed: [Int?]) -> List<Int?> {
 // An animal can only be one carcass. A slip is weaker evidence than its exact tag, and nothing says
 // which of two slips was its own.
 fn is_free(load: Load, believed: [Int?], suggested: [Int?], animal: Int, carcass: Int) -> Bool {
-  proved require evidence.lists_believed(load, believed), lists_suggested(load, suggested)
+  proved require lists_believed(load, believed), lists_suggested(load, suggested)
   proved require 0 <= animal < load.animals.size
   claim result == is_unclaimed(load, animal, carcass)
 
@@ -118,7 +120,7 @@ fn is_free(load: Load, believed: [Int?], suggested: [Int?], animal: Int, carcass
 }
 
 fn suggest_all(load: Load, believed: [Int?]) -> List<Int?> {
-  proved require evidence.lists_believed(load, believed)
+  proved require lists_believed(load, believed)
   claim lists_suggested(load, result)
 
   tags = load.animals.map(animal => characters(animal.tag.code))

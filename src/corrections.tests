@@ -1,4 +1,5 @@
 import ./doubts
+import ./identification
 import ./records { Carcass, Records, Sex, Weight }
 import ./samples { agreement, animal, carcass, records_of }
 
@@ -14,7 +15,7 @@ fn load_with(carcasses: List<Carcass>) -> Records {
 // Returns the tag that each carcass is identified by, or "?", and then why each scan is listed.
 fn outcome(records: Records) -> Text {
   load = Load(records)
-  identified = evidence.identify(load)
+  identified = identification.identify(load)
   tags = identified.map(found => found.map(at => load.animals[at].tag.code) else "?")
   "{tags.join(" ")}: {doubts.list(load, identified).map(doubt => doubt.reason.name).join(" ")}"
 }

@@ -1,8 +1,9 @@
 // Lists the scans that a person should look at before paying out.
 import ./corrections { has_correction }
-import ./evidence
+import ./identification
 import ./load { Load }
 import ./records { Tag }
+import ./tags
 
 pub data Doubt { carcass: Text, scanned: Tag, reason: Reason }
 
@@ -51,7 +52,7 @@ pub spec fn lists_corrections(load: Load, doubts: [Doubt]) -> Bool {
 
 // `identified` has, for each carcass, the animal that it's known to be.
 pub fn list(load: Load, identified: [Int?]) -> List<Doubt> {
-  proved require evidence.lists_certain(load, identified)
+  proved require identification.lists_certain(load, identified)
   claim lists_corrections(load, result)
 
   var doubts = List<Doubt>()
@@ -74,13 +75,13 @@ pub fn list(load: Load, identified: [Int?]) -> List<Doubt> {
 }
 
 fn reason_to_doubt(load: Load, carcass: Int, scanned: Tag, identified: [Int?]) -> Reason? {
-  proved require evidence.lists_certain(load, identified), 0 <= carcass < load.carcasses.size
+  proved require identification.lists_certain(load, identified), 0 <= carcass < load.carcasses.size
   claim (result is some(:corrected)) == has_correction(load, carcass)
 
-  if evidence.was_corrected(load, carcass, identified) { return :corrected }
+  if identification.was_corrected(load, carcass, identified) { return :corrected }
 
   animal = load.animals.find_where(one => one.tag == scanned) else return :not_loaded
-  match evidence.reading_in(load, animal, carcass) {
+  match tags.reading_in(load, animal, carcass) {
     :absent => panic("the tag is one of this carcass's scans")
     :overruled => if identified[carcass] == animal { none } else { :overruled }
     :misread => :opposite_sex

@@ -4,7 +4,7 @@ import ./samples { animal, carcass, records_of }
 fn doubted(carcasses: List<Carcass>) -> List<Text> {
   load =
     Load(records_of([animal("A", "Ash", :steer, 600), animal("B", "Elm", :steer, 600)], carcasses))
-  list(load, evidence.identify(load))
+  list(load, identification.identify(load))
     .map(doubt => "{doubt.carcass} {doubt.scanned} {doubt.reason.name}")
 }
 

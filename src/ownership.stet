@@ -4,8 +4,9 @@ part ownership_proof
 
 import ./balancing { Stake, is_one_head, parts_of }
 import ./elimination { Narrowed, Shortage, has_no_repeat, is_assignment, is_within, paired_count }
-import ./evidence { fits, is_certain }
+import ./fit { fits }
 import ./grouping { Group, find_groups, is_closed }
+import ./identification { is_certain }
 import ./load { Load }
 import ./problem { Problem }
 
@@ -94,7 +95,7 @@ pub proof fn identified_is_not_held(load: Load, animal: Int, carcass: Int) {
   require is_certain(load, animal, carcass)
   claim not is_held(load, carcass)
 
-  evidence.certain_is_unique(load, animal, carcass)
+  identification.certain_is_unique(load, animal, carcass)
   prove every chosen: List<Int?> {
     if is_possible(load, chosen) and chosen[carcass] is none { not explains(load, chosen) }
   } by {
@@ -136,7 +137,7 @@ pub proof fn truth_explains(load: Load, origins: [Int?]) {
       if is_certain(load, animal, at) { origin == animal }
     }
   } by {
-    evidence.tags_decide(load, animal, at)
+    identification.tags_decide(load, animal, at)
   }
 }
 
@@ -189,7 +190,7 @@ pub spec fn may_be_missing(groups: [Group], animal: Int) -> Bool {
 
 // Unless it `may_hold` them, carcasses that there are too few animals for refuse the load.
 pub fn find(load: Load, may_hold: Bool = false) -> Ownership {
-  claim if succeeds { evidence.lists_certain(load, result.identified) }
+  claim if succeeds { identification.lists_certain(load, result.identified) }
   claim if succeeds { counts_heads(load, result.stakes) }
   claim if succeeds {
     every animal in 0..load.animals.size {
@@ -228,7 +229,7 @@ pub fn find(load: Load, may_hold: Bool = false) -> Ownership {
     }
   }
 
-  identified = evidence.identify(load)
+  identified = identification.identify(load)
   fitting = list_candidates(load, identified)
   narrowed = elimination.narrow(fitting, load.animals.size)
   proof shortage_is_held(load, fitting, narrowed.shortage)
@@ -338,7 +339,7 @@ fn find_stakes(
 }
 
 fn list_candidates(load: Load, identified: [Int?]) -> List<List<Int>> {
-  proved require evidence.lists_certain(load, identified)
+  proved require identification.lists_certain(load, identified)
   claim are_candidates(load, result)
 
   unmatched = List

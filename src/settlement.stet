@@ -8,8 +8,9 @@ import ./credit {
   penalty_cents,
 }
 import ./doubts { Doubt }
-import ./evidence { is_certain, is_heavy_enough }
+import ./fit { is_heavy_enough }
 import ./grouping { Group }
+import ./identification { is_certain }
 import ./load { Load, sum_by_farm }
 import ./ownership {
   Ownership, could_be, counts_heads, counts_missing, explains, explains_all, finds_missing,
@@ -224,7 +225,8 @@ fn hold(priced: PricedCarcass) -> Held {
 
 // Returns a row for each carcass, with a cell for each farm.
 fn divide_carcasses(load: Load, owners: Ownership) -> List<List<Credit?>> {
-  proved require counts_heads(load, owners.stakes), evidence.lists_certain(load, owners.identified)
+  proved require counts_heads(load, owners.stakes),
+    identification.lists_certain(load, owners.identified)
   claim is_division(load, result), credits_every_stake(load, owners.stakes, result)
   claim rows_follow_stakes(load, owners.stakes, result)
 
@@ -235,10 +237,11 @@ fn divide_carcasses(load: Load, owners: Ownership) -> List<List<Credit?>> {
 }
 
 fn known_by(load: Load, owners: Ownership, carcass: Int) -> Basis? {
-  proved require evidence.lists_certain(load, owners.identified), 0 <= carcass < load.carcasses.size
+  proved require identification.lists_certain(load, owners.identified),
+    0 <= carcass < load.carcasses.size
 
   if load.agreed.animal_of[carcass] is not none { return :agreed }
-  if evidence.was_corrected(load, carcass, owners.identified) { return :corrected }
+  if identification.was_corrected(load, carcass, owners.identified) { return :corrected }
   if owners.identified[carcass] is not none { :tag } else { none }
 }
 

@@ -248,7 +248,7 @@ proof fn identified_is_paid_whole(load: Load, statements: [Statement], animal: I
   owner = load.animals[animal].farm
 
   // A carcass that's certainly one animal can't be any other.
-  evidence.certain_is_unique(load, animal, at)
+  identification.certain_is_unique(load, animal, at)
   ownership.identified_is_not_held(load, animal, at)
   prove every farm in load.farms {
     if may_share(load, farm, carcass) { farm == owner }
@@ -468,7 +468,7 @@ proof fn stakes_are_heavy_enough(load: Load, stakes: [List<Stake>]) {
       }
     }
   } by {
-    evidence.tags_decide(load, stake.animal, at)
+    identification.tags_decide(load, stake.animal, at)
   }
 }
 
@@ -483,7 +483,7 @@ proof fn set_aside_have_no_other_stake(load: Load, stakes: [List<Stake>]) {
       }
     }
   } by {
-    evidence.tags_decide(load, stake.animal, at)
+    identification.tags_decide(load, stake.animal, at)
   }
 }
 

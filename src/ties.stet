@@ -2,8 +2,8 @@
 // sets, and a set is settled if there's just one way to pair all its carcasses and animals by them.
 part ties_proof
 
-import ./evidence { reading_in }
 import ./load { Load }
+import ./tags { reading_in }
 
 pub spec fn is_linked(load: Load, animal: Int, carcass: Int) -> Bool {
   opaque

@@ -1,27 +1,5 @@
-import ./records { Percent, Weight }
+import ./records { Carcass }
 import ./samples { animal, carcass, records_of }
-
-const usual = Dressing { lowest: 50, highest: 60 }
-
-test "a plausible weight includes both ends of the range" {
-  steer = animal("A", "Ash", :steer, 600)
-  expect fits(steer, carcass("1", :steer, each(300, 360)), usual)
-  expect not fits(steer, carcass("1", :steer, each(299.99, 360.01)), usual)
-}
-
-test "a carcass fits its own sex, or any if the report gives none" {
-  steer = animal("A", "Ash", :steer, 600)
-  expect fits(steer, carcass("1", none, 330), usual)
-  expect not fits(steer, carcass("1", each(:bull, :heifer, :cow), 330), usual)
-}
-
-test "a scanned carcass may be 10 points over the range, but never heavier than the animal" {
-  (highest, most) = each<(Percent, Weight)>((60, 420), (89.99, 599.94), (95, 600), (100, 600))
-  steer = animal("A", "Ash", :steer, 600)
-  dressing = Dressing { lowest: 50, highest }
-  expect reading(steer, carcass("1", :steer, most, "A"), dressing).strength > 0
-  expect reading(steer, carcass("1", :steer, most + 0.01, "A"), dressing) == :too_heavy
-}
 
 // Returns the tag that each carcass is identified by, or "?".
 fn identified(carcasses: List<Carcass>) -> Text {

@@ -1,0 +1,23 @@
+// What agreements, tags and ties say together. Corrections start from this.
+import ./load { Load }
+import ./tags { is_best }
+import ./ties { is_settled }
+
+// A carcass is believed to be an animal if the farms agreed on it, if its tag is the best reading,
+// or if the scans of its set settle it.
+pub spec fn is_believed(load: Load, animal: Int, carcass: Int) -> Bool {
+  0 <= animal < load.animals.size
+    and 0 <= carcass < load.carcasses.size
+    and (load.agreed.animal_of[carcass] == animal
+      or is_best(load, animal, carcass)
+      or is_settled(load, animal, carcass))
+}
+
+pub spec fn lists_believed(load: Load, believed: [Int?]) -> Bool {
+  believed.size == load.carcasses.size and every carcass, found in believed {
+    (if found is some(animal) { 0 <= animal < load.animals.size })
+      and every animal in 0..load.animals.size {
+        (found == animal) == is_believed(load, animal, carcass)
+      }
+  }
+}
