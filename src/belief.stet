@@ -14,10 +14,14 @@ pub spec fn is_believed(load: Load, animal: Int, carcass: Int) -> Bool {
 }
 
 pub spec fn lists_believed(load: Load, believed: [Int?]) -> Bool {
-  believed.size == load.carcasses.size and every carcass, found in believed {
+  lists_matches(load, believed, (animal, carcass) => is_believed(load, animal, carcass))
+}
+
+// Whether the list has, for each carcass, the one animal that it matches, or none if it matches
+// none.
+pub spec fn lists_matches(load: Load, listed: [Int?], matches: fn(Int, Int) -> Bool) -> Bool {
+  listed.size == load.carcasses.size and every carcass, found in listed {
     (if found is some(animal) { 0 <= animal < load.animals.size })
-      and every animal in 0..load.animals.size {
-        (found == animal) == is_believed(load, animal, carcass)
-      }
+      and every animal in 0..load.animals.size { (found == animal) == matches(animal, carcass) }
   }
 }

@@ -1,5 +1,5 @@
 // Corrects a scan that has one character misread, once agreements and scans have had their say.
-import ./belief { is_believed, lists_believed }
+import ./belief { is_believed, lists_believed, lists_matches }
 import ./fit { fits }
 import ./load { Load }
 import ./spelling { characters, differ_in_one, is_one_off }
@@ -71,25 +71,14 @@ spec fn is_open_to(load: Load, animal: Int, carcass: Int) -> Bool {
 }
 
 spec fn lists_suggested(load: Load, suggested: [Int?]) -> Bool {
-  suggested.size == load.carcasses.size and every carcass, found in suggested {
-    (if found is some(animal) { 0 <= animal < load.animals.size })
-      and every animal in 0..load.animals.size {
-        (found == animal) == is_suggested(load, animal, carcass)
-      }
-  }
+  lists_matches(load, suggested, (animal, carcass) => is_suggested(load, animal, carcass))
 }
 
 // `believed` has, for each carcass, the animal that it's agreed or scanned to be. Returns, for each
 // carcass, the animal that its scan is corrected to.
 pub fn find(load: Load, believed: [Int?]) -> List<Int?> {
   proved require lists_believed(load, believed)
-  claim result.size == load.carcasses.size
-  claim every carcass, found in result {
-    (if found is some(animal) { 0 <= animal < load.animals.size })
-      and every animal in 0..load.animals.size {
-        (found == animal) == is_corrected(load, animal, carcass)
-      }
-  }
+  claim lists_matches(load, result, (animal, carcass) => is_corrected(load, animal, carcass))
 
   suggested = suggest_all(load, believed)
   List.filled_by(load.carcasses.size, carcass => {

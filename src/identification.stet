@@ -1,6 +1,6 @@
 // Decides which animal each carcass is known to be: by agreements, then tags, then ties, and last
 // by corrections. Each of those has a module, which imports none that comes after it.
-import ./belief { is_believed, lists_believed }
+import ./belief { is_believed, lists_believed, lists_matches }
 import ./corrections { has_correction, is_corrected, is_near }
 import ./fit { is_heavy_enough }
 import ./load { Load }
@@ -13,12 +13,7 @@ pub spec fn is_certain(load: Load, animal: Int, carcass: Int) -> Bool {
 }
 
 pub spec fn lists_certain(load: Load, identified: [Int?]) -> Bool {
-  identified.size == load.carcasses.size and every carcass, found in identified {
-    (if found is some(animal) { 0 <= animal < load.animals.size })
-      and every animal in 0..load.animals.size {
-        (found == animal) == is_certain(load, animal, carcass)
-      }
-  }
+  lists_matches(load, identified, (animal, carcass) => is_certain(load, animal, carcass))
 }
 
 // Returns, for each carcass, the animal that it's agreed or shown by its tag to be, if there is
