@@ -36,7 +36,7 @@ pub spec fn is_as_written(
 }
 
 // Each agreed animal is set aside, is just one carcass, and is heavy enough to have made it.
-pub spec fn is_possible(
+pub spec fn is_consistent(
   found: Agreements,
   animals: [Animal],
   carcasses: [Carcass],
@@ -62,7 +62,7 @@ pub fn resolve(records: Records, animals: [Animal], carcasses: [Carcass]) -> Agr
     is_as_written(result, records.agreed, records.no_carcass, animals, carcasses)
   }
 
-  claim if succeeds { is_possible(result, animals, carcasses, records.dressing) }
+  claim if succeeds { is_consistent(result, animals, carcasses, records.dressing) }
 
   keys = carcasses.map(carcass => spelling.key(carcass.id))
   var found = Agreements {
@@ -72,7 +72,7 @@ pub fn resolve(records: Records, animals: [Animal], carcasses: [Carcass]) -> Agr
 
   for done, pair in records.agreed {
     invariant is_as_written(found, records.agreed[..done], [], animals, carcasses)
-    invariant is_possible(found, animals, carcasses, records.dressing)
+    invariant is_consistent(found, animals, carcasses, records.dressing)
 
     animal = find_new(animals, found.is_set_aside, pair.tag)
     at = keys.find(spelling.key(pair.carcass)) else fail Problem.unknown_carcass(pair.carcass)
@@ -88,7 +88,7 @@ pub fn resolve(records: Records, animals: [Animal], carcasses: [Carcass]) -> Agr
   for done, tag in records.no_carcass {
     // These only set more animals aside, and leave each agreement as it was.
     invariant is_as_written(found, records.agreed, records.no_carcass[..done], animals, carcasses)
-    invariant is_possible(found, animals, carcasses, records.dressing)
+    invariant is_consistent(found, animals, carcasses, records.dressing)
 
     animal = find_new(animals, found.is_set_aside, tag)
     found.is_set_aside[animal] = true

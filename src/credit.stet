@@ -40,16 +40,16 @@ pub spec fn farm_of(load: Load, animal: Int) -> Text {
   if 0 <= animal < load.animals.size { load.animals[animal].farm } else { "" }
 }
 
-pub spec fn parts_held(load: Load, stakes: [Stake], farm: Str) -> Int {
+pub spec fn parts_of_farm(load: Load, stakes: [Stake], farm: Str) -> Int {
   stakes.filter(stake => farm_of(load, stake.animal) == farm).sum(stake => stake.parts)
 }
 
 // Whether the farm's value and penalties are in proportion to its animals' stakes.
 pub spec fn follows_stakes(load: Load, stakes: [Stake], farm: Str, credit: Credit) -> Bool {
-  held = parts_held(load, stakes, farm)
+  own = parts_of_farm(load, stakes, farm)
   total = stakes.sum(stake => stake.parts)
-  is_pro_rata(credit.gross.units, credit.whole.gross.units, held, total)
-    and is_pro_rata(credit.penalties.units, credit.whole.penalties.units, held, total)
+  is_pro_rata(credit.gross.units, credit.whole.gross.units, own, total)
+    and is_pro_rata(credit.penalties.units, credit.whole.penalties.units, own, total)
 }
 
 // Returns the credit for each of the load's farms, or none for a farm with no stake. `known_by` is
@@ -85,10 +85,10 @@ pub fn divide(
 
   owned = load.farms.map(farm => stakes.filter(stake => load.animals[stake.animal].farm == farm))
   parts = owned.map(own => own.sum(stake => stake.parts))
-  prove every at, farm in load.farms { parts[at] == parts_held(load, stakes, farm) }
+  prove every at, farm in load.farms { parts[at] == parts_of_farm(load, stakes, farm) }
   prove parts.sum() == stakes.sum(stake => stake.parts) by {
     sum_by_farm(load, stakes, stake => farm_of(load, stake.animal), stake => stake.parts)
-    sums_agree(parts, load.farms, held => held, farm => parts_held(load, stakes, farm))
+    sums_agree(parts, load.farms, own => own, farm => parts_of_farm(load, stakes, farm))
   }
 
   gross = split(whole.gross, parts)

@@ -52,7 +52,7 @@ pub spec fn lists_corrections(load: Load, doubts: [Doubt]) -> Bool {
 
 // `identified` has, for each carcass, the animal that it's known to be.
 pub fn list(load: Load, identified: [Int?]) -> List<Doubt> {
-  proved require identification.lists_certain(load, identified)
+  proved require identification.lists_identified(load, identified)
   claim lists_corrections(load, result)
 
   var doubts = List<Doubt>()
@@ -75,7 +75,8 @@ pub fn list(load: Load, identified: [Int?]) -> List<Doubt> {
 }
 
 fn reason_to_doubt(load: Load, carcass: Int, scanned: Tag, identified: [Int?]) -> Reason? {
-  proved require identification.lists_certain(load, identified), 0 <= carcass < load.carcasses.size
+  proved require identification.lists_identified(load, identified),
+    0 <= carcass < load.carcasses.size
   claim (result is some(:corrected)) == has_correction(load, carcass)
 
   if identification.was_corrected(load, carcass, identified) { return :corrected }
@@ -84,7 +85,7 @@ fn reason_to_doubt(load: Load, carcass: Int, scanned: Tag, identified: [Int?]) -
   match tags.reading_in(load, animal, carcass) {
     :absent => panic("the tag is one of this carcass's scans")
     :overruled => if identified[carcass] == animal { none } else { :overruled }
-    :misread => :opposite_sex
+    :opposite_sex => :opposite_sex
     :too_heavy => :too_heavy
     :odd | :clear if identified[carcass] != animal => :contested
     :odd => :odd_fit

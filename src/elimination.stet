@@ -9,7 +9,7 @@ import graph
 import ./sums { term_of }
 
 // Gives some of the carcasses a different candidate each.
-pub spec fn is_pairing(candidates: [List<Int>], chosen: [Int?]) -> Bool {
+pub spec fn is_pairing_by_carcass(candidates: [List<Int>], chosen: [Int?]) -> Bool {
   chosen.size == candidates.size
     and every carcass, found in chosen {
       if found is some(animal) { candidates[carcass].has(animal) }
@@ -26,8 +26,8 @@ pub spec fn has_no_repeat(chosen: [Int?]) -> Bool {
 pub spec fn paired_count(chosen: [Int?]) -> Int { chosen.count(found => found is not none) }
 
 pub spec fn is_assignment(candidates: [List<Int>], chosen: [Int?]) -> Bool {
-  is_pairing(candidates, chosen) and every other: List<Int?> {
-    if is_pairing(candidates, other) { paired_count(other) <= paired_count(chosen) }
+  is_pairing_by_carcass(candidates, chosen) and every other: List<Int?> {
+    if is_pairing_by_carcass(candidates, other) { paired_count(other) <= paired_count(chosen) }
   }
 }
 
@@ -108,13 +108,13 @@ pub fn narrow(candidates: [List<Int>], animal_count: Size) -> Narrowed {
 
   // The graph library proves nothing about matchings or components, so its answers are checked.
   matching = match_most(candidates, animal_count)
-  holders = matching.animal_of
+  partners = matching.animal_of
 
   // Any other assignment is this one with animals passed around in circles. So an animal can take
   // a carcass just when it's on a circle with the one that has it now.
   labels = replacements(candidates, matching).strongly_connected_components().labels
   circles = Circles {
-    holders,
+    partners,
     circle_of: labels[..animal_count].map(label => Int(label)),
     spare: labels[animal_count],
   }
@@ -122,11 +122,11 @@ pub fn narrow(candidates: [List<Int>], animal_count: Size) -> Narrowed {
   if not are_in_order(candidates, circles) { panic("components are numbered in order") }
 
   rivals = find_rivals(candidates, matching)
-  if not are_rivals(candidates, holders, rivals) { panic("the matching is a largest one") }
+  if not are_rivals(candidates, partners, rivals) { panic("the matching is a largest one") }
 
-  shortage = list_shortage(candidates, holders, rivals)
-  proof holders_are_largest(candidates, animal_count, holders, shortage)
-  proof rivals_may_go_without(candidates, animal_count, holders, rivals)
+  shortage = list_shortage(candidates, partners, rivals)
+  proof partners_are_largest(candidates, animal_count, partners, shortage)
+  proof rivals_may_go_without(candidates, animal_count, partners, rivals)
   prove every chosen: List<Int?> {
     if is_assignment(candidates, chosen) { stays_in_circles(circles, shortage, chosen) }
   } by {
@@ -136,14 +136,15 @@ pub fn narrow(candidates: [List<Int>], animal_count: Size) -> Narrowed {
   Narrowed { kept: keep_circles(candidates, circles, shortage), shortage }
 }
 
-fn list_shortage(candidates: [List<Int>], holders: [Int?], rivals: [Int]) -> Shortage {
-  proved require is_pairing(candidates, holders), are_closed(candidates, holders, rivals)
-  claim is_permutation(result.carcasses, rivals), is_shortage(candidates, holders, result)
+fn list_shortage(candidates: [List<Int>], partners: [Int?], rivals: [Int]) -> Shortage {
+  proved require is_pairing_by_carcass(candidates, partners),
+    are_closed(candidates, partners, rivals)
+  claim is_permutation(result.carcasses, rivals), is_shortage(candidates, partners, result)
   claim is_in_order(result)
 
   Shortage {
     carcasses: rivals.sorted(),
-    animals: rivals.filter_map(carcass => holders[carcass]).sorted(),
+    animals: rivals.filter_map(carcass => partners[carcass]).sorted(),
   }
 }
 
@@ -153,7 +154,7 @@ fn keep_circles(candidates: [List<Int>], circles: Circles, shortage: Shortage) -
   List.filled_by(candidates.size, carcass => {
     if short.has(carcass) { return [] }
     circle =
-      circles.circle_of[circles.holders[carcass] else panic("the other carcasses were matched")]
+      circles.circle_of[circles.partners[carcass] else panic("the other carcasses were matched")]
     candidates[carcass].filter(
       animal => circles.circle_of[animal] == circle and not wanted.has(animal)
     )
@@ -161,26 +162,26 @@ fn keep_circles(candidates: [List<Int>], circles: Circles, shortage: Shortage) -
 }
 
 data Circles {
-  holders: List<Int?>,   // one assignment
+  partners: List<Int?>,  // for each carcass, its animal in one assignment
   circle_of: List<Int>,  // for each animal
   spare: Int,            // the circle of the animals that it leaves out
 }
 
-// Whether the holders are different candidates, no candidate is in a later circle than its
-// carcass's holder, and the spare circle is the last.
+// Whether the partners are different candidates, no candidate is in a later circle than its
+// carcass's partner, and the spare circle is the last.
 fn are_in_order(candidates: [List<Int>], circles: Circles) -> Bool {
   claim if result { is_ordering(candidates, circles) }
 
-  Circles { holders, circle_of, spare } = circles
-  if holders.size != candidates.size { return false }
-  for carcass, found in holders {
-    holder = found else continue
-    if not candidates[carcass].has(holder) or holders[..carcass].has(found) { return false }
-    if candidates[carcass].any(animal => circle_of[animal] > circle_of[holder]) { return false }
+  Circles { partners, circle_of, spare } = circles
+  if partners.size != candidates.size { return false }
+  for carcass, found in partners {
+    partner = found else continue
+    if not candidates[carcass].has(partner) or partners[..carcass].has(found) { return false }
+    if candidates[carcass].any(animal => circle_of[animal] > circle_of[partner]) { return false }
   }
 
   for animal, circle in circle_of {
-    if circle > spare or (circle < spare and not holders.has(animal)) { return false }
+    if circle > spare or (circle < spare and not partners.has(animal)) { return false }
   }
 
   true
@@ -188,27 +189,27 @@ fn are_in_order(candidates: [List<Int>], circles: Circles) -> Bool {
 
 // Whether these include every carcass that has no animal, each other one has an animal that an
 // earlier one wants, and between them they have every animal that they want.
-fn are_rivals(candidates: [List<Int>], holders: [Int?], rivals: [Int]) -> Bool {
-  proved require holders.size == candidates.size
-  claim if result { are_closed(candidates, holders, rivals) }
+fn are_rivals(candidates: [List<Int>], partners: [Int?], rivals: [Int]) -> Bool {
+  proved require partners.size == candidates.size
+  claim if result { are_closed(candidates, partners, rivals) }
 
   var seen = Set<Int>(), wanted = Set<Int>()
   for at, carcass in rivals {
-    invariant are_chained(candidates, holders, rivals[..at])
+    invariant are_chained(candidates, partners, rivals[..at])
     invariant every one: Int { seen.has(one) == rivals[..at].has(one) }
     invariant every animal: Int {
       wanted.has(animal) == any earlier in rivals[..at] { candidates[earlier].has(animal) }
     }
 
     if seen.has(carcass) { return false }
-    if holders[carcass] is some(holder) and not wanted.has(holder) { return false }
+    if partners[carcass] is some(partner) and not wanted.has(partner) { return false }
     seen.add(carcass)
     wanted.extend(candidates[carcass])
   }
 
-  taken = Set.of(rivals.filter_map(carcass => holders[carcass]))
+  taken = Set.of(rivals.filter_map(carcass => partners[carcass]))
   rivals.all(carcass => candidates[carcass].all(animal => taken.has(animal)))
-    and every carcass, found in holders { found is not none or seen.has(carcass) }
+    and every carcass, found in partners { found is not none or seen.has(carcass) }
 }
 
 data Matching { animal_of: List<Int?>, carcass_of: List<Int?> }
@@ -223,12 +224,10 @@ fn match_most(candidates: [List<Int>], animal_count: Size) -> Matching {
 
   network = graph.Network.undirected(animal_count + candidates.size, edges)
     else panic("a load has fewer than 2^30 pairs")
-  partners = network.maximum_matching()
+  mates = network.maximum_matching()
   Matching {
-    animal_of: partners[animal_count..].map(partner => partner.map(node => Int(node))),
-    carcass_of: partners[..animal_count].map(
-      partner => partner.map(node => Int(node) - animal_count)
-    ),
+    animal_of: mates[animal_count..].map(mate => mate.map(node => Int(node))),
+    carcass_of: mates[..animal_count].map(mate => mate.map(node => Int(node) - animal_count)),
   }
 }
 

@@ -52,13 +52,13 @@ test "every way that a few carcasses can fit a few animals agrees with trying al
 
 test "the check of the circles refuses each way that they could be wrong" {
   candidates: List<List<Int>> = [[0], [0, 1, 2]]
-  right = Circles { holders: [0, 1], circle_of: [0, 1, 1], spare: 1 }
+  right = Circles { partners: [0, 1], circle_of: [0, 1, 1], spare: 1 }
   expect are_in_order(candidates, right)
   expect not are_in_order(
     candidates,
     each(
-      Circles { ..right, holders: [0, 0] },
-      Circles { ..right, holders: [1, 0] },
+      Circles { ..right, partners: [0, 0] },
+      Circles { ..right, partners: [1, 0] },
       Circles { ..right, circle_of: [1, 0, 1] },
       Circles { ..right, circle_of: [0, 1, 0] },
     ),

@@ -8,18 +8,18 @@ import ./tags { counts_as_scanned, is_scanned }
 import ./ties
 
 // A corrected scan identifies a carcass just as firmly.
-pub spec fn is_certain(load: Load, animal: Int, carcass: Int) -> Bool {
+pub spec fn is_identified(load: Load, animal: Int, carcass: Int) -> Bool {
   is_believed(load, animal, carcass) or is_corrected(load, animal, carcass)
 }
 
-pub spec fn lists_certain(load: Load, identified: [Int?]) -> Bool {
-  lists_matches(load, identified, (animal, carcass) => is_certain(load, animal, carcass))
+pub spec fn lists_identified(load: Load, identified: [Int?]) -> Bool {
+  lists_matches(load, identified, (animal, carcass) => is_identified(load, animal, carcass))
 }
 
 // Returns, for each carcass, the animal that it's agreed or shown by its tag to be, if there is
 // one. That tag may be a corrected one.
 pub fn identify(load: Load) -> List<Int?> {
-  claim lists_certain(load, result)
+  claim lists_identified(load, result)
 
   // No animal is identified as two carcasses.
   claim every first, found in result {
@@ -33,7 +33,7 @@ pub fn identify(load: Load) -> List<Int?> {
   prove every first, found in identified {
     every second in 0..first { found is none or found != identified[second] }
   } by {
-    if found is some(animal) { certain_is_unique(load, animal, first) }
+    if found is some(animal) { identified_is_unique(load, animal, first) }
   }
 
   identified
@@ -41,12 +41,12 @@ pub fn identify(load: Load) -> List<Int?> {
 
 // Whether the carcass's scan was corrected, given what `identify` returned.
 pub fn was_corrected(load: Load, carcass: Int, identified: [Int?]) -> Bool {
-  proved require lists_certain(load, identified), 0 <= carcass < load.carcasses.size
+  proved require lists_identified(load, identified), 0 <= carcass < load.carcasses.size
   claim result == has_correction(load, carcass)
 
   prove every animal in 0..load.animals.size {
     is_corrected(load, animal, carcass)
-      == (is_certain(load, animal, carcass)
+      == (is_identified(load, animal, carcass)
         and load.agreed.animal_of[carcass] is none
         and not is_scanned(load, animal, carcass))
   } by {
@@ -90,15 +90,15 @@ spec fn is_undisputed(load: Load, animal: Int, carcass: Int) -> Bool {
     }
 }
 
-// A carcass is certainly at most one animal, and an animal at most one carcass.
-pub proof fn certain_is_unique(load: Load, animal: Int, carcass: Int) {
-  require is_certain(load, animal, carcass)
+// A carcass is identified as at most one animal, and an animal as at most one carcass.
+pub proof fn identified_is_unique(load: Load, animal: Int, carcass: Int) {
+  require is_identified(load, animal, carcass)
   claim every other in 0..load.animals.size {
-    if is_certain(load, other, carcass) { other == animal }
+    if is_identified(load, other, carcass) { other == animal }
   }
 
   claim every other in 0..load.carcasses.size {
-    if is_certain(load, animal, other) { other == carcass }
+    if is_identified(load, animal, other) { other == carcass }
   }
 }
 
@@ -107,18 +107,18 @@ pub proof fn certain_is_unique(load: Load, animal: Int, carcass: Int) {
 // disputes.
 pub proof fn tags_decide(load: Load, animal: Int, carcass: Int) {
   require 0 <= animal < load.animals.size, 0 <= carcass < load.carcasses.size
-  claim if is_certain(load, animal, carcass) {
+  claim if is_identified(load, animal, carcass) {
     load.agreed.animal_of[carcass] == animal
       or counts_as_scanned(load, animal, carcass)
       or is_slip_of(load, animal, carcass)
   }
 
-  claim if is_certain(load, animal, carcass) {
+  claim if is_identified(load, animal, carcass) {
     is_heavy_enough(load.animals[animal], load.carcasses[carcass].carcass, load.dressing)
   }
 
   claim if load.agreed.animal_of[carcass] == animal or is_undisputed(load, animal, carcass) {
-    is_certain(load, animal, carcass)
+    is_identified(load, animal, carcass)
   }
 
   if load.agreed.animal_of[carcass] is some(agreed) { prove is_believed(load, agreed, carcass) }

@@ -23,7 +23,7 @@ pub type Load {
   pub readonly lists_payments: Bool,
 }
   claim @paid.size == @farms.size
-  claim agreements.is_possible(@agreed, @animals, @carcasses.map(each => each.carcass), @dressing)
+  claim agreements.is_consistent(@agreed, @animals, @carcasses.map(each => each.carcass), @dressing)
   claim @buyer_total.units == @carcasses.sum(each => each.gross.units - each.penalties.units)
   claim every i, one in @carcasses {
     every j in 0..i { one.carcass.id != @carcasses[j].carcass.id }

@@ -6,7 +6,7 @@ import ./balancing { Stake, is_one_head, parts_of }
 import ./elimination { Narrowed, Shortage, has_no_repeat, is_assignment, is_within, paired_count }
 import ./fit { fits }
 import ./grouping { Group, find_groups, is_closed }
-import ./identification { is_certain }
+import ./identification { is_identified }
 import ./load { Load }
 import ./problem { Problem }
 
@@ -18,20 +18,20 @@ pub data Ownership {
   waiting: List<Int>,         // the animals that fit those
 }
 
-// The rule for who may share in a carcass: the animal that it certainly is, or if there's none, an
-// animal that fits it, and isn't set aside or certainly another.
+// The rule for who may share in a carcass: the animal that it's identified as, or if there's none,
+// an animal that fits it, and isn't set aside or identified as another.
 pub spec fn could_be(load: Load, animal: Int, carcass: Int) -> Bool {
   0 <= animal < load.animals.size
     and 0 <= carcass < load.carcasses.size
-    and (is_certain(load, animal, carcass)
+    and (is_identified(load, animal, carcass)
       or (fits(load.animals[animal], load.carcasses[carcass].carcass, load.dressing)
         and not load.agreed.is_set_aside[animal]
-        and every other in 0..load.animals.size { not is_certain(load, other, carcass) }
-        and every other in 0..load.carcasses.size { not is_certain(load, animal, other) }))
+        and every other in 0..load.animals.size { not is_identified(load, other, carcass) }
+        and every other in 0..load.carcasses.size { not is_identified(load, animal, other) }))
 }
 
 // Gives some of the carcasses a different animal each, which it could be.
-pub spec fn is_possible(load: Load, chosen: [Int?]) -> Bool {
+pub spec fn explains_some(load: Load, chosen: [Int?]) -> Bool {
   chosen.size == load.carcasses.size
     and every carcass, found in chosen {
       if found is some(animal) { could_be(load, animal, carcass) }
@@ -40,18 +40,18 @@ pub spec fn is_possible(load: Load, chosen: [Int?]) -> Bool {
 }
 
 pub spec fn explains_all(load: Load, chosen: [Int?]) -> Bool {
-  is_possible(load, chosen) and not chosen.has(none)
+  explains_some(load, chosen) and not chosen.has(none)
 }
 
 // One way that the trip could really have gone: an animal for as many carcasses as can have one.
 pub spec fn explains(load: Load, chosen: [Int?]) -> Bool {
-  is_possible(load, chosen) and is_unbeaten(load, paired_count(chosen))
+  explains_some(load, chosen) and is_unbeaten(load, paired_count(chosen))
 }
 
 pub spec fn is_unbeaten(load: Load, count: Int) -> Bool {
   opaque
   every other: List<Int?> {
-    if is_possible(load, other) { paired_count(other) <= count }
+    if explains_some(load, other) { paired_count(other) <= count }
   }
 }
 
@@ -92,14 +92,14 @@ pub proof fn explained_is_not_held(load: Load, full: [Int?]) {
 
 // A way that left an identified carcass out could give it its animal, which is no other's.
 pub proof fn identified_is_not_held(load: Load, animal: Int, carcass: Int) {
-  require is_certain(load, animal, carcass)
+  require is_identified(load, animal, carcass)
   claim not is_held(load, carcass)
 
-  identification.certain_is_unique(load, animal, carcass)
+  identification.identified_is_unique(load, animal, carcass)
   prove every chosen: List<Int?> {
-    if is_possible(load, chosen) and chosen[carcass] is none { not explains(load, chosen) }
+    if explains_some(load, chosen) and chosen[carcass] is none { not explains(load, chosen) }
   } by {
-    prove is_possible(load, chosen.with_item_at(carcass, animal))
+    prove explains_some(load, chosen.with_item_at(carcass, animal))
   }
 }
 
@@ -110,7 +110,7 @@ pub proof fn exact_tag_keeps_its_chance(load: Load, animal: Int, carcass: Int) {
   require not load.agreed.is_set_aside[animal]
   require load.carcasses[carcass].carcass.scans.has(load.animals[animal].tag)
   require fits(load.animals[animal], load.carcasses[carcass].carcass, load.dressing)
-  require every other in 0..load.animals.size { not is_certain(load, other, carcass) }
+  require every other in 0..load.animals.size { not is_identified(load, other, carcass) }
   claim could_be(load, animal, carcass)
 }
 
@@ -134,7 +134,7 @@ pub proof fn truth_explains(load: Load, origins: [Int?]) {
 
   prove every at, origin in origins {
     every animal in 0..load.animals.size {
-      if is_certain(load, animal, at) { origin == animal }
+      if is_identified(load, animal, at) { origin == animal }
     }
   } by {
     identification.tags_decide(load, animal, at)
@@ -190,7 +190,7 @@ pub spec fn may_be_missing(groups: [Group], animal: Int) -> Bool {
 
 // Unless it `may_hold` them, carcasses that there are too few animals for refuse the load.
 pub fn find(load: Load, may_hold: Bool = false) -> Ownership {
-  claim if succeeds { identification.lists_certain(load, result.identified) }
+  claim if succeeds { identification.lists_identified(load, result.identified) }
   claim if succeeds { counts_heads(load, result.stakes) }
   claim if succeeds {
     every animal in 0..load.animals.size {
@@ -339,7 +339,7 @@ fn find_stakes(
 }
 
 fn list_candidates(load: Load, identified: [Int?]) -> List<List<Int>> {
-  proved require identification.lists_certain(load, identified)
+  proved require identification.lists_identified(load, identified)
   claim are_candidates(load, result)
 
   unmatched = List

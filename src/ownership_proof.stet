@@ -37,7 +37,7 @@ proof fn shortage_is_held(load: Load, fitting: [List<Int>], shortage: Shortage) 
   claim shortage.carcasses == held_carcasses(load), shortage.animals == waiting_animals(load)
 
   prove every chosen: List<Int?> {
-    is_possible(load, chosen) == elimination.is_pairing(fitting, chosen)
+    explains_some(load, chosen) == elimination.is_pairing_by_carcass(fitting, chosen)
   }
 
   prove every carcass in 0..load.carcasses.size {

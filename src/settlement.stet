@@ -4,13 +4,13 @@ part settlement_json, settlement_terms, settlement_proof
 import json { Json }
 import ./balancing { Stake, is_one_head, parts_of }
 import ./credit {
-  Basis, Credit, farm_of, follows_stakes, gross_cents, is_pro_rata, names, parts_held,
+  Basis, Credit, farm_of, follows_stakes, gross_cents, is_pro_rata, names, parts_of_farm,
   penalty_cents,
 }
 import ./doubts { Doubt }
 import ./fit { is_heavy_enough }
 import ./grouping { Group }
-import ./identification { is_certain }
+import ./identification { is_identified }
 import ./load { Load, sum_by_farm }
 import ./ownership {
   Ownership, could_be, counts_heads, counts_missing, explains, explains_all, finds_missing,
@@ -162,7 +162,7 @@ pub fn settle(load: Load, may_hold: Bool = false) -> Settlement {
   claim if succeeds {
     every carcass in 0..load.carcasses.size {
       every animal in 0..load.animals.size {
-        if is_certain(load, animal, carcass) {
+        if is_identified(load, animal, carcass) {
           is_all_paid_to(result.statements, load.animals[animal].farm, load.carcasses[carcass])
         }
       }
@@ -226,7 +226,7 @@ fn hold(priced: PricedCarcass) -> Held {
 // Returns a row for each carcass, with a cell for each farm.
 fn divide_carcasses(load: Load, owners: Ownership) -> List<List<Credit?>> {
   proved require counts_heads(load, owners.stakes),
-    identification.lists_certain(load, owners.identified)
+    identification.lists_identified(load, owners.identified)
   claim is_division(load, result), credits_every_stake(load, owners.stakes, result)
   claim rows_follow_stakes(load, owners.stakes, result)
 
@@ -237,7 +237,7 @@ fn divide_carcasses(load: Load, owners: Ownership) -> List<List<Credit?>> {
 }
 
 fn known_by(load: Load, owners: Ownership, carcass: Int) -> Basis? {
-  proved require identification.lists_certain(load, owners.identified),
+  proved require identification.lists_identified(load, owners.identified),
     0 <= carcass < load.carcasses.size
 
   if load.agreed.animal_of[carcass] is not none { return :agreed }

@@ -85,7 +85,7 @@ proof fn sum_by_carcass(rows: [List<Credit?>], statements: [Statement], amount: 
   )
 }
 
-// What the statements hold of one carcass is what its row holds, since no other has its id.
+// What the statements have of one carcass is what its row has, since no other has its id.
 proof fn sum_of_carcass(
   load: Load,
   rows: [List<Credit?>],
@@ -239,7 +239,7 @@ proof fn stakes_are_credited(
 proof fn identified_is_paid_whole(load: Load, statements: [Statement], animal: Int, at: Int) {
   require 0 <= animal < load.animals.size,
     0 <= at < load.carcasses.size,
-    is_certain(load, animal, at)
+    is_identified(load, animal, at)
   require statements.map(one => one.farm) == load.farms
   require only_possible_owners(load, statements), is_credited_or_held(load, statements, at)
   claim is_all_paid_to(statements, load.animals[animal].farm, load.carcasses[at])
@@ -247,8 +247,8 @@ proof fn identified_is_paid_whole(load: Load, statements: [Statement], animal: I
   carcass = load.carcasses[at]
   owner = load.animals[animal].farm
 
-  // A carcass that's certainly one animal can't be any other.
-  identification.certain_is_unique(load, animal, at)
+  // A carcass that's identified as one animal can't be any other.
+  identification.identified_is_unique(load, animal, at)
   ownership.identified_is_not_held(load, animal, at)
   prove every farm in load.farms {
     if may_share(load, farm, carcass) { farm == owner }
@@ -271,7 +271,7 @@ proof fn identified_are_paid_whole(load: Load, statements: [Statement]) {
   require every at in 0..load.carcasses.size { is_credited_or_held(load, statements, at) }
   claim every carcass in 0..load.carcasses.size {
     every animal in 0..load.animals.size {
-      if is_certain(load, animal, carcass) {
+      if is_identified(load, animal, carcass) {
         is_all_paid_to(statements, load.animals[animal].farm, load.carcasses[carcass])
       }
     }
@@ -463,7 +463,7 @@ proof fn stakes_are_heavy_enough(load: Load, stakes: [List<Stake>]) {
 
   prove every at, priced in load.carcasses {
     every stake in stakes[at] {
-      if is_certain(load, stake.animal, at) {
+      if is_identified(load, stake.animal, at) {
         is_heavy_enough(load.animals[stake.animal], priced.carcass, load.dressing)
       }
     }
@@ -478,7 +478,7 @@ proof fn set_aside_have_no_other_stake(load: Load, stakes: [List<Stake>]) {
 
   prove every at, agreed in load.agreed.animal_of {
     every stake in stakes[at] {
-      if is_certain(load, stake.animal, at) {
+      if is_identified(load, stake.animal, at) {
         agreed == stake.animal or not load.agreed.is_set_aside[stake.animal]
       }
     }
@@ -489,23 +489,25 @@ proof fn set_aside_have_no_other_stake(load: Load, stakes: [List<Stake>]) {
 
 // Head paid for.
 
-proof fn credit_is_within_stakes(one: Credit, held: Int, total: Int, head: Int) {
-  require is_pro_rata(one.gross.units, one.whole.gross.units, held, total), held >= 0, head <= total
-  claim parts_paid(one, head) <= held
+proof fn credit_is_within_stakes(one: Credit, parts: Int, total: Int, head: Int) {
+  require is_pro_rata(one.gross.units, one.whole.gross.units, parts, total),
+    parts >= 0,
+    head <= total
+  claim parts_paid(one, head) <= parts
 }
 
 spec fn own_parts(load: Load, stakes: [Stake], farm: Str, animal: Int) -> Int {
   if farm_of(load, animal) == farm { parts_of(stakes, animal) } else { 0 }
 }
 
-proof fn parts_held_by_animal(load: Load, stakes: [Stake], farm: Str) {
+proof fn farm_parts_by_animal(load: Load, stakes: [Stake], farm: Str) {
   require every stake in stakes { 0 <= stake.animal < load.animals.size }
-  claim parts_held(load, stakes, farm)
+  claim parts_of_farm(load, stakes, farm)
     == range_list(0, load.animals.size).sum(animal => own_parts(load, stakes, farm, animal))
 
   if stakes.last() is some(last) {
     rest = stakes[..stakes.size - 1]
-    parts_held_by_animal(load, rest, farm)
+    farm_parts_by_animal(load, rest, farm)
     sum_differs_at(
       range_list(0, load.animals.size),
       last.animal,
@@ -516,27 +518,27 @@ proof fn parts_held_by_animal(load: Load, stakes: [Stake], farm: Str) {
 }
 
 // Added up by animal and not by carcass, a farm's stakes are at most a head for each of its own.
-proof fn farm_holds_its_head(load: Load, stakes: [List<Stake>], farm: Str, head: Int) {
+proof fn farm_is_within_its_head(load: Load, stakes: [List<Stake>], farm: Str, head: Int) {
   require every row in stakes {
     every stake in row { 0 <= stake.animal < load.animals.size }
   }
 
   require every animal in 0..load.animals.size { parts_earning(stakes, animal) <= head }
-  claim stakes.sum(row => parts_held(load, row, farm))
+  claim stakes.sum(row => parts_of_farm(load, row, farm))
     <= load.animals.count(animal => animal.farm == farm) * head
 
   animals = range_list(0, load.animals.size)
   prove every row in stakes {
-    parts_held(load, row, farm) == animals.sum(animal => own_parts(load, row, farm, animal))
+    parts_of_farm(load, row, farm) == animals.sum(animal => own_parts(load, row, farm, animal))
   } by {
-    parts_held_by_animal(load, row, farm)
+    farm_parts_by_animal(load, row, farm)
   }
 
   sum_by_rows_or_columns(
     stakes,
     animals,
     (row, animal) => own_parts(load, row, farm, animal),
-    row => parts_held(load, row, farm),
+    row => parts_of_farm(load, row, farm),
     animal => if farm_of(load, animal) == farm { parts_earning(stakes, animal) } else { 0 },
   )
   sums_compare(
@@ -562,14 +564,14 @@ proof fn farm_is_not_overpaid(
   head = 1_000_000_000 - (load.animals.size + 1)
   prove every at, row in rows {
     amount_in(cell_at(row, farm), one => parts_paid(one, head))
-      <= parts_held(load, stakes[at], statement.farm)
+      <= parts_of_farm(load, stakes[at], statement.farm)
   } by {
-    held = parts_held(load, stakes[at], statement.farm)
+    parts = parts_of_farm(load, stakes[at], statement.farm)
     if cell_at(row, farm) is some(cell) {
-      credit_is_within_stakes(cell, held, stakes[at].sum(stake => stake.parts), head)
+      credit_is_within_stakes(cell, parts, stakes[at].sum(stake => stake.parts), head)
     }
   }
 
   sum_of_column(rows, farm, one => parts_paid(one, head))
-  farm_holds_its_head(load, stakes, statement.farm, 1_000_000_000 + load.animals.size + 1)
+  farm_is_within_its_head(load, stakes, statement.farm, 1_000_000_000 + load.animals.size + 1)
 }

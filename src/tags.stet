@@ -8,7 +8,7 @@ import ./records { Animal, Carcass, Dressing }
 pub table Reading | strength: Int {
   absent          | 0  // its tag wasn't read there
   overruled       | 0  // it was, but the animal or the carcass is set aside
-  misread         | 0  // it was, but the carcass is of the opposite sex
+  opposite_sex    | 0  // it was, but the carcass is of the opposite sex
   too_heavy       | 0  // it was, but the animal is too light to have made the carcass
   odd             | 1  // it was, but the weight is implausible, or a heifer is called a cow
   clear           | 2
@@ -18,7 +18,7 @@ pub fn reading(animal: Animal, carcass: Carcass, dressing: Dressing) -> Reading 
   claim (result == :clear) == (carcass.scans.has(animal.tag) and fits(animal, carcass, dressing))
 
   if not carcass.scans.has(animal.tag) { return :absent }
-  if carcass.sex is some(sex) and sex.is_male != animal.sex.is_male { return :misread }
+  if carcass.sex is some(sex) and sex.is_male != animal.sex.is_male { return :opposite_sex }
   if is_too_heavy(animal, carcass, dressing) { return :too_heavy }
   if fits(animal, carcass, dressing) { :clear } else { :odd }
 }

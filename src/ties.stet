@@ -13,7 +13,7 @@ pub spec fn is_linked(load: Load, animal: Int, carcass: Int) -> Bool {
 }
 
 // Gives some of the animals a different carcass each, which it's linked to.
-spec fn is_pairing(load: Load, way: [Int?]) -> Bool {
+spec fn is_pairing_by_animal(load: Load, way: [Int?]) -> Bool {
   way.size == load.animals.size
     and every animal, found in way {
       if found is some(carcass) { is_linked(load, animal, carcass) }
@@ -25,7 +25,7 @@ spec fn is_pairing(load: Load, way: [Int?]) -> Bool {
 
 // A way pairs all the animals and carcasses of some sets, and none of the other sets'.
 pub spec fn is_way(load: Load, way: [Int?]) -> Bool {
-  is_pairing(load, way) and every animal, found in way {
+  is_pairing_by_animal(load, way) and every animal, found in way {
     every carcass in 0..load.carcasses.size {
       if is_linked(load, animal, carcass) { (found is not none) == way.has(carcass) }
     }

@@ -17,7 +17,7 @@ spec fn lists_links(load: Load, links: [List<Int>]) -> Bool {
 
 // No way differs from these pairs.
 spec fn is_forced(load: Load, pairs: [Int?]) -> Bool {
-  is_pairing(load, pairs) and every other: List<Int?> {
+  is_pairing_by_animal(load, pairs) and every other: List<Int?> {
     if is_way(load, other) { agree(pairs, other) }
   }
 }
@@ -97,7 +97,7 @@ proof fn moving_makes_another_way(load: Load, way: [Int?], source: [Int], mover:
   prove every found in moved { way.has(found) }
   prove every at, found in way { moved.has(found) } by { prove source.has(at) }
 
-  prove is_pairing(load, moved)
+  prove is_pairing_by_animal(load, moved)
   prove is_way(load, moved)
 }
 
@@ -168,5 +168,5 @@ proof fn finished_is_only_way(load: Load, links: [List<Int>], forced: [Int?], wa
   require are_finished_or_free(links, way)
   claim is_only_way(load, way)
 
-  prove is_pairing(load, way)
+  prove is_pairing_by_animal(load, way)
 }
