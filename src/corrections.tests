@@ -15,9 +15,9 @@ fn load_with(carcasses: List<Carcass>) -> Records {
 // Returns the tag that each carcass is identified by, or "?", and then why each scan is listed.
 fn outcome(records: Records) -> Text {
   load = Load(records)
-  identified = identification.identify(load)
-  tags = identified.map(found => found.map(at => load.animals[at].tag.code) else "?")
-  "{tags.join(" ")}: {doubts.list(load, identified).map(doubt => doubt.reason.name).join(" ")}"
+  identities = identification.identify(load)
+  tags = identities.map(found => found.map(one => load.animals[one.animal].tag.code) else "?")
+  "{tags.join(" ")}: {doubts.list(load, identities).map(doubt => doubt.reason.name).join(" ")}"
 }
 
 test "a carcass's only scan is corrected, however often it was read" {

@@ -1,5 +1,6 @@
 // Divides one carcass's value and penalties among the farms that have a stake in it.
 import ./balancing { Stake }
+import ./identification { Evidence }
 import ./load { Load, sum_by_farm }
 import ./pricing { PricedCarcass }
 import ./records { Animal, Money, Percent, Quantity, Tag }
@@ -58,7 +59,7 @@ pub fn divide(
   load: Load,
   whole: PricedCarcass,
   stakes: [Stake],
-  known_by: Basis?,
+  known_by: Evidence?,
 ) -> List<Credit?> {
   require stakes.all(stake => 0 <= stake.animal < load.animals.size)
   claim result.size == load.farms.size
@@ -99,7 +100,7 @@ pub fn divide(
     if own.is_empty() { return none }
     Credit {
       whole,
-      basis: known_by else if own.size == stakes.size { :elimination } else { :pooled },
+      basis: basis_for(known_by, own.size == stakes.size),
       animals: own.map(stake => load.animals[stake.animal].tag),
       percent: Quantity.from_ratio(100 * parts[farm], parts.sum(), :half_up)
         else panic("a percentage is at most 100"),
@@ -112,6 +113,14 @@ pub fn divide(
   proof sums_agree(credits, gross, gross_cents, share => share.units)
   proof sums_agree(credits, penalties, penalty_cents, share => share.units)
   credits
+}
+
+table basis_for(known_by: Evidence?, has_every_stake: Bool) -> Basis {
+  some(:agreement)  | _     => :agreed
+  some(:tag)        | _     => :tag
+  some(:correction) | _     => :corrected
+  none              | true  => :elimination
+  none              | false => :pooled
 }
 
 // Whether a share is less than a cent away from `weight / total` of an amount.

@@ -6,7 +6,7 @@ fn divided(
   gross: Charge,
   penalties: Charge,
   stakes: List<Stake>,
-  known_by: Basis? = none,
+  known_by: Evidence? = none,
 ) -> List<Credit?> {
   animals = [("A", "Ash"), ("B", "Ash"), ("C", "Elm"), ("D", "Oak")].map(
     ((tag, farm)) => animal(tag, farm, :steer, 600)

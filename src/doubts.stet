@@ -1,6 +1,6 @@
 // Lists the scans that a person should look at before paying out.
 import ./corrections { has_correction }
-import ./identification
+import ./identification { Identity, marks_corrections }
 import ./load { Load }
 import ./records { Tag }
 import ./tags
@@ -50,9 +50,9 @@ pub spec fn lists_corrections(load: Load, doubts: [Doubt]) -> Bool {
   has_corrections(load, doubts, load.carcasses.size) and are_truthful(load, doubts)
 }
 
-// `identified` has, for each carcass, the animal that it's known to be.
-pub fn list(load: Load, identified: [Int?]) -> List<Doubt> {
-  proved require identification.lists_identified(load, identified)
+// `identities` has an entry for each carcass.
+pub fn list(load: Load, identities: [Identity?]) -> List<Doubt> {
+  proved require marks_corrections(load, identities)
   claim lists_corrections(load, result)
 
   var doubts = List<Doubt>()
@@ -66,7 +66,7 @@ pub fn list(load: Load, identified: [Int?]) -> List<Doubt> {
         every scan in scans[..done] { is_listed(doubts, priced.carcass.id, scan) }
       }
 
-      reason = reason_to_doubt(load, at, scanned, identified) else continue
+      reason = reason_to_doubt(load, at, scanned, identities[at]) else continue
       doubts.push(Doubt { carcass: priced.carcass.id, scanned, reason })
     }
   }
@@ -74,20 +74,16 @@ pub fn list(load: Load, identified: [Int?]) -> List<Doubt> {
   doubts
 }
 
-fn reason_to_doubt(load: Load, carcass: Int, scanned: Tag, identified: [Int?]) -> Reason? {
-  proved require identification.lists_identified(load, identified),
-    0 <= carcass < load.carcasses.size
-  claim (result is some(:corrected)) == has_correction(load, carcass)
-
-  if identification.was_corrected(load, carcass, identified) { return :corrected }
+fn reason_to_doubt(load: Load, carcass: Int, scanned: Tag, identity: Identity?) -> Reason? {
+  if identity?.evidence is some(:correction) { return :corrected }
 
   animal = load.animals.find_where(one => one.tag == scanned) else return :not_loaded
   match tags.reading_in(load, animal, carcass) {
     :absent => panic("the tag is one of this carcass's scans")
-    :overruled => if identified[carcass] == animal { none } else { :overruled }
+    :overruled => if identity?.animal == animal { none } else { :overruled }
     :opposite_sex => :opposite_sex
     :too_heavy => :too_heavy
-    :odd | :clear if identified[carcass] != animal => :contested
+    :odd | :clear if identity?.animal != animal => :contested
     :odd => :odd_fit
     :clear => none
   }

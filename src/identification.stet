@@ -7,6 +7,10 @@ import ./load { Load }
 import ./tags { counts_as_scanned, is_scanned }
 import ./ties
 
+// The animal that a carcass is known to be, and what says so.
+pub data Identity { animal: Int, evidence: Evidence }
+pub type Evidence = agreement | tag | correction
+
 // A corrected scan identifies a carcass just as firmly.
 pub spec fn is_identified(load: Load, animal: Int, carcass: Int) -> Bool {
   is_believed(load, animal, carcass) or is_corrected(load, animal, carcass)
@@ -16,59 +20,54 @@ pub spec fn lists_identified(load: Load, identified: [Int?]) -> Bool {
   lists_matches(load, identified, (animal, carcass) => is_identified(load, animal, carcass))
 }
 
-// Returns, for each carcass, the animal that it's agreed or shown by its tag to be, if there is
-// one. That tag may be a corrected one.
-pub fn identify(load: Load) -> List<Int?> {
-  claim lists_identified(load, result)
+// Whether just the carcasses whose scans are corrected have that as their evidence.
+pub spec fn marks_corrections(load: Load, identities: [Identity?]) -> Bool {
+  identities.size == load.carcasses.size and every carcass, found in identities {
+    (found?.evidence is some(:correction)) == has_correction(load, carcass)
+  }
+}
+
+// Returns each carcass's identity, if it has one.
+pub fn identify(load: Load) -> List<Identity?> {
+  claim lists_identified(load, animals_of(result)), marks_corrections(load, result)
 
   // No animal is identified as two carcasses.
   claim every first, found in result {
-    every second in 0..first { found is none or found != result[second] }
+    every second in 0..first { found is none or found?.animal != result[second]?.animal }
   }
 
   believed = find_believed(load)
-  corrected = corrections.find(load, believed)
-  identified: List<Int?> =
-    List.filled_by(load.carcasses.size, at => believed[at] else corrected[at])
-  prove every first, found in identified {
-    every second in 0..first { found is none or found != identified[second] }
-  } by {
-    if found is some(animal) { identified_is_unique(load, animal, first) }
-  }
-
-  identified
-}
-
-// Whether the carcass's scan was corrected, given what `identify` returned.
-pub fn was_corrected(load: Load, carcass: Int, identified: [Int?]) -> Bool {
-  proved require lists_identified(load, identified), 0 <= carcass < load.carcasses.size
-  claim result == has_correction(load, carcass)
-
-  prove every animal in 0..load.animals.size {
-    is_corrected(load, animal, carcass)
-      == (is_identified(load, animal, carcass)
-        and load.agreed.animal_of[carcass] is none
-        and not is_scanned(load, animal, carcass))
-  } by {
-    if load.agreed.animal_of[carcass] is some(agreed) { prove is_believed(load, agreed, carcass) }
-  }
-
-  identified[carcass] is some(animal)
-    and load.agreed.animal_of[carcass] is none
-    and not load.carcasses[carcass].carcass.scans.has(load.animals[animal].tag)
-}
-
-fn find_believed(load: Load) -> List<Int?> {
-  claim lists_believed(load, result)
-
-  settled = ties.settle_sets(load)
-  List.filled_by(
+  corrected = corrections.find(load, animals_of(believed))
+  identities: List<Identity?> = List.filled_by(
     load.carcasses.size,
-    carcass => load.agreed.animal_of[carcass]
-      else settled.find(carcass)
-      else tags.find_best(load, carcass),
+    at => believed[at] else known_by(:correction, corrected[at]),
   )
+  prove every first, found in identities {
+    every second in 0..first { found is none or found?.animal != identities[second]?.animal }
+  } by {
+    if found is some(identity) { identified_is_unique(load, identity.animal, first) }
+  }
+
+  identities
 }
+
+fn find_believed(load: Load) -> List<Identity?> {
+  claim lists_believed(load, animals_of(result))
+  claim every found in result { found?.evidence is not some(:correction) }
+
+  // A settled set never contradicts a best tag, and is quicker to look up.
+  settled = ties.settle_sets(load)
+  List.filled_by(load.carcasses.size, carcass => {
+    known_by(:agreement, load.agreed.animal_of[carcass])
+      else known_by(:tag, settled.find(carcass) else tags.find_best(load, carcass))
+  })
+}
+
+fn known_by(evidence: Evidence, found: Int?) -> Identity? {
+  Identity { animal: try found, evidence }
+}
+
+pub fn animals_of(identities: [Identity?]) -> List<Int?> { identities.map(found => found?.animal) }
 
 // The scan is near the animal's tag and is no other's, and neither is set aside.
 spec fn is_slip_of(load: Load, animal: Int, carcass: Int) -> Bool {

@@ -1,5 +1,5 @@
-import ./records { Carcass }
-import ./samples { animal, carcass, records_of }
+import ./records { Carcass, Records }
+import ./samples { agreement, animal, carcass, records_of }
 
 // Returns the tag that each carcass is identified by, or "?".
 fn identified(carcasses: List<Carcass>) -> Text {
@@ -9,7 +9,23 @@ fn identified(carcasses: List<Carcass>) -> Text {
     animal("C", "Oak", :heifer, 400),
   ]
   load = Load(records_of(animals, carcasses))
-  identify(load).map(found => found.map(at => load.animals[at].tag.code) else "?").join(" ")
+  identify(load)
+    .map(found => found.map(one => load.animals[one.animal].tag.code) else "?")
+    .join(" ")
+}
+
+test "an identity says whether it rests on an agreement, a tag or a correction" {
+  animals = ["A1", "B2", "C3", "D4", "E5"].map(tag => animal(tag, "Ash", :steer, 600))
+  carcasses = [
+    carcass("1", :steer, 330, "A1"),
+    carcass("2", :steer, 330, "B2"),
+    carcass("3", :steer, 330, "B2 C3"),
+    carcass("4", :steer, 330, "DX"),
+    carcass("5", :steer, 330),
+  ]
+  load = Load(Records { ..records_of(animals, carcasses), agreed: [agreement("A1", "1")] })
+  expect animals_of(identify(load)) == [0, 1, 2, 3, none]
+  expect identify(load).map(found => found?.evidence) == [:agreement, :tag, :tag, :correction, none]
 }
 
 test "a tag that's read once identifies its animal" {

@@ -6,16 +6,16 @@ import ./balancing { Stake, is_one_head, parts_of }
 import ./elimination { Narrowed, Shortage, has_no_repeat, is_assignment, is_within, paired_count }
 import ./fit { fits }
 import ./grouping { Group, find_groups, is_closed }
-import ./identification { is_identified }
+import ./identification { Identity, animals_of, is_identified, lists_identified, marks_corrections }
 import ./load { Load }
 import ./problem { Problem }
 
 pub data Ownership {
-  identified: List<Int?>,     // for each carcass, the animal that it's agreed or scanned to be
-  stakes: List<List<Stake>>,  // for each carcass. One that's held has none.
-  groups: List<Group>,        // without what's held or waiting
-  held: List<Int>,            // the carcasses that there are too few animals for
-  waiting: List<Int>,         // the animals that fit those
+  identities: List<Identity?>,  // for each carcass
+  stakes: List<List<Stake>>,    // for each carcass. One that's held has none.
+  groups: List<Group>,          // without what's held or waiting
+  held: List<Int>,              // the carcasses that there are too few animals for
+  waiting: List<Int>,           // the animals that fit those
 }
 
 // The rule for who may share in a carcass: the animal that it's identified as, or if there's none,
@@ -190,7 +190,8 @@ pub spec fn may_be_missing(groups: [Group], animal: Int) -> Bool {
 
 // Unless it `may_hold` them, carcasses that there are too few animals for refuse the load.
 pub fn find(load: Load, may_hold: Bool = false) -> Ownership {
-  claim if succeeds { identification.lists_identified(load, result.identified) }
+  claim if succeeds { lists_identified(load, animals_of(result.identities)) }
+  claim if succeeds { marks_corrections(load, result.identities) }
   claim if succeeds { counts_heads(load, result.stakes) }
   claim if succeeds {
     every animal in 0..load.animals.size {
@@ -229,8 +230,8 @@ pub fn find(load: Load, may_hold: Bool = false) -> Ownership {
     }
   }
 
-  identified = identification.identify(load)
-  fitting = list_candidates(load, identified)
+  identities = identification.identify(load)
+  fitting = list_candidates(load, animals_of(identities))
   narrowed = elimination.narrow(fitting, load.animals.size)
   proof shortage_is_held(load, fitting, narrowed.shortage)
   Shortage { carcasses: held, animals: waiting } = narrowed.shortage
@@ -251,7 +252,7 @@ pub fn find(load: Load, may_hold: Bool = false) -> Ownership {
   stakes = find_stakes(narrowed.kept, groups, waiting, load.animals.size)
   proof stakes_count_heads(load, narrowed, stakes)
 
-  Ownership { identified, stakes, groups, held, waiting }
+  Ownership { identities, stakes, groups, held, waiting }
 }
 
 // An animal that's waiting is nobody's candidate now, but it isn't missing. So it's taken out of
@@ -339,7 +340,7 @@ fn find_stakes(
 }
 
 fn list_candidates(load: Load, identified: [Int?]) -> List<List<Int>> {
-  proved require identification.lists_identified(load, identified)
+  proved require lists_identified(load, identified)
   claim are_candidates(load, result)
 
   unmatched = List

@@ -24,7 +24,7 @@ test "an identified animal stays out of the pool of its look-alikes" {
     carcass("2", :steer, 330, "B"),
     carcass("3", :steer, 340),
   ])
-  expect found.identified == [none, 1, none]
+  expect found.identities == [none, Identity { animal: 1, evidence: :tag }, none]
   expect found.percents() == [[(0, 50), (2, 50)], [(1, 100)], [(0, 50), (2, 50)]]
   expect found.groups
     == [Group { animals: [0, 2], carcasses: [0, 2] }, Group { animals: [1], carcasses: [1] }]

@@ -210,7 +210,7 @@ pub fn settle(load: Load, may_hold: Bool = false) -> Settlement {
     freight: load.freight,
     held,
     statements,
-    doubts: doubts.list(load, owners.identified),
+    doubts: doubts.list(load, owners.identities),
   }
 }
 
@@ -225,24 +225,14 @@ fn hold(priced: PricedCarcass) -> Held {
 
 // Returns a row for each carcass, with a cell for each farm.
 fn divide_carcasses(load: Load, owners: Ownership) -> List<List<Credit?>> {
-  proved require counts_heads(load, owners.stakes),
-    identification.lists_identified(load, owners.identified)
+  proved require counts_heads(load, owners.stakes), owners.identities.size == load.carcasses.size
   claim is_division(load, result), credits_every_stake(load, owners.stakes, result)
   claim rows_follow_stakes(load, owners.stakes, result)
 
   List.filled_by(load.carcasses.size, at => {
     if owners.stakes[at].is_empty() { return List.filled(load.farms.size, none) }
-    credit.divide(load, load.carcasses[at], owners.stakes[at], known_by(load, owners, at))
+    credit.divide(load, load.carcasses[at], owners.stakes[at], owners.identities[at]?.evidence)
   })
-}
-
-fn known_by(load: Load, owners: Ownership, carcass: Int) -> Basis? {
-  proved require identification.lists_identified(load, owners.identified),
-    0 <= carcass < load.carcasses.size
-
-  if load.agreed.animal_of[carcass] is not none { return :agreed }
-  if identification.was_corrected(load, carcass, owners.identified) { return :corrected }
-  if owners.identified[carcass] is not none { :tag } else { none }
 }
 
 fn write_statements(
