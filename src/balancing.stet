@@ -111,8 +111,8 @@ fn scale_each_pool(places: [List<Int>], animal_count: Size, rounds: Size) -> Lis
   for pool in grouping.find_groups(places, animal_count) {
     if pool.missing_count() != 0 { fail Unbalanced {} }
     for number, animal in pool.animals { number_in_pool[animal] = number }
-    renumbered = pool.carcasses.map(place => places[place].map(animal => number_in_pool[animal]))
-    for at, scaled in scale(renumbered, rounds) { shares[pool.carcasses[at]] = scaled }
+    renumbered = pool.places.map(place => places[place].map(animal => number_in_pool[animal]))
+    for at, scaled in scale(renumbered, rounds) { shares[pool.places[at]] = scaled }
   }
 
   shares

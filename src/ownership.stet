@@ -5,7 +5,7 @@ part ownership_proof
 import ./balancing { Stake, is_one_head, parts_of }
 import ./elimination { Narrowed, Shortage, has_no_repeat, is_assignment, is_within, paired_count }
 import ./fit { fits }
-import ./grouping { Group, find_groups, is_closed }
+import ./grouping { Group, find_groups, is_closed, is_grouping }
 import ./identification { Identity, animals_of, is_identified, lists_identified, marks_corrections }
 import ./load { Load }
 import ./problem { Problem }
@@ -13,7 +13,7 @@ import ./problem { Problem }
 pub data Ownership {
   identities: List<Identity?>,  // for each carcass
   stakes: List<List<Stake>>,    // for each carcass. One that's held has none.
-  groups: List<Group>,          // without what's held or waiting
+  groups: List<Group>,          // of animals and carcasses, without what's waiting or held
   held: List<Int>,              // the carcasses that there are too few animals for
   waiting: List<Int>,           // the animals that fit those
 }
@@ -151,7 +151,7 @@ pub spec fn has_stakes(load: Load, chosen: [Int?], stakes: [List<Stake>]) -> Boo
 pub spec fn counts_missing(load: Load, group: Group, chosen: [Int?]) -> Bool {
   every animal in group.animals { 0 <= animal < load.animals.size }
     and group.animals.count(animal => not chosen.has(animal))
-      == group.animals.size - group.carcasses.size
+      == group.animals.size - group.places.size
 }
 
 pub spec fn finds_missing(load: Load, groups: [Group], chosen: [Int?]) -> Bool {
@@ -184,7 +184,7 @@ pub spec fn counts_heads(load: Load, stakes: [List<Stake>]) -> Bool {
 
 pub spec fn may_be_missing(groups: [Group], animal: Int) -> Bool {
   any group in groups {
-    group.animals.has(animal) and group.animals.size != group.carcasses.size
+    group.animals.has(animal) and group.animals.size != group.places.size
   }
 }
 
@@ -248,33 +248,29 @@ pub fn find(load: Load, may_hold: Bool = false) -> Ownership {
     )
   }
 
-  groups = group_the_rest(load, narrowed)
-  stakes = find_stakes(narrowed.kept, groups, waiting, load.animals.size)
+  groups = find_groups(narrowed.kept, load.animals.size)
+  stakes = find_stakes(narrowed.kept, groups, load.animals.size)
   proof stakes_count_heads(load, narrowed, stakes)
 
-  Ownership { identities, stakes, groups, held, waiting }
+  Ownership { identities, stakes, groups: without_waiting(load, narrowed, groups), held, waiting }
 }
 
-// An animal that's waiting is nobody's candidate now, but it isn't missing. So it's taken out of
-// its group, which leaves that one empty.
-fn group_the_rest(load: Load, narrowed: Narrowed) -> List<Group> {
-  proved require is_narrowing(load, narrowed)
+// Elimination leaves a waiting animal as no carcass's candidate. So like one that's certainly
+// missing, it's a group by itself, and earns nothing. But it may yet prove to be a held carcass, so
+// its group is left out of those that report what's missing.
+fn without_waiting(load: Load, narrowed: Narrowed, groups: [Group]) -> List<Group> {
+  proved require is_narrowing(load, narrowed), is_grouping(groups, narrowed.kept, load.animals.size)
   claim every chosen: List<Int?> {
     if explains(load, chosen) { finds_missing(load, result, chosen) }
   }
 
-  waiting = Set.of(narrowed.shortage.animals)
-  all = find_groups(narrowed.kept, load.animals.size)
-  groups = all.map(group => group.without(waiting))
-  prove every at, group in groups {
-    is_closed(group, narrowed.kept, load.animals.size)
-      and every animal in group.animals { not narrowed.shortage.animals.has(animal) }
-      and every animal in all[at].animals {
-        group.animals.has(animal) or narrowed.shortage.animals.has(animal)
-      }
+  claim every animal in 0..load.animals.size {
+    if may_be_missing(groups, animal) { may_be_missing(result, animal) or is_waiting(load, animal) }
   }
 
-  prove every group in groups {
+  waiting = Set.of(narrowed.shortage.animals)
+  rest = groups.filter(group => not group.animals.any(animal => waiting.has(animal)))
+  prove every group in rest {
     every chosen: List<Int?> {
       if explains(load, chosen) { counts_missing(load, group, chosen) }
     }
@@ -282,15 +278,10 @@ fn group_the_rest(load: Load, narrowed: Narrowed) -> List<Group> {
     closed_group_counts_missing(load, narrowed, group, chosen)
   }
 
-  groups
+  rest
 }
 
-fn find_stakes(
-  candidates: [List<Int>],
-  groups: [Group],
-  waiting: [Int],
-  animal_count: Size,
-) -> List<List<Stake>> {
+fn find_stakes(candidates: [List<Int>], groups: [Group], animal_count: Size) -> List<List<Stake>> {
   claim succeeds or fails Problem.unbalanced
   claim if succeeds { result.size == candidates.size }
   claim if succeeds {
@@ -304,21 +295,15 @@ fn find_stakes(
     every animal in 0..animal_count {
       parts_earning(result, animal) <= 1_000_000_000 + animal_count + 1
         and (may_be_missing(groups, animal)
-          or waiting.has(animal)
           or is_one_head(parts_earning(result, animal), animal_count))
     }
   }
 
-  // Any animal of a group may be one that's missing from it, and that part of its head earns
-  // nothing. Nor does any of an animal that's waiting.
-  var gaps = groups.flat_map(group => List.filled(group.missing_count(), group.animals))
-  for animal in waiting { gaps.push([animal]) }
-  if candidates.count(animals => not animals.is_empty()) + gaps.size != animal_count {
-    panic("each animal is a carcass or a gap")
-  }
-
+  // A group has a gap for each carcass that it lacks. Any of its animals may fill one, and that
+  // part of its head earns nothing.
+  gaps = groups.flat_map(group => List.filled(group.missing_count(), group.animals))
   prove every gap in gaps {
-    every animal in gap { may_be_missing(groups, animal) or waiting.has(animal) }
+    every animal in gap { may_be_missing(groups, animal) }
   }
 
   spec all_gaps = gaps
@@ -329,7 +314,6 @@ fn find_stakes(
   prove every animal in 0..animal_count {
     parts_earning(stakes[..candidates.size], animal) <= parts_earning(stakes, animal)
       and (may_be_missing(groups, animal)
-        or waiting.has(animal)
         or parts_earning(stakes[..candidates.size], animal) == parts_earning(stakes, animal))
   } by {
     only_gaps_are_dropped(stakes, candidates.size, all_gaps, animal)

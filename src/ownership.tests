@@ -27,7 +27,7 @@ test "an identified animal stays out of the pool of its look-alikes" {
   expect found.identities == [none, Identity { animal: 1, evidence: :tag }, none]
   expect found.percents() == [[(0, 50), (2, 50)], [(1, 100)], [(0, 50), (2, 50)]]
   expect found.groups
-    == [Group { animals: [0, 2], carcasses: [0, 2] }, Group { animals: [1], carcasses: [1] }]
+    == [Group { animals: [0, 2], places: [0, 2] }, Group { animals: [1], places: [1] }]
 }
 
 test "the only animal that fits a heavy carcass has no stake in the lighter ones" {
@@ -39,7 +39,15 @@ test "the only animal that fits a heavy carcass has no stake in the lighter ones
 test "an animal that fits nothing is missing by itself" {
   found = find_among(three_steers(), [carcass("1", :steer, 310)])
   expect found.groups
-    == [Group { animals: [0, 1], carcasses: [0] }, Group { animals: [2], carcasses: [] }]
+    == [Group { animals: [0, 1], places: [0] }, Group { animals: [2], places: [] }]
+}
+
+test "a waiting animal has no stake and no group, while one that's missing keeps its group" {
+  carcasses = [carcass("1", :steer, 380), carcass("2", :steer, 385), carcass("3", :steer, 330, "A")]
+  found = find(Load(records_of(three_steers(), carcasses)), may_hold: true)
+  expect (found.held, found.waiting) == ([0, 1], [2])
+  expect found.percents() == [[], [], [(0, 100)]]
+  expect found.groups == [Group { animals: [0], places: [2] }, Group { animals: [1], places: [] }]
 }
 
 test "a settled set is believed even if that leaves a carcass unexplained" {

@@ -104,13 +104,13 @@ proof fn closed_group_counts_missing(load: Load, narrowed: Narrowed, group: Grou
   prove is_within(narrowed, chosen)
 
   delivered = group.animals.filter(animal => chosen.has(animal))
-  paired = group.carcasses.map(carcass => chosen[carcass] else 0)
-  prove every at, carcass in group.carcasses {
+  paired = group.places.map(carcass => chosen[carcass] else 0)
+  prove every at, carcass in group.places {
     chosen[carcass] == paired[at] and group.animals.has(paired[at])
   }
 
   prove every carcass, found in chosen {
-    if found is some(animal) and group.animals.has(animal) { group.carcasses.has(carcass) }
+    if found is some(animal) and group.animals.has(animal) { group.places.has(carcass) }
   }
 
   pigeonhole(paired, animal => animal, delivered)

@@ -291,13 +291,13 @@ spec fn animals_at(load: Load, positions: [Int]) -> [Animal] {
 }
 
 spec fn needs_report(load: Load, group: Group, farm: Str) -> Bool {
-  group.animals.size != group.carcasses.size
+  group.animals.size != group.places.size
     and any animal in animals_at(load, group.animals) { animal.farm == farm }
 }
 
 spec fn is_report(load: Load, group: Group, farm: Str, missing: Missing) -> Bool {
   animals = animals_at(load, group.animals)
-  missing.count == group.animals.size - group.carcasses.size
+  missing.count == group.animals.size - group.places.size
     and missing.count != 0
     and missing.own == animals.filter(animal => animal.farm == farm).map(animal => animal.tag)
     and missing.others == animals.filter(animal => animal.farm != farm).map(animal => animal.tag)
@@ -368,9 +368,8 @@ proof fn doubtful_animal_is_reported(load: Load, groups: [Group], statement: Sta
   require reports_groups(load, groups, statement), may_be_missing(groups, at)
   claim is_reported(statement, load.animals[at])
 
-  if groups.first_where(
-    group => group.animals.has(at) and group.animals.size != group.carcasses.size
-  ) is some(group) {
+  if groups.first_where(group => group.animals.has(at) and group.animals.size != group.places.size)
+      is some(group) {
     prove animals_at(load, group.animals).has(load.animals[at])
     prove animals_at(load, group.animals)
       .filter(animal => animal.farm == statement.farm)
