@@ -113,13 +113,16 @@ fn suggest_all(load: Load, believed: [Int?]) -> List<Int?> {
   claim lists_suggested(load, result)
 
   tags = load.animals.map(animal => characters(animal.tag.code))
-  List.filled_by(load.carcasses.size, carcass => {
-    if believed[carcass] is some(animal) {
-      prove is_believed(load, animal, carcass)
-      return none
+  prove every carcass, found in believed {
+    every animal in 0..load.animals.size {
+      is_suggested(load, animal, carcass) == (found is none and points_to(load, animal, carcass))
     }
+  } by {
+    if found is some(known) { prove is_believed(load, known, carcass) }
+  }
 
-    suggest(load, tags, carcass)
+  List.filled_by(load.carcasses.size, carcass => {
+    if believed[carcass] is none { suggest(load, tags, carcass) } else { none }
   })
 }
 

@@ -34,10 +34,18 @@ pub fn find_groups(candidates: [List<Int>], animal_count: Size) -> List<Group> {
 
   leader_of = find_leaders(candidates, animal_count)
   place_leaders = candidates.map(animals => animals.first().map(animal => leader_of[animal]))
-  Set.of(leader_of).keys().map(leader => Group {
+  groups = Set.of(leader_of).keys().map(leader => Group {
     animals: positions_of(leader, leader_of),
     places: positions_of(some(leader), place_leaders),
   })
+
+  prove every group in groups {
+    every animal in group.animals {
+      every other in group.animals { leader_of[other] == leader_of[animal] }
+    }
+  }
+
+  groups
 }
 
 fn positions_of<T: Equal>(leader: T, leaders: [T]) -> List<Int> {

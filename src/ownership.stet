@@ -270,6 +270,10 @@ fn without_waiting(load: Load, narrowed: Narrowed, groups: [Group]) -> List<Grou
 
   waiting = Set.of(narrowed.shortage.animals)
   rest = groups.filter(group => not group.animals.any(animal => waiting.has(animal)))
+  prove every group in groups {
+    rest.has(group) or every animal in group.animals { narrowed.shortage.animals.has(animal) }
+  }
+
   prove every group in rest {
     every chosen: List<Int?> {
       if explains(load, chosen) { counts_missing(load, group, chosen) }
