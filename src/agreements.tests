@@ -1,11 +1,12 @@
 import random
+import ./helpers { agreement, animal, carcass, doubted, records_of }
 import ./load { Load }
 import ./records { Agreement, GridRow, Weight }
-import ./samples { agreement, animal, carcass, records_of }
 import ./settlement { Settlement, settle }
 import ./typing
 
-fn three_steers(
+// Ash, Elm and Oak each load a steer of 600, tagged A, B and C.
+fn records_with(
   carcasses: List<Carcass>,
   agreed: List<Agreement>,
   no_carcass: Str = "",
@@ -25,12 +26,8 @@ fn Settlement.matches(self) -> List<Text> {
     .map(credit => "{credit.whole.carcass.id} {credit.animals[0]} {credit.basis.name}")
 }
 
-fn Settlement.doubted(self) -> List<Text> {
-  @doubts.map(doubt => "{doubt.carcass} {doubt.scanned} {doubt.reason.name}")
-}
-
 test "an agreement outranks the sex and the dressing range, and the reported sex sets the price" {
-  var records = three_steers([carcass("1", :cow, 200)], [agreement("b", " 1")])
+  var records = records_with([carcass("1", :cow, 200)], [agreement("b", " 1")])
   records.grid = [
     GridRow { grade: "R", sex: :cow, price: 4 },
     GridRow { grade: "R", sex: :steer, price: 5 },
@@ -42,19 +39,20 @@ test "an agreement outranks the sex and the dressing range, and the reported sex
 
 test "scans that are set aside no longer dispute the others" {
   carcasses = [carcass("1", :steer, 330, "A B X"), carcass("2", :steer, 330, "A B C")]
-  settled = settle(Load(three_steers(carcasses, [agreement("A", "1")], no_carcass: "C")))
+  settled = settle(Load(records_with(carcasses, [agreement("A", "1")], no_carcass: "C")))
   expect settled.matches() == ["1 A agreed", "2 B tag"]
-  expect settled.doubted() == ["1 B overruled", "1 X not_loaded", "2 A overruled", "2 C overruled"]
+  expect doubted(settled.doubts)
+    == ["1 B overruled", "1 X not_loaded", "2 A overruled", "2 C overruled"]
 }
 
 test "a scan that's set aside gives no other reason, and one that confirms gives none at all" {
-  settled = settle(Load(three_steers([carcass("1", :cow, 200, "A B")], [agreement("A", "1")])))
-  expect settled.doubted() == ["1 B overruled"]
+  settled = settle(Load(records_with([carcass("1", :cow, 200, "A B")], [agreement("A", "1")])))
+  expect doubted(settled.doubts) == ["1 B overruled"]
 }
 
 test "an animal with no carcass is missing by itself, and no look-alike shares its loss" {
   carcasses = [carcass("1", :steer, 330), carcass("2", :steer, 330)]
-  settled = settle(Load(Records { ..three_steers(carcasses, [], no_carcass: "B"), freight: 30 }))
+  settled = settle(Load(Records { ..records_with(carcasses, [], no_carcass: "B"), freight: 30 }))
   expect settled.statements.map(statement => statement.payout) == [1640, -10, 1640]
   expect settled.statements.map(statement => statement.missing.map(one => (one.own, one.others)))
     == [[], [([Tag("B")], [])], []]
@@ -72,7 +70,7 @@ test "lists that name something unknown, or name it twice, are refused" {
     ([agreement("A", "K2"), agreement("B", "k2 ")], "", :carcass_named_twice("K2")),
   )
   carcasses = [carcass("1", :steer, 330), carcass("K2", :steer, 330)]
-  _ = Load(three_steers(carcasses, agreed, no_carcass)) catch problem {
+  _ = Load(records_with(carcasses, agreed, no_carcass)) catch problem {
     expect problem == expected
     return
   }
@@ -81,7 +79,7 @@ test "lists that name something unknown, or name it twice, are refused" {
 }
 
 fn agreed_at(weight: Weight) -> Load {
-  Load(three_steers([carcass("1", each(:steer, :cow), weight)], [agreement("A", "1")]))
+  Load(records_with([carcass("1", each(:steer, :cow), weight)], [agreement("A", "1")]))
 }
 
 test "an agreed carcass may be as heavy as a scanned one, whatever its sex" {

@@ -1,5 +1,5 @@
+import ./helpers { animal, carcass, records_of }
 import ./records { Charge }
-import ./samples { animal, carcass, records_of }
 
 // Divides a carcass among the animals A and B of Ash, C of Elm and D of Oak, by their parts.
 fn divided(

@@ -1,4 +1,4 @@
-import ./samples { animal, carcass }
+import ./helpers { animal, carcass }
 
 const usual = Dressing { lowest: 50, highest: 60 }
 

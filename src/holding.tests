@@ -1,25 +1,19 @@
 // Whole loads that are held, agreed on or partly paid, and exactly what's printed for them.
 import json
 import ../proceeds { Records, Tag }
-import ./samples { agreement, animal, carcass, condemned, load_of, payment, penalized }
-
-fn printed(records: Records, hold: Bool = false) -> Text {
-  proceeds.settlement_text(proceeds.settle(records, hold))
-}
-
-fn refusal(records: Records, hold: Bool = false) -> Text {
-  _ = proceeds.settle(records, hold) catch problem { return problem.message() }
-  panic("the records were accepted")
+import ./helpers {
+  agreement, animal, carcass, condemned, payment, penalized, printed, records_of, refusal,
 }
 
 test "a carcass that no animal fits is held, and farms that may be missing one are told" {
-  records = load_of(
+  records = records_of(
     [
       animal("A1", "Ash", :steer, 600),
       animal("B1", "Birch", :steer, 600),
       animal("C1", "Cedar", :steer, 600),
     ],
     [carcass("1", :steer, 350, "C1"), carcass("2", :steer, 340), carcass("3", :steer, 380)],
+    highest_percent: 62,
     freight: 180,
     buyer_total: 5350,
   )
@@ -64,13 +58,14 @@ test "a carcass that no animal fits is held, and farms that may be missing one a
 }
 
 test "once the farms agree, each is shown what's still due" {
-  var records = load_of(
+  var records = records_of(
     [
       animal("A1", "Ash", :steer, 600),
       animal("B1", "Birch", :steer, 600),
       animal("C1", "Cedar", :steer, 600),
     ],
     [carcass("1", :steer, 350, "C1"), carcass("2", :steer, 340), carcass("3", :steer, 380)],
+    highest_percent: 62,
     freight: 180,
     buyer_total: 5350,
   )
@@ -126,7 +121,7 @@ test "once the farms agree, each is shown what's still due" {
 }
 
 test "three carcasses that only two animals fit are all held, and those animals wait" {
-  var records = load_of(
+  var records = records_of(
     [
       animal("A1", "Ash", :steer, 600),
       animal("A2", "Ash", :steer, 600),
@@ -141,6 +136,7 @@ test "three carcasses that only two animals fit are all held, and those animals 
       carcass("4", :steer, 360),
       carcass("5", :steer, 340, "D1"),
     ],
+    highest_percent: 62,
     freight: 302,
     buyer_total: 6675,
   )
@@ -209,7 +205,7 @@ test "three carcasses that only two animals fit are all held, and those animals 
 }
 
 test "agreements outrank scans and sex, and the other scans are read without them" {
-  var records = load_of(
+  var records = records_of(
     [
       animal("A1", "Ash", :steer, 600),
       animal("B1", "Birch", :steer, 600),
@@ -222,6 +218,7 @@ test "agreements outrank scans and sex, and the other scans are read without the
       condemned(carcass("3", :steer, 330, "Z9")),
       carcass("4", :steer, 290, "D1"),
     ],
+    highest_percent: 62,
     freight: 232,
     buyer_total: 4900,
   )
@@ -274,13 +271,14 @@ test "agreements outrank scans and sex, and the other scans are read without the
 }
 
 test "animals that are known to have no carcass wait for nothing" {
-  var records = load_of(
+  var records = records_of(
     [
       animal("A1", "Ash", :steer, 600),
       animal("B1", "Birch", :steer, 600),
       animal("C1", "Cedar", :steer, 600),
     ],
     [carcass("1", :steer, 340, "A1"), carcass("2", :steer, 380)],
+    highest_percent: 62,
     freight: 180,
   )
   records.no_carcass = [Tag("a1"), Tag("C1")]
@@ -320,9 +318,10 @@ test "animals that are known to have no carcass wait for nothing" {
 }
 
 test "an agreement on a carcass that's too heavy is refused, even when holding" {
-  var records = load_of(
+  var records = records_of(
     [animal("A1", "Ash", :steer, 500), animal("B1", "Birch", :steer, 600)],
     [carcass("K7", :steer, 361)],
+    highest_percent: 62,
     freight: 110,
     buyer_total: 1805,
   )
@@ -332,13 +331,14 @@ test "an agreement on a carcass that's too heavy is refused, even when holding" 
 }
 
 test "an animal can't both be a carcass and have none" {
-  var records = load_of(
+  var records = records_of(
     [
       animal("A1", "Ash", :steer, 600),
       animal("B1", "Birch", :steer, 600),
       animal("C1", "Cedar", :steer, 600),
     ],
     [carcass("1", :steer, 340)],
+    highest_percent: 62,
     freight: 180,
     buyer_total: 1700,
   )
@@ -348,9 +348,10 @@ test "an animal can't both be a carcass and have none" {
 }
 
 test "the JSON has what's held, waiting, paid and due" {
-  var records = load_of(
+  var records = records_of(
     [animal("A1", "Ash", :steer, 600), animal("B1", "Birch", :steer, 600)],
     [carcass("1", :steer, 340, "B1"), carcass("2", :steer, 330), carcass("3", :steer, 350)],
+    highest_percent: 62,
     freight: 120,
     buyer_total: 5100,
   )

@@ -1,5 +1,5 @@
+import ./helpers { agreement, animal, carcass, identified_tags, records_of }
 import ./records { Carcass, Records }
-import ./samples { agreement, animal, carcass, records_of }
 
 // Returns the tag that each carcass is identified by, or "?".
 fn identified(carcasses: List<Carcass>) -> Text {
@@ -8,10 +8,7 @@ fn identified(carcasses: List<Carcass>) -> Text {
     animal("B", "Elm", :steer, 610),
     animal("C", "Oak", :heifer, 400),
   ]
-  load = Load(records_of(animals, carcasses))
-  identify(load)
-    .map(found => found.map(one => load.animals[one.animal].tag.code) else "?")
-    .join(" ")
+  identified_tags(Load(records_of(animals, carcasses)))
 }
 
 test "an identity says whether it rests on an agreement, a tag or a correction" {

@@ -1,6 +1,6 @@
 import random
+import ./helpers { animal, carcass, records_of }
 import ./records { Carcass, Penalty, Tag }
-import ./samples { animal, carcass, records_of }
 import ./typing
 
 fn two_farms() -> Records {

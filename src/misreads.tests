@@ -1,14 +1,10 @@
 // Whole loads with a misread tag, and exactly what's printed for them.
 import json
 import ../proceeds { Records, Settlement, Tag }
-import ./samples { agreement, animal, carcass, condemned, load_of, penalized }
-
-fn printed(records: Records, hold: Bool = false) -> Text {
-  proceeds.settlement_text(proceeds.settle(records, hold))
-}
+import ./helpers { agreement, animal, carcass, condemned, penalized, printed, records_of }
 
 test "a misread tag is corrected, and the rest of the load is pooled without its animal" {
-  records = load_of(
+  records = records_of(
     [
       animal("UK4417", "Ash", :steer, 600),
       animal("UK5290", "Birch", :steer, 600),
@@ -19,6 +15,7 @@ test "a misread tag is corrected, and the rest of the load is pooled without its
       carcass("2", :steer, 340),
       carcass("3", :steer, 320),
     ],
+    highest_percent: 62,
     freight: 180,
   )
   expect printed(records) == """
@@ -61,13 +58,14 @@ test "a misread tag is corrected, and the rest of the load is pooled without its
 }
 
 test "a repeated scan counts once, an accented letter is one character, and both ends of the range fit" {
-  var records = load_of(
+  var records = records_of(
     [
       animal("UK4417", "Ash", :steer, 600),
       animal("UK5290", "Birch", :steer, 600),
       animal("UK6835", "Cedar", :steer, 600),
     ],
     [carcass("1", :steer, 372), carcass("2", :steer, 300, "UK529Ö"), carcass("3", :steer, 320)],
+    highest_percent: 62,
     freight: 180,
   )
   records.carcasses[0].scans = [Tag("uk 44i7"), Tag("UK44I7")]
@@ -109,9 +107,10 @@ test "a repeated scan counts once, an accented letter is one character, and both
 }
 
 test "a scan that's one off from two animals that fit is ignored" {
-  records = load_of(
+  records = records_of(
     [animal("UK4417", "Ash", :steer, 600), animal("UK4418", "Birch", :steer, 600)],
     [carcass("1", :steer, 360, "UK4419"), carcass("2", :steer, 340)],
+    highest_percent: 62,
     freight: 120,
   )
   expect printed(records) == """
@@ -144,13 +143,14 @@ test "a scan that's one off from two animals that fit is ignored" {
 }
 
 test "an animal of another sex doesn't stand in the way of a correction" {
-  records = load_of(
+  records = records_of(
     [
       animal("UK4417", "Ash", :steer, 600),
       animal("UK4418", "Birch", :heifer, 600),
       animal("UK6835", "Cedar", :steer, 600),
     ],
     [carcass("1", :steer, 360, "UK4419"), carcass("2", :heifer, 340), carcass("3", :steer, 320)],
+    highest_percent: 62,
     freight: 180,
   )
   expect printed(records) == """
@@ -190,7 +190,7 @@ test "an animal of another sex doesn't stand in the way of a correction" {
 }
 
 test "a dropped character, a swap and a scan beside another aren't corrected" {
-  records = load_of(
+  records = records_of(
     [
       animal("UK4417", "Ash", :steer, 600),
       animal("UK5290", "Birch", :steer, 600),
@@ -201,6 +201,7 @@ test "a dropped character, a swap and a scan beside another aren't corrected" {
       carcass("2", :steer, 330, "UK2590"),
       carcass("3", :steer, 300, "UK6885 XX0000"),
     ],
+    highest_percent: 62,
     freight: 180,
   )
   expect printed(records) == """
@@ -249,9 +250,10 @@ test "a dropped character, a swap and a scan beside another aren't corrected" {
 }
 
 test "a scan isn't corrected to an animal that the carcass is too light for" {
-  records = load_of(
+  records = records_of(
     [animal("UK4417", "Ash", :steer, 600), animal("UK5290", "Birch", :steer, 600)],
     [carcass("1", :steer, 299.99, "UK4477"), carcass("2", :steer, 340, "UK5290")],
+    highest_percent: 62,
     freight: 120,
   )
   expect printed(records, hold: true) == """
@@ -283,9 +285,10 @@ test "a scan isn't corrected to an animal that the carcass is too light for" {
 }
 
 test "a correction stands even if it leaves another carcass with no animal" {
-  records = load_of(
+  records = records_of(
     [animal("UK4417", "Ash", :steer, 600), animal("UK5290", "Birch", :steer, 500)],
     [carcass("1", :steer, 305, "UK4477"), carcass("2", :steer, 360)],
+    highest_percent: 62,
     freight: 120,
   )
   expect proceeds.settle(records) fails :unexplained(["2"], [])
@@ -318,7 +321,7 @@ test "a correction stands even if it leaves another carcass with no animal" {
 }
 
 test "a slip doesn't outrank its animal's exact tag, though that was read twice" {
-  records = load_of(
+  records = records_of(
     [
       animal("UK4417", "Ash", :steer, 600),
       animal("UK9902", "Birch", :steer, 600),
@@ -329,6 +332,7 @@ test "a slip doesn't outrank its animal's exact tag, though that was read twice"
       carcass("2", none, 330, "UK4417"),
       condemned(carcass("3", none, 330, "UK4477")),
     ],
+    highest_percent: 62,
     freight: 0,
   )
   expect printed(records) == """
@@ -376,7 +380,7 @@ test "a slip doesn't outrank its animal's exact tag, though that was read twice"
 }
 
 test "the exact tag stops no correction if its carcass is identified, or doesn't fit" {
-  var records = load_of(
+  var records = records_of(
     [
       animal("UK4417", "Ash", :steer, 600),
       animal("UK9902", "Birch", :steer, 500),
@@ -389,6 +393,7 @@ test "the exact tag stops no correction if its carcass is identified, or doesn't
       carcass("3", none, 350, "UK4477"),
       carcass("4", none, 330, "UK4417"),
     ],
+    highest_percent: 62,
     freight: 0,
   )
   records.agreed = [agreement("UK7036", "4")]
@@ -443,7 +448,7 @@ test "the exact tag stops no correction if its carcass is identified, or doesn't
 }
 
 test "elimination can still rule an animal out, once another animal's scan is corrected" {
-  records = load_of(
+  records = records_of(
     [
       animal("UK4417", "Ash", :steer, 600),
       animal("UK9902", "Birch", :steer, 620),
@@ -456,6 +461,7 @@ test "elimination can still rule an animal out, once another animal's scan is co
       carcass("3", none, 360),
       carcass("4", none, 330, "UK9992"),
     ],
+    highest_percent: 62,
     freight: 0,
   )
   [ash, birch, ..] = proceeds.settle(records).statements else panic("there are four farms")
@@ -464,13 +470,14 @@ test "elimination can still rule an animal out, once another animal's scan is co
 }
 
 test "a scan of one character isn't corrected, and one of two is" {
-  records = load_of(
+  records = records_of(
     [
       animal("9", "Ash", :steer, 600),
       animal("10", "Birch", :steer, 600),
       animal("25", "Cedar", :steer, 600),
     ],
     [carcass("1", none, 355, "?"), carcass("2", none, 305), carcass("3", none, 340, "2?")],
+    highest_percent: 62,
     freight: 0,
   )
   expect printed(records) == """
@@ -513,9 +520,10 @@ test "a scan of one character isn't corrected, and one of two is" {
 }
 
 test "the JSON gives `corrected` as the basis and the reason, and the scan as it was read" {
-  records = load_of(
+  records = records_of(
     [animal("UK4417", "Ash", :steer, 600), animal("UK5290", "Birch", :steer, 600)],
     [carcass("1", :steer, 360, "UK4477"), carcass("2", :steer, 340)],
+    highest_percent: 62,
     freight: 120,
   )
   settled = proceeds.settle(records)

@@ -3,11 +3,11 @@
 import json
 import random
 import ./credit { Credit }
+import ./helpers { agreement, payment, records_of }
 import ./load { Load }
 import ./problem { Problem }
 import ./records { Animal, Carcass, GridRow, Money, Penalty, Records, Sex, Tag, Weight }
 import ./report
-import ./samples { agreement, payment, records_of }
 import ./settlement { Held, Settlement, settle }
 
 // A load, and the animal that each carcass really came from.
@@ -734,7 +734,7 @@ test "nor does the order of a carcass's scans or penalties, even if the scans ar
 }
 
 // Reads the amounts back from the lines that begin with this word, in the given column.
-fn printed(text: Str, first_word: Str, column: Int) -> List<Money> {
+fn amounts_in(text: Str, first_word: Str, column: Int) -> List<Money> {
   text.lines()
     .map(line => line.words().list())
     .filter(words => words.first() == first_word)
@@ -756,30 +756,31 @@ test "the text and the JSON say what was settled" (seed: u64) {
 
   whole_text = report.settlement_text(settled)
   summary = whole_text.cut_text("== The whole load ==").1 else panic("there's no summary")
-  expect printed(summary, "Payout", 3) == settled.statements.map(statement => statement.payout)
-  expect printed(summary, "Freight", 1) == [settled.freight]
-  expect printed(summary, "Total", 4) == [settled.buyer_total]
-  expect printed(summary, "Held", 4) == settled.held.map(one => one.amount)
+  expect amounts_in(summary, "Payout", 3) == settled.statements.map(statement => statement.payout)
+  expect amounts_in(summary, "Freight", 1) == [settled.freight]
+  expect amounts_in(summary, "Total", 4) == [settled.buyer_total]
+  expect amounts_in(summary, "Held", 4) == settled.held.map(one => one.amount)
 
   balances = if records.paid.is_empty() { [] } else { settled.statements }
-  expect printed(summary, "Still", 4) == balances.map(statement => statement.due)
+  expect amounts_in(summary, "Still", 4) == balances.map(statement => statement.due)
 
   for statement in settled.statements {
     text = report.statement_text(statement)
     expect whole_text.count(text) == 1
-    expect printed(text, "Carcasses", 1) == [statement.gross]
-    expect printed(text, "Penalties", 1) == [-statement.penalties]
-    expect printed(text, "Freight", 1) == [-statement.freight]
-    expect printed(text, "Payout", if statement.payout < 0 { 5 } else { 1 }) == [statement.payout]
-    expect printed(text, "Held:", 3) == statement.held.map(one => one.amount)
+    expect amounts_in(text, "Carcasses", 1) == [statement.gross]
+    expect amounts_in(text, "Penalties", 1) == [-statement.penalties]
+    expect amounts_in(text, "Freight", 1) == [-statement.freight]
+    expect amounts_in(text, "Payout", if statement.payout < 0 { 5 } else { 1 })
+      == [statement.payout]
+    expect amounts_in(text, "Held:", 3) == statement.held.map(one => one.amount)
     if not records.paid.is_empty() {
-      expect printed(text, "Paid", 2) == [-statement.paid]
-      expect printed(text, "Still", if statement.due < 0 { 6 } else { 2 }) == [statement.due]
+      expect amounts_in(text, "Paid", 2) == [-statement.paid]
+      expect amounts_in(text, "Still", if statement.due < 0 { 6 } else { 2 }) == [statement.due]
     }
 
     for credit in statement.credits {
-      expect printed(text, credit.whole.carcass.id, 5) == [credit.gross]
-      expect printed(text, credit.whole.carcass.id, 6) == [credit.penalties]
+      expect amounts_in(text, credit.whole.carcass.id, 5) == [credit.gross]
+      expect amounts_in(text, credit.whole.carcass.id, 6) == [credit.penalties]
     }
 
     expect text.count("Penalty on ")
@@ -802,6 +803,6 @@ test "a total is called the buyer's just when the records state it" (seed: u64) 
   text = report.settlement_text(settled)
   expect text.lower_ascii().contains("buyer") == is_stated
   expect text.contains("Total by the grid") != is_stated
-  expect printed(text, "Buyer's", 2) + printed(text, "Total", 4) == [total]
+  expect amounts_in(text, "Buyer's", 2) + amounts_in(text, "Total", 4) == [total]
   expect json.encode(settled).starts_with("\{\"buyer_total\":{total},\"total_stated\":{is_stated},")
 }

@@ -1,8 +1,8 @@
 import random
+import ./helpers { animal, carcass, payment, records_of }
 import ./load { Load }
 import ./records { Records }
 import ./report
-import ./samples { animal, carcass, payment, records_of }
 import ./settlement { Settlement, settle }
 import ./typing
 

@@ -1,6 +1,6 @@
+import ./helpers { animal, carcass, records_of }
 import ./load { Load }
 import ./records { Records }
-import ./samples { animal, carcass, records_of }
 
 test "a missing animal is named as closely as the records allow" {
   (a, b) = (Tag("A"), Tag("B"))

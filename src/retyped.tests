@@ -1,20 +1,19 @@
 // Whole loads in which a tag, an id or a name is written in more than one way.
 import ../proceeds { Records }
-import ./samples { agreement, animal, carcass, condemned, load_of, payment }
-
-fn printed(records: Records) -> Text { proceeds.settlement_text(proceeds.settle(records)) }
+import ./helpers { agreement, animal, carcass, condemned, payment, printed, records_of }
 
 // Each farm loads a steer, and each carcass could be any of them.
 fn untagged(farms: [Text], ids: [Text]) -> Records {
-  load_of(
+  records_of(
     List.filled_by(farms.size, at => animal("A{at + 1}", farms[at], :steer, 600)),
     ids.map(id => carcass(id, none, 340)),
+    highest_percent: 62,
     freight: 0,
   )
 }
 
 test "a control character doesn't hide a tag, or stand in for a digit that was dropped" {
-  records = load_of(
+  records = records_of(
     [
       animal("UK4417", "Ash", :steer, 600),
       animal("UK9902\u{1d}", "Birch", :steer, 600),
@@ -27,6 +26,7 @@ test "a control character doesn't hide a tag, or stand in for a digit that was d
       carcass("3", none, 360, "UK555\u{3}"),
       condemned(carcass("4", none, 340)),
     ],
+    highest_percent: 62,
     freight: 0,
   )
   expect printed(records) == """
@@ -98,7 +98,7 @@ test "Turkish capitals don't make a second farm or carcass" {
 }
 
 test "agreements and payments count in those spellings, and names are printed as they were loaded" {
-  var records = load_of(
+  var records = records_of(
     [
       animal("A1", "O'Neill", :steer, 600),
       animal("B1", "Yıldız", :steer, 600),
@@ -109,6 +109,7 @@ test "agreements and payments count in those spellings, and names are printed as
       carcass("Sıra 2", none, 320),
       carcass("Sıra 3", none, 360),
     ],
+    highest_percent: 62,
     freight: 0,
   )
   records.agreed = [agreement("B1", "SIRA 2")]

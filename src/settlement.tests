@@ -1,8 +1,8 @@
-import ./records { Animal, Carcass, Charge, GridRow, Records }
-import ./samples { animal, carcass, penalized, records_of }
+import ./helpers { animal, carcass, condemned, penalized, records_of }
+import ./records { Animal, Carcass, Charge, Records }
 
 fn settled(animals: List<Animal>, carcasses: List<Carcass>, freight: Charge = 0) -> Settlement {
-  settle(Load(Records { ..records_of(animals, carcasses), freight }))
+  settle(Load(records_of(animals, carcasses, freight: freight)))
 }
 
 fn Settlement.payouts(self) -> List<Money> { @statements.map(statement => statement.payout) }
@@ -62,8 +62,7 @@ test "a penalty can be more than the carcass is worth" {
 
 test "a condemned carcass earns nothing, and its look-alikes share that loss" {
   var records = records_of(three_farms(), [carcass("1", :steer, 300), carcass("2", :steer, 300)])
-  records.grid.push(GridRow { grade: "X", price: 0 })
-  records.carcasses[1] = penalized(Carcass { ..records.carcasses[1], grade: "X" }, 80)
+  records.carcasses[1] = penalized(condemned(records.carcasses[1]), 80)
   expect settle(Load(records)).payouts() == [710, 710, 0]
 }
 

@@ -1,17 +1,14 @@
 // Whole loads, and exactly what's printed for them.
 import json
+import ./helpers { animal, carcass, condemned, printed, records_of }
 import ./load { Load }
-import ./records { Records }
-import ./report
-import ./samples { animal, carcass, condemned, load_of }
 import ./settlement { settle }
 
-fn printed(records: Records) -> Text { report.settlement_text(settle(Load(records))) }
-
 test "a carcass that outweighs its scanned animal goes to the one that fits" {
-  records = load_of(
+  records = records_of(
     [animal("A1", "Ash", :steer, 400), animal("B1", "Birch", :steer, 800)],
     [carcass("1", :steer, 450, "A1")],
+    highest_percent: 62,
     freight: 120,
     buyer_total: 2250,
   )
@@ -42,7 +39,7 @@ test "a carcass that outweighs its scanned animal goes to the one that fits" {
 }
 
 test "a tag is believed up to 10 points over the range, and on any light carcass" {
-  records = load_of(
+  records = records_of(
     [
       animal("A1", "Ash", :steer, 500),
       animal("A2", "Ash", :steer, 600),
@@ -54,6 +51,7 @@ test "a tag is believed up to 10 points over the range, and on any light carcass
       carcass("2", :steer, 360.01, "B1"),
       carcass("3", :steer, 200, "A2"),
     ],
+    highest_percent: 62,
     freight: 222,
     buyer_total: 4600.05,
   )
@@ -96,13 +94,14 @@ test "a tag is believed up to 10 points over the range, and on any light carcass
 }
 
 test "a scan that's too heavy disputes no other, and the opposite sex is named first" {
-  records = load_of(
+  records = records_of(
     [
       animal("A1", "Ash", :steer, 400),
       animal("A2", "Ash", :heifer, 400),
       animal("B1", "Birch", :steer, 700),
     ],
     [carcass("1", :steer, 450, "A1 A2 B1")],
+    highest_percent: 62,
     freight: 150,
     buyer_total: 2250,
   )
@@ -136,9 +135,10 @@ test "a scan that's too heavy disputes no other, and the opposite sex is named f
 }
 
 test "a carcass that's too heavy for every animal is refused, whatever its tag" {
-  records = load_of(
+  records = records_of(
     [animal("A1", "Ash", :steer, 400)],
     [carcass("1", :steer, 450, "A1")],
+    highest_percent: 62,
     freight: 40,
     buyer_total: 2250,
   )
@@ -146,7 +146,7 @@ test "a carcass that's too heavy for every animal is refused, whatever its tag" 
 }
 
 test "animals whose tied scans can be read only one way don't share a stranger's loss" {
-  records = load_of(
+  records = records_of(
     [
       animal("A1", "Ash", :steer, 600),
       animal("B1", "Birch", :steer, 600),
@@ -157,6 +157,7 @@ test "animals whose tied scans can be read only one way don't share a stranger's
       carcass("2", :steer, 350, "A1 B1"),
       condemned(carcass("3", :steer, 330)),
     ],
+    highest_percent: 62,
     freight: 180,
     buyer_total: 3450,
   )
@@ -197,7 +198,7 @@ test "animals whose tied scans can be read only one way don't share a stranger's
 }
 
 test "scans that can be read two ways, or that leave a carcass over, are still pooled" {
-  records = load_of(
+  records = records_of(
     [
       animal("A1", "Ash", :steer, 600),
       animal("B1", "Birch", :steer, 600),
@@ -210,6 +211,7 @@ test "scans that can be read two ways, or that leave a carcass over, are still p
       carcass("3", :steer, 330, "C1"),
       condemned(carcass("4", :steer, 320, "C1")),
     ],
+    highest_percent: 62,
     freight: 240,
     buyer_total: 5100,
   )
@@ -276,7 +278,7 @@ test "scans that can be read two ways, or that leave a carcass over, are still p
 }
 
 test "a total that the buyer didn't give isn't called the buyer's" {
-  records = load_of(
+  records = records_of(
     [
       animal("A1", "Ash", :steer, 600),
       animal("B1", "Birch", :steer, 600),
@@ -287,6 +289,7 @@ test "a total that the buyer didn't give isn't called the buyer's" {
       carcass("2", :steer, 350, "A1 B1"),
       carcass("3", :steer, 330, "B1 C1"),
     ],
+    highest_percent: 62,
     freight: 180,
   )
   expect printed(records) == """
@@ -327,9 +330,10 @@ test "a total that the buyer didn't give isn't called the buyer's" {
 }
 
 test "the JSON says that a total wasn't stated, and that a carcass was too heavy" {
-  records = load_of(
+  records = records_of(
     [animal("A1", "Ash", :steer, 400), animal("B1", "Birch", :steer, 800)],
     [carcass("1", :steer, 450, "A1")],
+    highest_percent: 62,
     freight: 120,
   )
   expect json.pretty(json.encode(settle(Load(records)))) == """

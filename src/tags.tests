@@ -1,5 +1,5 @@
+import ./helpers { animal, carcass }
 import ./records { Percent, Weight }
-import ./samples { animal, carcass }
 
 test "a scanned carcass may be 10 points over the range, but never heavier than the animal" {
   (highest, most) = each<(Percent, Weight)>((60, 420), (89.99, 599.94), (95, 600), (100, 600))
