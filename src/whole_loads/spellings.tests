@@ -1,6 +1,6 @@
 // Whole loads in which a tag, an id or a name is written in more than one way.
-import ../proceeds { Records }
-import ./helpers { agreement, animal, carcass, condemned, payment, printed, records_of }
+import ../../proceeds { Records }
+import ../helpers { agreement, animal, carcass, condemned, payment, printed, records_of }
 
 // Each farm loads a steer, and each carcass could be any of them.
 fn untagged(farms: [Text], ids: [Text]) -> Records {

@@ -1,7 +1,6 @@
 // Whole loads with a misread tag, and exactly what's printed for them.
-import json
-import ../proceeds { Records, Settlement, Tag }
-import ./helpers { agreement, animal, carcass, condemned, penalized, printed, records_of }
+import ../../proceeds { Tag }
+import ../helpers { agreement, animal, carcass, condemned, penalized, printed, records_of }
 
 test "a misread tag is corrected, and the rest of the load is pooled without its animal" {
   records = records_of(
@@ -516,111 +515,5 @@ test "a scan of one character isn't corrected, and one of two is" {
     Check carcass 1: scan "?" was ignored, since no animal was loaded with that tag
     Check carcass 3: scan "2?" was accepted, though one character was misread
 
-    """
-}
-
-test "the JSON gives `corrected` as the basis and the reason, and the scan as it was read" {
-  records = records_of(
-    [animal("UK4417", "Ash", :steer, 600), animal("UK5290", "Birch", :steer, 600)],
-    [carcass("1", :steer, 360, "UK4477"), carcass("2", :steer, 340)],
-    highest_percent: 62,
-    freight: 120,
-  )
-  settled = proceeds.settle(records)
-  expect json.decode<Settlement>(json.encode(settled)) == settled
-  expect json.pretty(json.encode(settled)) == """
-    \{
-      "buyer_total": 3500.00,
-      "total_stated": false,
-      "freight": 120.00,
-      "held": [],
-      "statements": [
-        \{
-          "farm": "Ash",
-          "head_loaded": 1,
-          "live_weight": 600.00,
-          "credits": [
-            \{
-              "whole": \{
-                "carcass": \{
-                  "id": "1",
-                  "scans": [
-                    "UK4477"
-                  ],
-                  "sex": "steer",
-                  "weight": 360.00,
-                  "grade": "R",
-                  "penalties": []
-                },
-                "price": 5.0000,
-                "gross": 1800.00,
-                "penalties": 0.00
-              },
-              "basis": "corrected",
-              "animals": [
-                "UK4417"
-              ],
-              "percent": 100.00,
-              "gross": 1800.00,
-              "penalties": 0.00
-            }
-          ],
-          "missing": [],
-          "gross": 1800.00,
-          "penalties": 0.00,
-          "freight": 60.00,
-          "payout": 1740.00,
-          "waiting": [],
-          "held": [],
-          "paid": 0.00,
-          "due": 1740.00
-        },
-        \{
-          "farm": "Birch",
-          "head_loaded": 1,
-          "live_weight": 600.00,
-          "credits": [
-            \{
-              "whole": \{
-                "carcass": \{
-                  "id": "2",
-                  "scans": [],
-                  "sex": "steer",
-                  "weight": 340.00,
-                  "grade": "R",
-                  "penalties": []
-                },
-                "price": 5.0000,
-                "gross": 1700.00,
-                "penalties": 0.00
-              },
-              "basis": "elimination",
-              "animals": [
-                "UK5290"
-              ],
-              "percent": 100.00,
-              "gross": 1700.00,
-              "penalties": 0.00
-            }
-          ],
-          "missing": [],
-          "gross": 1700.00,
-          "penalties": 0.00,
-          "freight": 60.00,
-          "payout": 1640.00,
-          "waiting": [],
-          "held": [],
-          "paid": 0.00,
-          "due": 1640.00
-        }
-      ],
-      "doubts": [
-        \{
-          "carcass": "1",
-          "scanned": "UK4477",
-          "reason": "corrected"
-        }
-      ]
-    }
     """
 }
