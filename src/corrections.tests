@@ -55,7 +55,7 @@ test "a scan that's one off from two tags is corrected if just one of those anim
   expect outcome(records_with([carcass("1", :steer, 360.01, "B2X")])) == "B21: corrected"
 }
 
-test "it isn't corrected if both fit, even if one of them is accounted for" {
+test "a scan that's one off from two animals that fit isn't corrected, even if one is spoken for" {
   slip = carcass("1", :steer, 355, "B2X")
   expect outcome(records_with([slip, carcass("2", :steer, 400, "B21")])) == "? B21: not_loaded"
   expect outcome(records_with([slip, carcass("2", :steer, 400, "X21")]))
@@ -76,7 +76,7 @@ test "a scan isn't corrected to an animal that's identified as another carcass" 
   expect outcome(records_with([slip] + settled)) == "? A10 B20: not_loaded contested"
 }
 
-test "nor to one that's set aside" {
+test "a scan isn't corrected to an animal that's set aside" {
   records = records_with([carcass("1", :steer, 330, "A1O"), carcass("2", :steer, 330)])
   expect outcome(Records { ..records, agreed: [agreement("A10", "2")] }) == "? A10: not_loaded"
   expect outcome(Records { ..records, no_carcass: [records.animals[0].tag] }) == "? ?: not_loaded"

@@ -1,5 +1,6 @@
 // What the tests share: short ways to write records, and to read what comes of them.
 import ../proceeds
+import ./credit { Credit }
 import ./doubts { Doubt }
 import ./identification
 import ./load { Load }
@@ -7,6 +8,7 @@ import ./records {
   Agreement, Animal, Carcass, Charge, Dressing, GridRow, Money, Payment, Penalty, Percent, Records,
   Sex, Tag, Weight,
 }
+import ./settlement { Settlement }
 
 pub fn animal(tag: Str, farm: Str, sex: Sex, live_weight: Weight) -> Animal {
   Animal { tag: Tag(tag), farm, sex, live_weight }
@@ -66,4 +68,9 @@ pub fn identified_tags(load: Load) -> Text {
 // Each scan that's to be checked, as its carcass, its tag and the reason.
 pub fn doubted(doubts: [Doubt]) -> List<Text> {
   doubts.map(doubt => "{doubt.carcass} {doubt.scanned} {doubt.reason.name}")
+}
+
+// Every farm's part of the carcass.
+pub fn credits_for(settled: Settlement, carcass: Carcass) -> List<Credit> {
+  settled.statements.flat_map(one => one.credits.filter(credit => credit.whole.carcass == carcass))
 }
