@@ -1,4 +1,5 @@
 // Whole loads of which a part is held, and exactly what's printed for them.
+import ../../proceeds
 import ../helpers { animal, carcass, condemned, payment, penalized, printed, records_of }
 
 test "a carcass that no animal fits is held, and farms that may be missing one are told" {
@@ -135,4 +136,49 @@ test "three carcasses that only two animals fit are all held, and those animals 
     Still due to Damson  1,640.00
 
     """
+}
+
+test "a stranger's carcass is held, until it's taken out of the records and the total" {
+  var records = records_of(
+    [animal("A1", "Ash", :steer, 600), animal("B1", "Birch", :steer, 600)],
+    [
+      carcass("1", none, 340, "A1"),
+      carcass("2", none, 350, "B1"),
+      carcass("3", none, 330, "ZZ999"),
+    ],
+    highest_percent: 62,
+    freight: 120,
+    buyer_total: 5100,
+  )
+  expect printed(records, hold: true) == """
+    == Ash: 1 head loaded, live weight 600 ==
+    Carcass  Grade  Weight   Price  Share     Value  Penalties  Matched
+    1        R      340.00  5.0000   100%  1,700.00       0.00  A1, by tag
+    Carcasses  1,700.00
+    Penalties      0.00
+    Freight      -60.00
+    Payout     1,640.00
+
+    == Birch: 1 head loaded, live weight 600 ==
+    Carcass  Grade  Weight   Price  Share     Value  Penalties  Matched
+    2        R      350.00  5.0000   100%  1,750.00       0.00  B1, by tag
+    Carcasses  1,750.00
+    Penalties      0.00
+    Freight      -60.00
+    Payout     1,690.00
+
+    == The whole load ==
+    Payout to Ash       1,640.00
+    Payout to Birch     1,690.00
+    Held for carcass 3  1,650.00
+    Freight               120.00
+    Buyer's total       5,100.00
+    Check carcass 3: scan "ZZ999" was ignored, since no animal was loaded with that tag
+
+    """
+
+  records.carcasses.truncate(2)
+  expect printed(records) fails :total_differs(5100, 3450)
+  records.buyer_total = 3450
+  expect proceeds.settle(records).statements.map(one => one.payout) == [1640, 1690]
 }

@@ -319,6 +319,76 @@ test "a correction stands even if it leaves another carcass with no animal" {
     """
 }
 
+test "no scan is corrected to an animal that two slips point to, or that has its carcass" {
+  records = records_of(
+    [
+      animal("UK4417", "Ash", :steer, 600),
+      animal("UK9902", "Birch", :steer, 600),
+      animal("UK5550", "Cedar", :steer, 600),
+      animal("UK7036", "Dale", :steer, 600),
+    ],
+    [
+      carcass("1", none, 360, "UK4477"),
+      carcass("2", none, 330, "UK4411"),
+      carcass("3", none, 340, "UK9902"),
+      carcass("4", none, 300, "UK9992"),
+    ],
+    highest_percent: 62,
+    freight: 0,
+  )
+  expect printed(records) == """
+    == Ash: 1 head loaded, live weight 600 ==
+    Carcass  Grade  Weight   Price   Share   Value  Penalties  Matched
+    1        R      360.00  5.0000  33.33%  600.00       0.00  pooled, could be UK4417
+    2        R      330.00  5.0000  33.33%  550.00       0.00  pooled, could be UK4417
+    4        R      300.00  5.0000  33.33%  500.00       0.00  pooled, could be UK4417
+    Carcasses  1,650.00
+    Penalties      0.00
+    Freight        0.00
+    Payout     1,650.00
+
+    == Birch: 1 head loaded, live weight 600 ==
+    Carcass  Grade  Weight   Price  Share     Value  Penalties  Matched
+    3        R      340.00  5.0000   100%  1,700.00       0.00  UK9902, by tag
+    Carcasses  1,700.00
+    Penalties      0.00
+    Freight        0.00
+    Payout     1,700.00
+
+    == Cedar: 1 head loaded, live weight 600 ==
+    Carcass  Grade  Weight   Price   Share   Value  Penalties  Matched
+    1        R      360.00  5.0000  33.33%  600.00       0.00  pooled, could be UK5550
+    2        R      330.00  5.0000  33.33%  550.00       0.00  pooled, could be UK5550
+    4        R      300.00  5.0000  33.33%  500.00       0.00  pooled, could be UK5550
+    Carcasses  1,650.00
+    Penalties      0.00
+    Freight        0.00
+    Payout     1,650.00
+
+    == Dale: 1 head loaded, live weight 600 ==
+    Carcass  Grade  Weight   Price   Share   Value  Penalties  Matched
+    1        R      360.00  5.0000  33.33%  600.00       0.00  pooled, could be UK7036
+    2        R      330.00  5.0000  33.33%  550.00       0.00  pooled, could be UK7036
+    4        R      300.00  5.0000  33.33%  500.00       0.00  pooled, could be UK7036
+    Carcasses  1,650.00
+    Penalties      0.00
+    Freight        0.00
+    Payout     1,650.00
+
+    == The whole load ==
+    Payout to Ash      1,650.00
+    Payout to Birch    1,700.00
+    Payout to Cedar    1,650.00
+    Payout to Dale     1,650.00
+    Freight                0.00
+    Total by the grid  6,650.00
+    Check carcass 1: scan "UK4477" was ignored, since no animal was loaded with that tag
+    Check carcass 2: scan "UK4411" was ignored, since no animal was loaded with that tag
+    Check carcass 4: scan "UK9992" was ignored, since no animal was loaded with that tag
+
+    """
+}
+
 test "a slip doesn't outrank its animal's exact tag, though that was read twice" {
   records = records_of(
     [
@@ -463,9 +533,53 @@ test "elimination can still rule an animal out, once another animal's scan is co
     highest_percent: 62,
     freight: 0,
   )
-  [ash, birch, ..] = proceeds.settle(records).statements else panic("there are four farms")
-  expect ash.credits.map(one => (one.whole.carcass.id, one.basis)) == [("3", :elimination)]
-  expect birch.credits.map(one => (one.whole.carcass.id, one.basis)) == [("4", :corrected)]
+  expect printed(records) == """
+    == Ash: 1 head loaded, live weight 600 ==
+    Carcass  Grade  Weight   Price  Share     Value  Penalties  Matched
+    3        R      360.00  5.0000   100%  1,800.00       0.00  UK4417, by elimination
+    Carcasses  1,800.00
+    Penalties      0.00
+    Freight        0.00
+    Payout     1,800.00
+
+    == Birch: 1 head loaded, live weight 620 ==
+    Carcass  Grade  Weight   Price  Share     Value  Penalties  Matched
+    4        R      330.00  5.0000   100%  1,650.00       0.00  UK9902, by corrected tag
+    Carcasses  1,650.00
+    Penalties      0.00
+    Freight        0.00
+    Payout     1,650.00
+
+    == Cedar: 1 head loaded, live weight 550 ==
+    Carcass  Grade  Weight   Price  Share   Value  Penalties  Matched
+    1        R      330.00  5.0000    50%  825.00       0.00  pooled, could be UK5550
+    2        R      330.00  5.0000    50%  825.00       0.00  pooled, could be UK5550
+    Carcasses  1,650.00
+    Penalties      0.00
+    Freight        0.00
+    Payout     1,650.00
+
+    == Dale: 1 head loaded, live weight 550 ==
+    Carcass  Grade  Weight   Price  Share   Value  Penalties  Matched
+    1        R      330.00  5.0000    50%  825.00       0.00  pooled, could be UK7036
+    2        R      330.00  5.0000    50%  825.00       0.00  pooled, could be UK7036
+    Carcasses  1,650.00
+    Penalties      0.00
+    Freight        0.00
+    Payout     1,650.00
+
+    == The whole load ==
+    Payout to Ash      1,800.00
+    Payout to Birch    1,650.00
+    Payout to Cedar    1,650.00
+    Payout to Dale     1,650.00
+    Freight                0.00
+    Total by the grid  6,750.00
+    Check carcass 1: scan "UK4417" was ignored, since another scan of that animal or this carcass is at least as good
+    Check carcass 2: scan "UK4417" was ignored, since another scan of that animal or this carcass is at least as good
+    Check carcass 4: scan "UK9992" was accepted, though one character was misread
+
+    """
 }
 
 test "a scan of one character isn't corrected, and one of two is" {
