@@ -38,6 +38,15 @@ pub fn identify(load: Load) -> List<Identity?> {
 
   believed = find_believed(load)
   corrected = corrections.find(load, animals_of(believed))
+
+  // This keeps the search short, which a project that imports the library needs.
+  prove every at, found in corrected {
+    has_correction(load, at) == (found is not none) and (found is none or believed[at] is none)
+  } by {
+    if found is some(animal) { prove is_corrected(load, animal, at) }
+    if believed[at] is some(identity) { prove is_believed(load, identity.animal, at) }
+  }
+
   identities: List<Identity?> = List.filled_by(
     load.carcasses.size,
     at => believed[at] else known_by(:correction, corrected[at]),
